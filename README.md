@@ -1,0 +1,3 @@
+# Courses Your Results Open
+
+A full-screen terminal program that narrows a university's courses by an applicant's exam results.
