@@ -1,0 +1,174 @@
+// Fits an applicant's results to one course's requirements.
+import ./grade { Grade }
+import ./matching
+import ./university { Course, Requirement, Subject }
+
+// One line of a certificate. `sitting` tells the certificates apart.
+pub data ExamResult { sitting: Size, subject: Subject, grade: Grade }
+
+// `picks` has the result that fills each of a course's requirements, or none where there's a gap.
+// `sittings` has the sittings that they come from.
+pub data Fit { picks: List<ExamResult?>, sittings: List<Size> }
+
+pub spec fn is_valid(course: Course, results: [ExamResult], fit: Fit) -> Bool {
+  is_assignment(course.requirements, results, fit) and fit.sittings.size <= course.max_sittings
+}
+
+// Every rule but the limit on sittings.
+pub spec fn is_assignment(requirements: [Requirement], results: [ExamResult], fit: Fit) -> Bool {
+  fit.picks.size == requirements.size
+    and every r in 0..requirements.size {
+      if fit.picks[r] is some(pick) {
+        results.has(pick)
+          and requirements[r].subjects.has(pick.subject)
+          and pick.grade.meets(requirements[r].minimum)
+          and fit.sittings.has(pick.sitting)
+      }
+    }
+    and every a in 0..requirements.size {
+      every b in 0..requirements.size {
+        if a != b and fit.picks[a] is some(one) and fit.picks[b] is some(another) {
+          one.subject != another.subject
+        }
+      }
+    }
+}
+
+pub spec fn has_no_gap(fit: Fit) -> Bool {
+  every pick in fit.picks { pick is not none }
+}
+
+// Some valid assignment of subjects fills every requirement.
+pub spec fn qualifies(course: Course, results: [ExamResult]) -> Bool {
+  any fit: Fit { is_valid(course, results, fit) and has_no_gap(fit) }
+}
+
+pub fn Fit.gap_count(self) -> Size {
+  claim (result == 0) == has_no_gap(self)
+
+  @picks.count(pick => pick is none)
+}
+
+// Returns a fit with as few gaps as there can be. Where there's a choice, it prefers better grades.
+pub fn best_fit(course: Course, results: [ExamResult]) -> Fit {
+  claim is_valid(course, results, result)
+  claim has_no_gap(result) == qualifies(course, results)
+
+  choose_sittings(course, results.sorted_by(held => held.grade.number), [])
+}
+
+// Returns the best fit among those that count the sittings in `kept` toward the course's limit.
+// If the best results are spread over too many sittings, it tries with and without one of them.
+fn choose_sittings(course: Course, results: [ExamResult], kept: [Size]) -> Fit {
+  proved require kept.size <= course.max_sittings, kept.all_distinct(sitting => sitting)
+  claim is_valid(course, results, result)
+  claim every other: Fit {
+    if is_valid(course, results, other) and has_no_gap(other) and counts_all(other, kept) {
+      has_no_gap(result)
+    }
+  }
+
+  if kept.size == course.max_sittings {
+    fit = assign(course.requirements, results.filter(held => kept.has(held.sitting)))
+    proof pigeonhole(fit.sittings, sitting => sitting, kept)
+    prove every other: Fit {
+      if is_valid(course, results, other) and counts_all(other, kept) {
+        is_assignment(course.requirements, results.filter(held => kept.has(held.sitting)), other)
+      }
+    } by {
+      pigeonhole(kept, sitting => sitting, other.sittings)
+    }
+
+    return fit
+  }
+
+  unlimited = assign(course.requirements, results)
+  if unlimited.sittings.size <= course.max_sittings { return unlimited }
+
+  next = unlimited.sittings.first_where(sitting => not kept.has(sitting))
+    else panic("it uses more sittings than are kept")
+  keeping = choose_sittings(course, results, kept + [next])
+  if keeping.gap_count() <= unlimited.gap_count() { return keeping }
+
+  dropping = choose_sittings(course, results.filter(held => held.sitting != next), kept)
+  prove every other: Fit {
+    if is_valid(course, results, other) and counts_all(other, kept) {
+      if other.sittings.has(next) {
+        counts_all(other, kept + [next])
+      } else {
+        is_valid(course, results.filter(held => held.sitting != next), other)
+      }
+    }
+  }
+
+  if dropping.gap_count() < keeping.gap_count() { dropping } else { keeping }
+}
+
+// Fills as many requirements as it can, from any number of sittings. It prefers earlier results.
+fn assign(requirements: [Requirement], results: [ExamResult]) -> Fit {
+  claim is_assignment(requirements, results, result)
+  claim result.sittings.all_distinct(sitting => sitting)
+  claim every sitting in result.sittings {
+    any held in results { held.sitting == sitting }
+  }
+
+  claim every other: Fit {
+    if is_assignment(requirements, results, other) and has_no_gap(other) { has_no_gap(result) }
+  }
+
+  options = requirements.map(requirement => subjects_for(requirement, results))
+  subjects = matching.largest_matching(options)
+  prove every other: Fit {
+    if is_assignment(requirements, results, other) and has_no_gap(other) {
+      matching.is_full(subjects)
+    }
+  } by {
+    spec theirs = other.picks.map(pick => pick?.subject)
+    prove matching.is_matching(options, theirs) and matching.is_full(theirs)
+  }
+
+  picks = List.filled_by(requirements.size, r => {
+    results.first_where(held => subjects[r] == held.subject and fills(held, requirements[r]))
+  })
+
+  prove every r in 0..requirements.size { picks[r]?.subject == subjects[r] }
+  Fit { picks, sittings: sittings_of(picks) }
+}
+
+fn fills(held: ExamResult, requirement: Requirement) -> Bool {
+  held.grade.meets(requirement.minimum) and requirement.subjects.has(held.subject)
+}
+
+fn subjects_for(requirement: Requirement, results: [ExamResult]) -> List<Subject> {
+  claim every held in results {
+    if fills(held, requirement) { result.has(held.subject) }
+  }
+
+  claim every subject in result {
+    any held in results { held.subject == subject and fills(held, requirement) }
+  }
+
+  results.filter(held => fills(held, requirement)).map(held => held.subject)
+}
+
+fn sittings_of(picks: [ExamResult?]) -> List<Size> {
+  claim result.all_distinct(sitting => sitting)
+  claim every pick in picks {
+    if pick is some(held) { result.has(held.sitting) }
+  }
+
+  claim every sitting in result {
+    any pick in picks { pick?.sitting == sitting }
+  }
+
+  var sittings = List<Size>()
+  for pick in picks {
+    if pick is some(held) { _ = sittings.push_unique(held.sitting) }
+  }
+
+  sittings
+}
+
+spec fn counts_all(fit: Fit, sittings: [Size]) -> Bool {
+  every sitting in sittings { fit.sittings.has(sitting) }
+}

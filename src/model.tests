@@ -1,0 +1,72 @@
+// A slow, plain version of the spec's rules, and small worlds to try it on. It calls none of the
+// program's functions.
+import random
+import ./fitting { ExamResult }
+import ./grade { Grade }
+import ./university { Course, Requirement, SittingLimit, Subject }
+
+pub const english: Subject = 0
+pub const physics: Subject = 1
+pub const chemistry: Subject = 2
+pub const biology: Subject = 3
+
+pub fn credit(subjects: [Subject]) -> Requirement { Requirement { subjects, minimum: :c6 } }
+
+pub fn course(max_sittings: SittingLimit, requirements: [Requirement]) -> Course {
+  Course { name: "Course", max_sittings, requirements }
+}
+
+pub fn got(sitting: Size, subject: Subject, grade: Grade) -> ExamResult {
+  ExamResult { sitting, subject, grade }
+}
+
+// Tries every result, and none, for every requirement.
+pub fn fewest_gaps(wanted: Course, results: [ExamResult]) -> Int {
+  fewest_gaps_from(wanted, results, 0, [])
+}
+
+fn fewest_gaps_from(wanted: Course, results: [ExamResult], at: Size, used: [ExamResult]) -> Int {
+  requirement = wanted.requirements.get(at) else return 0
+  var fewest = 1 + fewest_gaps_from(wanted, results, at + 1, used)
+  for held in results {
+    if requirement.subjects.has(held.subject)
+        and Int(held.grade) <= Int(requirement.minimum)
+        and used.all(other => other.subject != held.subject)
+        and Set.of((used + [held]).map(other => other.sitting)).size <= wanted.max_sittings {
+      fewest = min(fewest, fewest_gaps_from(wanted, results, at + 1, used + [held]))
+    }
+  }
+
+  fewest
+}
+
+pub const all_subjects: List<Subject> = [english, physics, chemistry, biology, 4]
+
+pub data World { course: Course, results: List<ExamResult> }
+
+// There are so few subjects that requirements and sittings often overlap.
+pub fn worlds(count: Size) -> List<World> {
+  var rng = random.new(1)
+  List.filled_by(count, _ => World { course: any_course(edit rng), results: any_results(edit rng) })
+}
+
+fn any_course(edit rng: random.Rng) -> Course {
+  requirements = List.filled_by(1 + rng.below(5), _ => Requirement {
+    subjects: all_subjects.filter(_ => rng.below(2) == 0),
+    minimum: Grade.all[2 + rng.below(6)],
+  })
+
+  course(1 + rng.below(3), requirements)
+}
+
+fn any_results(edit rng: random.Rng) -> List<ExamResult> {
+  var results = List<ExamResult>()
+  for sitting in 0..rng.below(6) {
+    for subject in all_subjects {
+      if rng.below(2) == 0 { results.push(got(sitting, subject, Grade.all[rng.below(9)])) }
+    }
+  }
+
+  rng.shuffle(edit results)
+  results
+}

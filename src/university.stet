@@ -1,0 +1,11 @@
+// A university's courses, and what each one requires.
+import ./grade { Grade }
+
+// A position in the university's list of subjects.
+pub type Subject = Size
+pub type SittingLimit = Int where it >= 1
+
+// One subject out of `subjects`, at `minimum` or better. "Two of these" is two requirements.
+pub data Requirement { subjects: List<Subject>, minimum: Grade, wording: Text = "" }
+
+pub data Course { name: Text, max_sittings: SittingLimit, requirements: List<Requirement> }
