@@ -3,6 +3,7 @@
 import random
 import ./fitting { ExamResult }
 import ./grade { Grade }
+import ./standing { Standing }
 import ./university { Course, Requirement, SittingLimit, Subject }
 
 pub const english: Subject = 0
@@ -40,6 +41,18 @@ fn fewest_gaps_from(wanted: Course, results: [ExamResult], at: Size, used: [Exam
   fewest
 }
 
+pub fn standing_for(wanted: Course, results: [ExamResult]) -> Standing {
+  if fewest_gaps(wanted, results) == 0 { return :eligible }
+  for sitting in 0..sitting_count {
+    for subject in all_subjects {
+      if fewest_gaps(wanted, results + [got(sitting, subject, :a1)]) == 0 { return :one_short }
+    }
+  }
+
+  :out_of_reach
+}
+
+pub const sitting_count = 5
 pub const all_subjects: List<Subject> = [english, physics, chemistry, biology, 4]
 
 pub data World { course: Course, results: List<ExamResult> }
@@ -61,7 +74,7 @@ fn any_course(edit rng: random.Rng) -> Course {
 
 fn any_results(edit rng: random.Rng) -> List<ExamResult> {
   var results = List<ExamResult>()
-  for sitting in 0..rng.below(6) {
+  for sitting in 0..rng.below(sitting_count + 1) {
     for subject in all_subjects {
       if rng.below(2) == 0 { results.push(got(sitting, subject, Grade.all[rng.below(9)])) }
     }

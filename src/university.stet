@@ -9,3 +9,8 @@ pub type SittingLimit = Int where it >= 1
 pub data Requirement { subjects: List<Subject>, minimum: Grade, wording: Text = "" }
 
 pub data Course { name: Text, max_sittings: SittingLimit, requirements: List<Requirement> }
+
+// Every subject that any of its requirements accepts, once each and in the university's order.
+pub fn Course.subjects(self) -> List<Subject> {
+  Set.of(@requirements.flat_map(requirement => requirement.subjects)).keys().sorted()
+}
