@@ -14,3 +14,13 @@ pub data Course { name: Text, max_sittings: SittingLimit, requirements: List<Req
 pub fn Course.subjects(self) -> List<Subject> {
   Set.of(@requirements.flat_map(requirement => requirement.subjects)).keys().sorted()
 }
+
+// `courses` holds positions in the university's list of courses.
+pub data Faculty { name: Text, courses: List<Size> = [] }
+
+pub data University {
+  name: Text = "",
+  subjects: List<Text> = [],
+  faculties: List<Faculty> = [],
+  courses: List<Course> = [],
+}

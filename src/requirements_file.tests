@@ -1,0 +1,123 @@
+const heading = "university: U\nsubjects: English, Physics, History of Art\n"
+const law = "{heading}faculty: Law\ncourse: Law\nsittings: 1\n"
+
+fn mistake_in(text: Str) -> Text {
+  _ = parse(text) catch e { return "{e.line}: {e.message}" }
+  "none"
+}
+
+test "it reads faculties, courses, groups and counts" {
+  university = parse("""
+    # A comment
+    university: Ọ̀yọ́ Polytechnic
+    subjects: English, Physics
+    subjects: Chemistry, History of Art
+    group: Sciences = Physics, Chemistry
+
+    faculty: Science
+    course: Physics: Applied
+      sittings: 2
+      C6: English
+      B3: 2 of Sciences, Physics, History of Art
+
+    faculty: Arts
+    course: Art
+      E8: any subject
+      C6: History of Art
+      sittings: 1
+    """)
+  science = Requirement {
+    subjects: [1, 2, 3],
+    minimum: :b3,
+    wording: "Sciences or Physics or History of Art",
+  }
+
+  expect university == University {
+    name: "Ọ̀yọ́ Polytechnic",
+    subjects: ["English", "Physics", "Chemistry", "History of Art"],
+    faculties: [Faculty { name: "Science", courses: [0] }, Faculty { name: "Arts", courses: [1] }],
+    courses: [
+      Course {
+        name: "Physics: Applied",
+        max_sittings: 2,
+        requirements: [
+          Requirement { subjects: [0], minimum: :c6, wording: "English" },
+          science,
+          science,
+        ],
+      },
+      Course {
+        name: "Art",
+        max_sittings: 1,
+        requirements: [
+          Requirement { subjects: [0, 1, 2, 3], minimum: :e8, wording: "any subject" },
+          Requirement { subjects: [3], minimum: :c6, wording: "History of Art" },
+        ],
+      },
+    ],
+  }
+}
+
+test "case, spaces, a byte-order mark and Windows line ends make no difference" {
+  plain = parse("{law}C6: English")
+  expect parse("{law}  c6 :\u{a0}ENGLISH \n") == plain
+  expect parse("\u{feff}{law}C6: English\n".replace("\n", "\r\n")) == plain
+}
+
+test "a mistake in a requirement is reported with its line" {
+  expect mistake_in("{law}C6: Englsh")
+    == "6: `Englsh` isn't a subject or a group that's listed above"
+  expect mistake_in("{law}C6 English") == "6: expected a line like `course: Law`"
+  expect mistake_in("{law}C7: English").starts_with("6: `C7` isn't a grade")
+  expect mistake_in("{law}F9: English") == "6: F9 is a fail, so it can't be required"
+  expect mistake_in("{law}C6:") == "6: there's nothing after `C6:`"
+  expect mistake_in("{law}C6: English,") == "6: a name is missing"
+  expect mistake_in("{law}C6: 0 of English") == "6: can't choose 0 of 1 subject"
+  expect mistake_in("{law}C6: 2 of English, english") == "6: can't choose 2 of 1 subject"
+  expect mistake_in("{law}C6: 9999999999 of any subject")
+    == "6: can't choose 9999999999 of 3 subjects"
+  expect mistake_in("{law}C6: English\nfaculty: Arts\nC6: Physics")
+    == "8: a requirement needs a `course:` line above it"
+}
+
+test "a course has to be complete, and possible" {
+  expect mistake_in(law) == "4: `Law` has no requirements"
+  expect mistake_in("{heading}faculty: Law\ncourse: Law\nC6: English")
+    == "4: `Law` has no `sittings:` line"
+  expect mistake_in("{law}C6: English\nC6: 2 of English, Physics")
+    == "4: nobody could qualify for `Law` without using a subject twice"
+  expect mistake_in("{law}C6: English\nsittings: 2")
+    == "7: this course already has a `sittings:` line"
+  expect mistake_in(law.replace("sittings: 1", "sittings: 0"))
+    == "5: a course has to allow at least 1 sitting"
+  expect mistake_in(law.replace("sittings: 1", "sittings: two"))
+    == "5: the sittings have to be a whole number"
+  expect mistake_in("sittings: 1") == "1: `sittings:` needs a `course:` line above it"
+  expect mistake_in("course: Law") == "1: a course needs a `faculty:` line above it"
+}
+
+test "a name means one thing" {
+  expect mistake_in("{heading}subjects: physics") == "3: `physics` is already a subject or a group"
+  expect mistake_in("{heading}group: Physics = English")
+    == "3: `Physics` is already a subject or a group"
+  expect mistake_in("{heading}group: A, B = English") == "3: a name can't have a comma"
+  expect mistake_in("{heading}group: = English") == "3: a name is missing"
+  expect mistake_in("{heading}group: English").starts_with("3: expected a line like `group:")
+  expect mistake_in("{heading}group: All = any subject") == "3: a group can't hold `any subject`"
+  expect mistake_in("{heading}university: V") == "3: the university is already named"
+  expect mistake_in("{law}subjects: Music") == "6: subjects go before the first faculty"
+  expect mistake_in("{law}C6: English\ncourse: LAW")
+    == "7: `LAW` is already a course in this faculty"
+  expect mistake_in("{law}C6: English\nfaculty: law") == "7: `law` is already a faculty"
+}
+
+test "a file has to have a university and courses" {
+  expect mistake_in("") == "1: there's no `university:` line"
+  expect mistake_in(heading) == "2: there are no courses"
+  expect mistake_in("{heading}faculty: Law\nfaculty: Arts") == "3: `Law` has no courses"
+}
+
+test "no text makes it panic" (before: Text, after: Text) {
+  key = each("subjects", "group", "faculty", "course", "sittings", "C6")
+  _ = mistake_in("{each(heading, law)}{key}:{before}{each("", "=", " of ")}{after}")
+}
