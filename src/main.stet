@@ -1,15 +1,21 @@
-// courses
+// courses REQUIREMENTS
 //
-// Shows a screen on the terminal until the user quits.
+// Loads a university's requirements, and shows the adviser's screen until they quit.
 import cli
 import io
 import screen_io { ScreenIo }
+import system
 import terminal
 import extra/term_ui as ui
+import ./requirements_file
 import ./view { App }
 
 // Shows which of a university's courses an applicant's results open.
-data Options is cli.Cli {}
+data Options {
+  requirements: cli.File,  // the university's subjects, faculties and courses
+}
+
+Options is cli.Cli { requirements as "REQUIREMENTS" }
 
 // How long the program has to finish after a signal such as SIGTERM.
 const time_to_stop = 5s
@@ -28,8 +34,14 @@ fn run_on_screen(edit app: App) -> ui.Ending {
 }
 
 fn main() -> u8 {
-  _ = cli.read<Options>("courses") catch e { return cli.report(e) }
-  var app = App {}
+  options = cli.read<Options>("courses") catch e { return cli.report(e) }
+  path = options.requirements.path()
+  text = io.read_text(path) catch e { return io.report(1, "courses: {e}") }
+  university = requirements_file.parse(text) catch e {
+    return io.report(1, "courses: {path}, line {e.line}: {system.unquoted_line(e.message)}")
+  }
+
+  var app = App { university }
   ending = run_on_screen(edit app) catch e {
     return io.report(1, "courses: can't use the terminal: {e}")
   }

@@ -1,9 +1,18 @@
 // These tests run the real main on a fake terminal. Time is simulated, so waiting takes no time.
 import sockets { FakeSignals }
-import system { FakeEnv, FakeLog, FakeStdin, FakeStdout }
+import system { FakeDisk, FakeEnv, FakeLog, FakeStdin, FakeStdout }
 import unix { FakeTerminal }
 
-with Env = FakeEnv.new(),
+const sample: [u8] = embed "../examples/confluence.txt"
+
+fn disk_with_sample() -> FakeDisk {
+  var disk = FakeDisk.new()
+  disk.files["courses.txt"] = copy sample
+  disk
+}
+
+with Env = FakeEnv { vars: Map(), arguments: ["courses.txt"] },
+  Fs, Disk = disk_with_sample(),
   Log = FakeLog.new(),
   Signals = FakeSignals.new(),
   Stdin = FakeStdin { input: [], stays_open: true },
@@ -15,7 +24,7 @@ test "q quits, and the terminal is put back" {
   run_as_written()
   Stdin.after(2s, "q")
   expect main() == 0 and Terminal.mode is :normal
-  expect Stdout.out.contains("Courses")
+  expect Stdout.out.contains("Confluence")
 }
 
 test "Ctrl-C isn't a success" {
@@ -34,4 +43,17 @@ test "the terminal is put back after SIGTERM" {
 test "it says so if there's no terminal" {
   Terminal.attached = false
   expect main() == 1 and Log.lines.any(line => line.contains("can't use the terminal"))
+}
+
+test "a mistake in the file is reported with its line, and no screen is shown" {
+  run_as_written()
+  Fs.files["courses.txt"] = copy "university: U\nsubjects: Music, music".bytes
+  expect main() == 1 and Stdout.out.is_empty()
+  expect Log.lines == ["courses: courses.txt, line 2: `music` is already a subject or a group"]
+}
+
+test "a file that's missing is reported" {
+  run_as_written()
+  Fs.files.clear()
+  expect main() == 1 and Log.lines.any(line => line.contains("no such file"))
 }
