@@ -8,7 +8,8 @@ import system
 import terminal
 import extra/term_ui as ui
 import ./requirements_file
-import ./view { App }
+import ./app { App }
+import ./view
 
 // Shows which of a university's courses an applicant's results open.
 data Options {
@@ -41,7 +42,7 @@ fn main() -> u8 {
     return io.report(1, "courses: {path}, line {e.line}: {system.unquoted_line(e.message)}")
   }
 
-  var app = App { university }
+  var app = App.new(Frozen.of(university))
   ending = run_on_screen(edit app) catch e {
     return io.report(1, "courses: can't use the terminal: {e}")
   }

@@ -1,0 +1,43 @@
+// Runs the whole interface on the sample university, with no terminal.
+import extra/term_ui as ui
+import extra/tui { Frame }
+import ./app { App }
+import ./requirements_file
+import ./view
+
+pub const up = "\x1b[A"
+pub const down = "\x1b[B"
+pub const right = "\x1b[C"
+pub const left = "\x1b[D"
+pub const home = "\x1b[H"
+pub const end = "\x1b[F"
+
+const sample: [u8] = embed "../examples/confluence.txt"
+
+pub data Desk { app: App, session: ui.Session }
+
+pub fn Desk.new(keys: Str, size: (Int, Int) = (80, 24)) -> Desk {
+  university = requirements_file.parse(sample.utf8_lossy()) catch e { panic("{e.message}") }
+  var desk = Desk { app: App.new(Frozen.of(university)), session: ui.Session.new(size) }
+  desk.press(keys)
+  desk
+}
+
+pub fn Desk.render(edit self) -> Frame {
+  edit state = @app
+  @session.render((edit provider) => with ui.View = edit provider { view.show(edit state) })
+}
+
+pub fn Desk.press(edit self, keys: Str) {
+  @session.send_keys(keys, uses_alt: false)
+  _ = @render()
+}
+
+// The screen's text, with each run of spaces as one.
+pub fn Desk.text(edit self) -> Text { squeezed(@render().text()) }
+
+pub fn Desk.selected(edit self) -> Text { squeezed(ui.highlighted_text(@render())) }
+
+fn squeezed(text: Str) -> Text {
+  text.lines().map(line => line.trim_chars(" ").words().list().join(" ")).join("\n")
+}

@@ -1,0 +1,75 @@
+// The table in which the adviser types the applicant's grades, with a column for each sitting.
+import extra/term_ui as ui
+import ./app { App }
+import ./grade { Grade }
+import ./styles
+import ./university { Subject }
+
+const subject_width = 30
+const sitting_width = 13
+
+pub fn show(edit app: App) {
+  ui.label("Press 1 to 9 for {Grade.all.map(grade => grade.label).join(" ")}.", style: styles.muted)
+  ui.with_size((columns, _) => grade_table(edit app, columns))
+  ui.label(tally(app))
+
+  // The letters A to F do nothing here, so typing B3 in full works too.
+  for grade in Grade.all {
+    if ui.is_pressed(:char(Char(grade.label[1]))) { app.enter_grade(grade) }
+  }
+
+  if ui.is_pressed(:char('0'), help: "clear")
+      or ui.is_pressed(:delete)
+      or ui.is_pressed(:backspace) {
+    app.clear_grade()
+  }
+
+  if ui.is_pressed(:left) { app.move_to_sitting(app.sitting - 1) }
+  if ui.is_pressed(:right) { app.move_to_sitting(app.sitting + 1) }
+  if ui.is_pressed(:char('+'), help: "add sitting") { app.add_sitting() }
+}
+
+// Shows as many sittings as fit, always including the one with the cursor.
+fn grade_table(edit app: App, width: Size) {
+  name_width = min(subject_width, width / 2)
+  shown = min(max((width - name_width - 2) / (sitting_width + 2), 1), app.sitting_names.size)
+  first = max(app.sitting + 1 - shown, 0)
+
+  titles = List.filled_by(shown, column => app.sitting_name(first + column))
+  var columns: List<ui.TableColumn> = [
+    ui.TableColumn { title: "Subject", width: :fixed(name_width) },
+  ]
+  for title in titles {
+    columns.push(ui.TableColumn { title, width: :fixed(sitting_width) })
+  }
+
+  subjects = app.advice.university.subjects
+  app.subject = ui.table_list("grades", columns, subjects.size, app.subject, (subject, column) => {
+    if column == 0 {
+      ui.label(subjects[subject])
+    } else {
+      grade_cell(app, first + column - 1, subject)
+    }
+  })
+}
+
+fn grade_cell(app: App, sitting: Size, subject: Subject) {
+  grade = app.advice.grade(sitting, subject)
+  label = grade?.label else "··"
+  if subject == app.subject {
+    ui.label(if sitting == app.sitting { "[{label}]" } else { " {label}" })
+  } else {
+    ui.label(
+      " {label}",
+      style: if grade is some(given) { styles.grade_style(given) } else { styles.muted },
+    )
+  }
+}
+
+// Lets the adviser check the column against the certificate, though part of it is out of sight.
+fn tally(app: App) -> Text {
+  results = app.advice.results.filter(held => held.sitting == app.sitting)
+  subjects = results.size.with_noun("subject", "subjects")
+  credits = results.count(held => held.grade.meets(:c6)).with_noun("credit", "credits")
+  "Sitting {app.sitting + 1} of {app.sitting_names.size}: {subjects}, {credits}"
+}
