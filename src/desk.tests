@@ -12,6 +12,9 @@ pub const left = "\x1b[D"
 pub const home = "\x1b[H"
 pub const end = "\x1b[F"
 
+// English B3, Mathematics A1, Physics C4, Chemistry C6 and Biology D7.
+pub const science_grades = "31467"
+
 const sample: [u8] = embed "../examples/confluence.txt"
 
 pub data Desk { app: App, session: ui.Session }

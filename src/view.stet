@@ -1,6 +1,8 @@
 // What's around every screen: the heading, the totals and the help.
 import extra/term_ui as ui
-import ./app { App }
+import extra/tui { Run, Style }
+import ./app { App, Screen }
+import ./courses_screen
 import ./results_screen
 import ./standing { Standing }
 import ./styles
@@ -8,14 +10,35 @@ import ./styles
 // This runs again after every key, so change the state only inside a handler.
 pub fn show(edit app: App) {
   ui.column(height: :fill, padding: (1, 0), () => {
-    ui.label(app.advice.university.name, style: styles.bold)
+    heading(app)
     totals(app)
     ui.separator()
-    results_screen.show(edit app)
+    match app.screen {
+      :results => results_screen.show(edit app)
+      :courses => courses_screen.show(edit app)
+    }
+
+    if ui.is_pressed(:tab, help: "screen") { app.switch_screen(1) }
+    if ui.is_pressed(:tab, mods: :shift) { app.switch_screen(-1) }
     if ui.is_pressed(:char('q'), help: "quit") { ui.quit() }
     ui.separator()
     ui.key_help()
   })
+}
+
+fn heading(app: App) {
+  ui.row(gap: 1, () => {
+    ui.label(app.advice.university.name, style: styles.bold, width: :fill)
+    ui.styled_text(Screen.all.map(screen => tab(screen, screen == app.screen)), wraps: false)
+  })
+}
+
+fn tab(screen: Screen, is_current: Bool) -> Run {
+  if is_current {
+    Run { text: "[{screen.title}]", style: Style { color: :cyan, bold: true } }
+  } else {
+    Run { text: " {screen.title} ", style: styles.muted }
+  }
 }
 
 fn totals(app: App) {

@@ -1,0 +1,77 @@
+// The faculties, which open into their courses.
+import extra/term_ui as ui
+import extra/tui { Run }
+import ./app { App, CourseRow }
+import ./standing { Standing }
+import ./styles
+
+const summary_width = 20
+
+table showing(worst_shown: Standing) -> Str {
+  :out_of_reach => "Showing every course."
+  :one_short    => "Showing only the courses that are eligible or one subject short."
+  :eligible     => "Showing only the eligible courses."
+}
+
+pub fn show(edit app: App) {
+  ui.label(showing(app.worst_shown), style: styles.muted)
+  rows = app.course_rows()
+  if rows.is_empty() {
+    ui.label("There are none.")
+    ui.spacer()
+  } else {
+    app.course_row = ui.list("courses", rows.size, app.course_row, at => {
+      match rows[at] {
+        :faculty(faculty) => faculty_row(app, faculty)
+        :course(_, course) => course_row(app, course)
+      }
+    })
+
+    handle_keys(edit app, rows[app.course_row])
+  }
+
+  if ui.is_pressed(:char('o'), help: "open all") { app.toggle_all_faculties() }
+  if ui.is_pressed(:char('f'), help: "filter") { app.narrow() }
+}
+
+fn handle_keys(edit app: App, row: CourseRow) {
+  match row {
+    :faculty(faculty) => {
+      is_open = app.open_faculties.has(faculty)
+      if ui.is_pressed(:enter, help: if is_open { "close" } else { "open" }) {
+        app.set_faculty_open(faculty, not is_open)
+      }
+
+      if ui.is_pressed(:right) { app.set_faculty_open(faculty, true) }
+      if ui.is_pressed(:left) { app.set_faculty_open(faculty, false) }
+    }
+    :course(faculty, _) => if ui.is_pressed(:left) { app.set_faculty_open(faculty, false) }
+  }
+}
+
+fn faculty_row(app: App, at: Size) {
+  faculty = app.advice.university.faculties[at]
+  counts = Standing.all.map(standing => {
+    count = faculty.courses.count(course => app.standing(course) == standing)
+    run = styles.marked(standing, "{count}".pad_end(4))
+    if count == 0 { Run { ..run, style: styles.muted } } else { run }
+  })
+
+  ui.row(gap: 1, () => {
+    arrow = styles.fold_mark(app.open_faculties.has(at))
+    ui.label("{arrow} {faculty.name}", style: styles.bold, width: :fill)
+    ui.styled_text(counts, wraps: false, width: :fixed(summary_width))
+  })
+}
+
+fn course_row(app: App, course: Size) {
+  standing = app.standing(course)
+  ui.row(gap: 1, () => {
+    ui.label("    {app.advice.university.courses[course].name}", width: :fill)
+    ui.styled_text(
+      [styles.marked(standing, standing.label)],
+      wraps: false,
+      width: :fixed(summary_width),
+    )
+  })
+}
