@@ -61,6 +61,10 @@ pub fn Advice.grade(self, sitting: Size, subject: Subject) -> Grade? {
   @results.first_where(held => held.sitting == sitting and held.subject == subject)?.grade
 }
 
+pub fn Advice.best_result(self, subject: Subject) -> ExamResult? {
+  @results.filter(held => held.subject == subject).min_by(held => held.grade.number)
+}
+
 pub fn Advice.count(self, standing: Standing) -> Size {
   @assessments.count(assessment => assessment.standing == standing)
 }

@@ -25,6 +25,8 @@ pub data App {
   // Courses whose standing is worse than this are hidden.
   worst_shown: Standing = :out_of_reach,
   course_row: Size = 0,
+  // This covers the screen that it was opened from.
+  opened_course: Size? = none,
 }
 
 pub fn App.new(university: Frozen<University>) -> App {
@@ -57,6 +59,7 @@ pub fn App.add_sitting(edit self) {
 }
 
 pub fn App.switch_screen(edit self, step: Int) {
+  @opened_course = none
   @screen = Screen.all[(Int(@screen) + step).floor_mod(Screen.all.size)]
 }
 

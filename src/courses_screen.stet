@@ -45,7 +45,10 @@ fn handle_keys(edit app: App, row: CourseRow) {
       if ui.is_pressed(:right) { app.set_faculty_open(faculty, true) }
       if ui.is_pressed(:left) { app.set_faculty_open(faculty, false) }
     }
-    :course(faculty, _) => if ui.is_pressed(:left) { app.set_faculty_open(faculty, false) }
+    :course(faculty, course) => {
+      if ui.is_pressed(:enter, help: "open") or ui.is_pressed(:right) { app.opened_course = course }
+      if ui.is_pressed(:left) { app.set_faculty_open(faculty, false) }
+    }
   }
 }
 

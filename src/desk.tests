@@ -9,7 +9,7 @@ pub const up = "\x1b[A"
 pub const down = "\x1b[B"
 pub const right = "\x1b[C"
 pub const left = "\x1b[D"
-pub const home = "\x1b[H"
+pub const escape = "\x1b"
 pub const end = "\x1b[F"
 
 // English B3, Mathematics A1, Physics C4, Chemistry C6 and Biology D7.
@@ -40,6 +40,16 @@ pub fn Desk.press(edit self, keys: Str) {
 pub fn Desk.text(edit self) -> Text { squeezed(@render().text()) }
 
 pub fn Desk.selected(edit self) -> Text { squeezed(ui.highlighted_text(@render())) }
+
+// Moves down the list until this text is selected.
+pub fn Desk.select(edit self, text: Str) {
+  for _ in 0..100 {
+    if @selected().contains(text) { return }
+    @press(down)
+  }
+
+  panic("{text} isn't in the list")
+}
 
 fn squeezed(text: Str) -> Text {
   text.lines().map(line => line.trim_chars(" ").words().list().join(" ")).join("\n")

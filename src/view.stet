@@ -2,6 +2,7 @@
 import extra/term_ui as ui
 import extra/tui { Run, Style }
 import ./app { App, Screen }
+import ./course_page
 import ./courses_screen
 import ./results_screen
 import ./standing { Standing }
@@ -13,17 +14,22 @@ pub fn show(edit app: App) {
     heading(app)
     totals(app)
     ui.separator()
-    match app.screen {
-      :results => results_screen.show(edit app)
-      :courses => courses_screen.show(edit app)
-    }
-
+    body(edit app)
     if ui.is_pressed(:tab, help: "screen") { app.switch_screen(1) }
     if ui.is_pressed(:tab, mods: :shift) { app.switch_screen(-1) }
     if ui.is_pressed(:char('q'), help: "quit") { ui.quit() }
     ui.separator()
     ui.key_help()
   })
+}
+
+fn body(edit app: App) {
+  if app.opened_course is some(course) { return course_page.show(edit app, course) }
+
+  match app.screen {
+    :results => results_screen.show(edit app)
+    :courses => courses_screen.show(edit app)
+  }
 }
 
 fn heading(app: App) {

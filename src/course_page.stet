@@ -1,0 +1,109 @@
+// One course, with the grade that fills each of its requirements.
+import extra/term_ui as ui
+import extra/tui { Run }
+import ./app { App }
+import ./fitting { ExamResult, Fit }
+import ./standing { Assessment }
+import ./styles
+import ./university { Course, Requirement, Subject }
+
+const sitting_width = 12
+
+pub fn show(edit app: App, at: Size) {
+  course = app.advice.university.courses[at]
+  assessment = app.advice.assessments[at]
+  ui.row(gap: 2, () => {
+    ui.label(course.name, style: styles.bold, width: :fill)
+    ui.styled_text([styles.marked(assessment.standing, assessment.standing.label)], wraps: false)
+  })
+
+  ui.scroll("course {at}", () => ui.column(gap: 1, () => {
+    ui.text(sittings_used(course, assessment.fit), style: styles.muted)
+    requirement_table(app, course, assessment.fit)
+    if assessment.standing is not :eligible { ui.text(shortfall(app, assessment)) }
+  }))
+
+  if ui.is_pressed(:escape, help: "back") or ui.is_pressed(:left) or ui.is_pressed(:enter) {
+    app.opened_course = none
+  }
+}
+
+fn sittings_used(course: Course, fit: Fit) -> Text {
+  "Sittings: {course.max_sittings} allowed, {fit.sittings.size} used"
+}
+
+fn requirement_table(app: App, course: Course, fit: Fit) {
+  ui.column(() => {
+    ui.row(gap: 2, style: styles.bold, () => {
+      ui.label("Requirement", width: :fill)
+      ui.label("Filled by", width: :fill)
+      ui.label("Sitting", width: :fixed(sitting_width))
+    })
+
+    for at, requirement in course.requirements {
+      pick = fit.picks[at]
+      ui.row(gap: 2, () => {
+        requirement_cell(requirement, pick is not none)
+        if pick is some(held) { filled_cells(app, held) } else { gap_cells() }
+      })
+
+      if pick is none {
+        ui.column(padding: (5, 0), style: styles.muted, () => {
+          for reason in gap_reasons(app, requirement, fit) { ui.text(reason) }
+        })
+      }
+    }
+  })
+}
+
+fn requirement_cell(requirement: Requirement, is_filled: Bool) {
+  mark = styles.marked(if is_filled { :eligible } else { :out_of_reach }, requirement.minimum.label)
+  ui.row(width: :fill, gap: 1, () => {
+    ui.styled_text([mark], wraps: false, width: :fixed(4))
+    ui.text(requirement.wording, width: :fill)
+  })
+}
+
+fn filled_cells(app: App, held: ExamResult) {
+  grade = Run { text: "{held.grade.label} ", style: styles.grade_style(held.grade) }
+  ui.styled_text([grade, Run { text: app.advice.university.subjects[held.subject] }], width: :fill)
+  ui.label(app.sitting_name(held.sitting), width: :fixed(sitting_width))
+}
+
+fn gap_cells() {
+  ui.label("nothing", style: styles.standing_style(:out_of_reach), width: :fill)
+  ui.label("", width: :fixed(sitting_width))
+}
+
+// Says why none of the applicant's subjects fills this requirement.
+fn gap_reasons(app: App, requirement: Requirement, fit: Fit) -> List<Text> {
+  var reasons = List<Text>(), in_use = List<Subject>()
+  for subject in requirement.subjects {
+    best = app.advice.best_result(subject) else continue
+    named = "{best.grade.label} in {app.advice.university.subjects[subject]}"
+    if not best.grade.meets(requirement.minimum) {
+      reasons.push("{named} is too low.")
+    } else if fit.picks.any(pick => pick?.subject == subject) {
+      in_use.push(subject)
+    } else {
+      // The fit has as few gaps as it can, so only the limit can have kept this result out.
+      reasons.push("{named} is from {app.sitting_name(best.sitting)}, which is a sitting too many.")
+    }
+  }
+
+  if not in_use.is_empty() { reasons.push("Already used: {names(app, in_use)}.") }
+  if reasons.is_empty() { reasons.push("There's no result for it.") }
+  reasons
+}
+
+fn shortfall(app: App, assessment: Assessment) -> Text {
+  match assessment.short_of {
+    [] => "No one subject would be enough."
+    [only] => "The subject that's short is {app.advice.university.subjects[only]}."
+    else => "Any one of these subjects would have been enough: {names(app, assessment.short_of)}."
+  }
+}
+
+fn names(app: App, subjects: [Subject]) -> Text {
+  subjects.map(subject => app.advice.university.subjects[subject]).join(", ")
+}
