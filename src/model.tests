@@ -52,6 +52,13 @@ pub fn standing_for(wanted: Course, results: [ExamResult]) -> Standing {
   :out_of_reach
 }
 
+pub fn lowest_retake(wanted: Course, results: [ExamResult], subject: Subject) -> Grade? {
+  if fewest_gaps(wanted, results) == 0 { return none }
+  Grade.all.last_where(
+    grade => fewest_gaps(wanted, results + [got(sitting_count, subject, grade)]) == 0
+  )
+}
+
 pub const sitting_count = 5
 pub const all_subjects: List<Subject> = [english, physics, chemistry, biology, 4]
 
