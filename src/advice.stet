@@ -1,6 +1,7 @@
 // Everything that follows from one applicant's results at one university.
 import ./fitting { ExamResult, has_no_gap, is_valid, qualifies }
 import ./grade { Grade }
+import ./retakes { Opening, Retake, is_opening, new_sitting, rank }
 import ./standing { Assessment, Standing, assess }
 import ./university { Course, Subject, University }
 
@@ -9,10 +10,19 @@ pub type Advice {
   pub readonly university: Frozen<University>,
   pub readonly results: List<ExamResult>,
   pub readonly assessments: List<Assessment>,  // one for each of the university's courses
+  pub readonly retakes: List<Retake>,          // best first
+  retake_sitting: Size,
 }
   claim @assessments.size == @university.courses.size
   claim every at, assessment in @assessments {
     is_right(@university.courses[at], @results, assessment)
+  }
+
+  claim every held in @results { held.sitting != @retake_sitting }
+  claim every retake in @retakes {
+    every opening in retake.openings {
+      is_opening(@university.courses, @results, @retake_sitting, retake.subject, opening)
+    }
   }
 
 spec fn is_right(course: Course, results: [ExamResult], assessment: Assessment) -> Bool {
@@ -25,7 +35,8 @@ pub fn Advice.new(university: Frozen<University>, results: [ExamResult]) -> Advi
   claim result.university == university and result.results == results
 
   assessments = university.courses.map(course => assess(course, results))
-  Advice { university, results, assessments }
+  retakes = rank(university.courses, results, assessments, university.subjects.size)
+  Advice { university, results, assessments, retakes, retake_sitting: new_sitting(results) }
 }
 
 // Replaces one line of a certificate, or removes it if `grade` is none.
@@ -67,4 +78,18 @@ pub fn Advice.best_result(self, subject: Subject) -> ExamResult? {
 
 pub fn Advice.count(self, standing: Standing) -> Size {
   @assessments.count(assessment => assessment.standing == standing)
+}
+
+// Each subject whose retake would open this course, with the lowest grade that would.
+pub fn Advice.retakes_for(self, course: Size) -> List<(Subject, Grade)> {
+  @retakes.filter_map(retake => {
+    opening = try retake.openings.first_where(opening => opening.course == course)
+    (retake.subject, opening.needed)
+  })
+}
+
+// How many courses are one subject short, but have no room for a retake's sitting.
+pub fn Advice.blocked_count(self) -> Int {
+  opened = Set.of(@retakes.flat_map(retake => retake.openings.map(opening => opening.course)))
+  @count(:one_short) - opened.size
 }

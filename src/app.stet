@@ -1,16 +1,21 @@
 // The state of the interface, and what the adviser can do to it.
 import ./advice { Advice }
 import ./grade { Grade }
+import ./retakes { Opening }
 import ./standing { Standing }
 import ./university { Subject, University }
 
 pub table Screen | title: Str {
   results        | "Results"
   courses        | "Courses"
+  retakes        | "Retakes"
 }
 
 // A row of the list of courses. Both numbers are positions in the university's lists.
 pub type CourseRow = faculty(Size) | course(faculty: Size, course: Size)
+
+// A row of the list of retakes, which is a subject or one of the courses that it would open.
+pub data RetakeRow { rank: Size, opening: Opening? = none }
 
 pub data App {
   // The state is copied at every key, and this part can be large.
@@ -25,6 +30,8 @@ pub data App {
   // Courses whose standing is worse than this are hidden.
   worst_shown: Standing = :out_of_reach,
   course_row: Size = 0,
+  open_retakes: Set<Subject> = Set(),
+  retake_row: Size = 0,
   // This covers the screen that it was opened from.
   opened_course: Size? = none,
 }
@@ -38,15 +45,18 @@ pub fn App.sitting_name(self, sitting: Size) -> Text {
   if name.is_empty() { "Sitting {sitting + 1}" } else { name }
 }
 
+fn App.set_advice(edit self, take changed: Advice) {
+  @advice = Frozen.of(changed)
+  @retake_row = 0  // The ranking is new.
+}
+
 // Moves on to the next subject, so that a certificate can be typed straight down.
 pub fn App.enter_grade(edit self, grade: Grade) {
-  @advice = Frozen.of(@advice.with_grade(@sitting, @subject, grade))
+  @set_advice(@advice.with_grade(@sitting, @subject, grade))
   if @subject + 1 < @advice.university.subjects.size { @subject += 1 }
 }
 
-pub fn App.clear_grade(edit self) {
-  @advice = Frozen.of(@advice.with_grade(@sitting, @subject, none))
-}
+pub fn App.clear_grade(edit self) { @set_advice(@advice.with_grade(@sitting, @subject, none)) }
 
 pub fn App.move_to_sitting(edit self, sitting: Int) {
   if 0 <= sitting < @sitting_names.size { @sitting = sitting }
@@ -105,4 +115,26 @@ pub fn App.narrow(edit self) {
   }
 
   @course_row = 0
+}
+
+pub fn App.is_retake_open(self, rank: Size) -> Bool {
+  @open_retakes.has(@advice.retakes[rank].subject)
+}
+
+pub fn App.retake_rows(self) -> List<RetakeRow> {
+  var rows = List<RetakeRow>()
+  for rank, retake in @advice.retakes {
+    rows.push(RetakeRow { rank })
+    if not @is_retake_open(rank) { continue }
+    for opening in retake.openings { rows.push(RetakeRow { rank, opening }) }
+  }
+
+  rows
+}
+
+// Opens or closes a subject's list of courses, and leaves the cursor on the subject.
+pub fn App.set_retake_open(edit self, rank: Size, is_open: Bool) {
+  subject = @advice.retakes[rank].subject
+  if is_open { _ = @open_retakes.add(subject) } else { _ = @open_retakes.swap_remove(subject) }
+  @retake_row = @retake_rows().find(RetakeRow { rank }) else panic("every retake has a row")
 }

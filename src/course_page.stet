@@ -20,7 +20,7 @@ pub fn show(edit app: App, at: Size) {
   ui.scroll("course {at}", () => ui.column(gap: 1, () => {
     ui.text(sittings_used(course, assessment.fit), style: styles.muted)
     requirement_table(app, course, assessment.fit)
-    if assessment.standing is not :eligible { ui.text(shortfall(app, assessment)) }
+    if assessment.standing is not :eligible { ui.text(way_forward(app, at, assessment)) }
   }))
 
   if ui.is_pressed(:escape, help: "back") or ui.is_pressed(:left) or ui.is_pressed(:enter) {
@@ -91,19 +91,28 @@ fn gap_reasons(app: App, requirement: Requirement, fit: Fit) -> List<Text> {
     }
   }
 
-  if not in_use.is_empty() { reasons.push("Already used: {names(app, in_use)}.") }
+  if not in_use.is_empty() { reasons.push("Already used: {names(app, in_use, ", ")}.") }
   if reasons.is_empty() { reasons.push("There's no result for it.") }
   reasons
 }
 
-fn shortfall(app: App, assessment: Assessment) -> Text {
-  match assessment.short_of {
-    [] => "No one subject would be enough."
-    [only] => "The subject that's short is {app.advice.university.subjects[only]}."
-    else => "Any one of these subjects would have been enough: {names(app, assessment.short_of)}."
+// Says what it would take to open a course that's closed.
+fn way_forward(app: App, course: Size, assessment: Assessment) -> Text {
+  if assessment.standing is :out_of_reach { return "No one subject would be enough." }
+
+  retakes = app.advice.retakes_for(course)
+  if retakes.is_empty() {
+    return "It's short of {names(app, assessment.short_of, " or ")}. "
+      + "Retaking one subject won't open it, since that would be a sitting too many."
   }
+
+  choices = retakes.map(((subject, needed)) => {
+    "{needed.label} in {app.advice.university.subjects[subject]}"
+  })
+
+  "One retake would open it: {choices.join(", or ")}."
 }
 
-fn names(app: App, subjects: [Subject]) -> Text {
-  subjects.map(subject => app.advice.university.subjects[subject]).join(", ")
+fn names(app: App, subjects: [Subject], separator: Str) -> Text {
+  subjects.map(subject => app.advice.university.subjects[subject]).join(separator)
 }

@@ -25,14 +25,14 @@ test "it shows the grade and the sitting that fill each requirement" {
 test "a gap says which grades are too low, and which are already used" {
   var desk = opened(science_grades, "Civil Engineering")
   expect desk.text().contains("D7 in Biology is too low.\nAlready used: Physics, Chemistry.")
-  expect desk.text().contains("would have been enough: Biology, Agricultural")
+  expect desk.text().contains("One retake would open it: C6 in Biology, or C6 in ")
 }
 
 test "a gap says when a grade is in a sitting too many" {
   var desk = opened("{science_grades}+{down.repeat(4)}2", "Pharmacy")
   expect desk.text()
     .contains("✗ C6 Biology nothing\nB2 in Biology is from Sitting 2, which is a sitting too many.")
-  expect desk.text().contains("The subject that's short is Biology.")
+  expect desk.text().contains("It's short of Biology. Retaking one subject won't open it")
 }
 
 test "a course that's out of reach shows what's filled so far" {

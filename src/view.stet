@@ -5,6 +5,7 @@ import ./app { App, Screen }
 import ./course_page
 import ./courses_screen
 import ./results_screen
+import ./retakes_screen
 import ./standing { Standing }
 import ./styles
 
@@ -29,6 +30,7 @@ fn body(edit app: App) {
   match app.screen {
     :results => results_screen.show(edit app)
     :courses => courses_screen.show(edit app)
+    :retakes => retakes_screen.show(edit app)
   }
 }
 

@@ -1,0 +1,91 @@
+// The subjects worth retaking, which open into the courses that each would open.
+import extra/term_ui as ui
+import ./app { App, RetakeRow }
+import ./retakes { Opening, Retake }
+import ./styles
+
+const now_width = 8
+const opens_width = 34
+
+pub fn show(edit app: App) {
+  ui.label("A retake counts as another sitting.", style: styles.muted)
+  rows = app.retake_rows()
+  if rows.is_empty() {
+    ui.label("No single retake would open a course.")
+    ui.spacer()
+  } else {
+    app.retake_row = ui.list("retakes", rows.size, app.retake_row, at => {
+      row = rows[at]
+      retake = app.advice.retakes[row.rank]
+      if row.opening is some(opening) {
+        course_row(app, opening)
+      } else {
+        subject_row(app, row.rank, retake)
+      }
+    })
+
+    handle_keys(edit app, rows[app.retake_row])
+  }
+
+  blocked = app.advice.blocked_count()
+  if blocked > 0 {
+    courses = blocked.with_noun("course that's", "courses that are")
+    note = "For {courses} one subject short, a retake is a sitting too many."
+    ui.text(note, style: styles.standing_style(:one_short))
+  }
+}
+
+fn handle_keys(edit app: App, row: RetakeRow) {
+  if ui.is_pressed(:left) { app.set_retake_open(row.rank, false) }
+  if row.opening is some(opening) {
+    if ui.is_pressed(:enter, help: "open") or ui.is_pressed(:right) {
+      app.opened_course = opening.course
+    }
+
+    return
+  }
+
+  is_open = app.is_retake_open(row.rank)
+  if ui.is_pressed(:enter, help: if is_open { "close" } else { "open" }) {
+    app.set_retake_open(row.rank, not is_open)
+  }
+
+  if ui.is_pressed(:right) { app.set_retake_open(row.rank, true) }
+}
+
+fn subject_row(app: App, rank: Size, retake: Retake) {
+  name = app.advice.university.subjects[retake.subject]
+  now = if app.advice.best_result(retake.subject) is some(best) {
+    "now {best.grade.label}"
+  } else {
+    "new"
+  }
+
+  ui.row(gap: 1, () => {
+    ui.label(
+      "{styles.fold_mark(app.is_retake_open(rank))} {name}",
+      style: styles.bold,
+      width: :fill,
+    )
+    ui.label(now, width: :fixed(now_width))
+    ui.label(ladder(retake), width: :fixed(opens_width))
+  })
+}
+
+// As in "opens 6 with B3, 4 with C6".
+fn ladder(retake: Retake) -> Text {
+  var steps = List<Text>(), total = 0
+  for same_grade in retake.openings.chunks_by(opening => opening.needed) {
+    total += same_grade.size
+    steps.push("{total} with {same_grade[0].needed.label}")
+  }
+
+  "opens {steps.reversed().join(", ")}"
+}
+
+fn course_row(app: App, opening: Opening) {
+  ui.row(gap: 1, () => {
+    ui.label("    {app.advice.university.courses[opening.course].name}", width: :fill)
+    ui.label("needs {opening.needed.label}", width: :fixed(opens_width))
+  })
+}
