@@ -1,4 +1,5 @@
 // The state of the interface, and what the adviser can do to it.
+import unicode
 import ./advice { Advice }
 import ./grade { Grade }
 import ./retakes { Opening }
@@ -17,6 +18,8 @@ pub type CourseRow = faculty(Size) | course(faculty: Size, course: Size)
 // A row of the list of retakes, which is a subject or one of the courses that it would open.
 pub data RetakeRow { rank: Size, opening: Opening? = none }
 
+pub type Dialog = name_sitting | remove_sitting | new_applicant | quit
+
 pub data App {
   // The state is copied at every key, and this part can be large.
   advice: Frozen<Advice>,
@@ -34,6 +37,8 @@ pub data App {
   retake_row: Size = 0,
   // This covers the screen that it was opened from.
   opened_course: Size? = none,
+  dialog: Dialog? = none,
+  typed_name: Text = "",
 }
 
 pub fn App.new(university: Frozen<University>) -> App {
@@ -67,6 +72,26 @@ pub fn App.add_sitting(edit self) {
   @subject = 0
   @sitting_names.push("")
 }
+
+// Removes the sitting that has the cursor. If it's the only one, an empty one takes its place.
+pub fn App.remove_sitting(edit self) {
+  @set_advice(@advice.without_sitting(@sitting))
+  _ = @sitting_names.remove(@sitting)
+  if @sitting_names.is_empty() { @sitting_names.push("") }
+  if @sitting == @sitting_names.size { @sitting -= 1 }
+}
+
+pub fn App.start_naming(edit self) {
+  @typed_name = @sitting_names[@sitting]
+  @dialog = :name_sitting
+}
+
+pub fn App.finish_naming(edit self) {
+  @sitting_names[@sitting] = unicode.trim(@typed_name)
+  @dialog = none
+}
+
+pub fn App.start_again(edit self) { self = App.new(@advice.university) }
 
 pub fn App.switch_screen(edit self, step: Int) {
   @opened_course = none

@@ -27,6 +27,13 @@ pub fn show(edit app: App) {
   if ui.is_pressed(:left) { app.move_to_sitting(app.sitting - 1) }
   if ui.is_pressed(:right) { app.move_to_sitting(app.sitting + 1) }
   if ui.is_pressed(:char('+'), help: "add sitting") { app.add_sitting() }
+  if ui.is_pressed(:char('-'), help: "remove") {
+    has_grades = app.advice.results.any(held => held.sitting == app.sitting)
+    if has_grades { app.dialog = :remove_sitting } else { app.remove_sitting() }
+  }
+
+  if ui.is_pressed(:char('r'), help: "rename") { app.start_naming() }
+  if ui.is_pressed(:char('n'), help: "new applicant") { app.dialog = :new_applicant }
 }
 
 // Shows as many sittings as fit, always including the one with the cursor.

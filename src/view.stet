@@ -4,6 +4,7 @@ import extra/tui { Run, Style }
 import ./app { App, Screen }
 import ./course_page
 import ./courses_screen
+import ./dialogs
 import ./results_screen
 import ./retakes_screen
 import ./standing { Standing }
@@ -16,12 +17,17 @@ pub fn show(edit app: App) {
     totals(app)
     ui.separator()
     body(edit app)
-    if ui.is_pressed(:tab, help: "screen") { app.switch_screen(1) }
+    if ui.is_pressed(:tab, help: "next") { app.switch_screen(1) }
     if ui.is_pressed(:tab, mods: :shift) { app.switch_screen(-1) }
-    if ui.is_pressed(:char('q'), help: "quit") { ui.quit() }
+    if ui.is_pressed(:char('q'), help: "quit") {
+      if app.advice.results.is_empty() { ui.quit() } else { app.dialog = :quit }
+    }
+
     ui.separator()
-    ui.key_help()
+    if app.dialog is none { ui.key_help() } else { ui.label("") }
   })
+
+  if app.dialog is some(dialog) { dialogs.show(edit app, dialog) }
 }
 
 fn body(edit app: App) {

@@ -1,0 +1,42 @@
+// The boxes that name a sitting, and that ask before grades are thrown away.
+import extra/term_ui as ui
+import ./app { App, Dialog }
+
+pub fn show(edit app: App, dialog: Dialog) {
+  match dialog {
+    :name_sitting => name_sitting(edit app)
+    :remove_sitting => {
+      question = "Remove {app.sitting_name(app.sitting)} and its grades?"
+      if confirm(edit app, question) { app.remove_sitting() }
+    }
+    :new_applicant => {
+      if confirm(edit app, "Clear these results for a new applicant?") { app.start_again() }
+    }
+    :quit => if confirm(edit app, "Quit? The results aren't saved.") { ui.quit() }
+  }
+}
+
+fn name_sitting(edit app: App) {
+  ui.dialog("name", "Name sitting {app.sitting + 1}", gap: 1, () => {
+    if ui.text_input("name", edit app.typed_name, placeholder: "such as WAEC 2026") {
+      app.finish_naming()
+    }
+
+    if ui.is_pressed(:escape, help: "cancel") { app.dialog = none }
+    ui.key_help()
+  })
+}
+
+// Returns true when the adviser says yes.
+fn confirm(edit app: App, question: Str) -> Bool {
+  var is_confirmed = false
+  ui.dialog("confirm", "Are you sure?", gap: 1, () => {
+    ui.text(question)
+    if ui.is_pressed(:char('y'), help: "yes") { is_confirmed = true }
+    if ui.is_pressed(:char('n'), help: "no") or ui.is_pressed(:escape) { app.dialog = none }
+    ui.key_help()
+  })
+
+  if is_confirmed { app.dialog = none }
+  is_confirmed
+}
