@@ -5,7 +5,7 @@ import ./retakes { Opening, Retake }
 import ./styles
 
 const now_width = 8
-const opens_width = 34
+const opens_width: ui.Length = :percent(45)
 
 pub fn show(edit app: App) {
   ui.label("A retake counts as another sitting.", style: styles.muted)
@@ -68,7 +68,7 @@ fn subject_row(app: App, rank: Size, retake: Retake) {
       width: :fill,
     )
     ui.label(now, width: :fixed(now_width))
-    ui.label(ladder(retake), width: :fixed(opens_width))
+    ui.label(ladder(retake), width: opens_width)
   })
 }
 
@@ -86,6 +86,6 @@ fn ladder(retake: Retake) -> Text {
 fn course_row(app: App, opening: Opening) {
   ui.row(gap: 1, () => {
     ui.label("    {app.advice.university.courses[opening.course].name}", width: :fill)
-    ui.label("needs {opening.needed.label}", width: :fixed(opens_width))
+    ui.label("needs {opening.needed.label}", width: opens_width)
   })
 }

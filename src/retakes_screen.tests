@@ -37,3 +37,8 @@ test "it says so if no retake would help" {
   var desk = Desk.new("\t\t")
   expect desk.text().contains("No single retake would open a course.")
 }
+
+test "the subject can still be read on a narrow screen" {
+  var desk = Desk.new("{science_grades}\t\t", size: (50, 16))
+  expect desk.selected() == "▸ Biology now D7 opens 10 with C6"
+}
