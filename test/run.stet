@@ -33,7 +33,9 @@ fn main() {
   terminal = Exec.stream(child, :input) else panic("it has no terminal")
   var screen = tui.Pane.new(80, 24, 0)
   wait_for(terminal, edit screen, "Confluence University")
-  terminal.add("q".bytes)
+  terminal.add("31467\t\t\r".bytes)
+  wait_for(terminal, edit screen, "opens 10 with C6")
+  terminal.add("qy".bytes)
 
   // Read to the end, since it can't end while the terminal's buffer is full.
   while tasks.limit_waits(10s, () => terminal.next()) is not none {}
