@@ -3,6 +3,7 @@
 ## Open questions
 - **Does a retake count as another sitting?** The spec doesn't say. Here it does, since the new grade comes on a new certificate. So one retake can't open a course that takes a single sitting, or one for which the applicant already needs every sitting that it allows. Such a course is still marked one subject short.
 - **Should a subject that was never sat be ranked among the retakes?** Here it is, and it's marked as new.
+- **Can a course ask for more credits when sittings are combined,** as in five at one sitting or six at two? The spec gives each course one limit, so such a course has to be listed twice, under two names.
 - **Do UTME scores, cut-off marks and quotas count?** The spec speaks only of subject grades, so they don't.
 
 ## Rules that must always hold
@@ -12,3 +13,12 @@
 4. A requirement is filled only by a grade that I really got, in a subject that it accepts, and that's good enough.
 5. If I'm told that a retake opens a course, then getting that grade in a new sitting does open it.
 6. A mistake in the requirements file is reported, and never quietly changes who's eligible.
+
+## Other rules
+- Where several assignments are valid, the one that's shown leans toward better grades, and not toward fewer sittings. It doesn't promise the best total.
+- Retakes that open equally many courses are ranked by whether the subject has been sat, then by the lower grades needed, and then in the file's order. A subject's count is the courses that its best grade would open.
+- Within a faculty, courses are listed by standing, and then in the file's order.
+- Entering a grade moves the cursor down. The letters A to F do nothing there, so `B3` can be typed in full.
+- Starting a new applicant asks first. So do `q` and removing a sitting, if grades would be lost. Ctrl-C quits at once, with exit code 130.
+- A requirement can't ask for F9, and a course has no default limit on sittings.
+- A file that can't be read or has a mistake gives exit code 1, and only the first mistake is reported.

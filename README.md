@@ -1,3 +1,54 @@
 # Courses Your Results Open
 
-A full-screen terminal program that narrows a university's courses by an applicant's exam results.
+A full-screen terminal program for an admissions adviser at a Nigerian university. Load the university's requirements and type one applicant's grades, from one or more sittings. It marks each course as eligible, one subject short or out of reach, shows which grade fills each requirement, and ranks the subjects worth retaking.
+
+    stet build
+    tmp/main examples/confluence.txt
+
+That file is an invented university. To try it, type `31467`, which enters B3, A1, C4, C6 and D7 in the first five subjects. Then press Tab twice to see that a C6 in Biology would open 10 courses.
+
+## Keys
+Tab and Shift-Tab go between the three screens, Up and Down move, and `q` quits. Nothing is saved.
+
+| Screen | Keys |
+|-|-|
+| Results | `1` to `9` enter A1 to F9, and `0` clears a grade. Left and Right choose a sitting. `+` adds one, `-` removes it and `r` renames it. `n` starts a new applicant. |
+| Courses | Enter or Right opens a faculty or a course, and Left goes back. `o` opens or closes every faculty. `f` hides the courses that are out of reach, and then those that are one short. |
+| Retakes | Enter or Right opens a subject into the courses that it would open, with the lowest grade that each needs. |
+
+A course is *one subject short* if a better grade in one subject would have made the applicant eligible. A retake is another sitting, so it can't open a course that has no room for one. The course's page says when that's so.
+
+## The requirements file
+
+    # A line that starts with # is a comment.
+    university: Confluence University
+    subjects: English Language, Mathematics, Physics, Chemistry
+    subjects: Biology, Geography, Economics
+    group: a science = Physics, Chemistry, Biology
+
+    faculty: Science
+
+    course: Computer Science
+      sittings: 2
+      C6: English Language
+      B3: Mathematics
+      C6: Physics, Chemistry
+      C6: 2 of a science, Geography
+      E8: any subject
+
+A requirement gives the lowest grade that will do, and then the subjects or groups that it accepts. It asks for one of them, or for more with `2 of`. Each requirement takes a different subject, so this course needs six. `sittings` is the most that may be combined.
+
+Subjects go before the first faculty, and are shown in that order. Case and indentation don't matter. A mistake, such as a misspelled subject or a course that nobody could qualify for, stops the program with its line number.
+
+## What's proved
+For any courses and any results, in the answers that the screens are drawn from (src/advice.stet):
+- One subject never fills two requirements for the same course, even if it was sat twice.
+- A course is marked eligible exactly when some valid assignment of subjects exists.
+- The grades that fill a course come from no more sittings than it allows. Each is one of the applicant's results, in a subject that the requirement accepts, and is good enough.
+- Each course that's listed under a retake is closed now. The grade that's shown, or a better one, opens it from a new sitting, and no lower grade does.
+- A grade that's changed or cleared no longer counts, and the others are left alone.
+
+## What's only tested
+- These are compared with trying every assignment, on thousands of small cases: that a closed course shows as few gaps as it can, whether it's one short or out of reach, and that no useful retake is left out.
+- The order of the retakes, removing a sitting, reading the requirements file, the screens and the keys are tested by examples.
+- The proofs don't say that the program never panics, or how fast it is. With 150 courses and three sittings, a grade takes about 20 ms. test/large.py runs 2,000 courses and six sittings, where it takes about half a second.
