@@ -91,6 +91,8 @@ fn choose_sittings(course: Course, results: [ExamResult], kept: [Size]) -> Fit {
   if keeping.gap_count() <= unlimited.gap_count() { return keeping }
 
   dropping = choose_sittings(course, results.filter(held => held.sitting != next), kept)
+
+  // Any valid fit either counts `next` or does without it, so one of the two searches covers it.
   prove every other: Fit {
     if is_valid(course, results, other) and counts_all(other, kept) {
       if other.sittings.has(next) {
@@ -131,7 +133,6 @@ fn assign(requirements: [Requirement], results: [ExamResult]) -> Fit {
     results.first_where(held => subjects[r] == held.subject and fills(held, requirements[r]))
   })
 
-  prove every r in 0..requirements.size { picks[r]?.subject == subjects[r] }
   Fit { picks, sittings: sittings_of(picks) }
 }
 

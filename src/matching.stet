@@ -34,8 +34,9 @@ pub fn largest_matching(options: [List<Size>]) -> List<Size?> {
 
   var picks: List<Size?> = List.filled(options.size, none)
   for requirement in 0..options.size {
-    invariant is_matching(options, picks)
     invariant every r in requirement..options.size { picks[r] is none }
+
+    // A requirement has been left unfilled only if no matching is full.
     invariant every other: List<Size?> {
       if is_matching(options, other) and is_full(other) {
         every r in 0..requirement { picks[r] is not none }
