@@ -13,6 +13,8 @@ pub table Grade | label: Str | number: Int {
 }
 
 pub fn Grade.meets(self, minimum: Grade) -> Bool {
+  claim result == (Int(self) <= Int(minimum))
+
   // A credit is any A, B or C, and a pass is anything but an F.
   claim if minimum is :c6 { result == (self is :a1 | :b2 | :b3 | :c4 | :c5 | :c6) }
   claim if minimum is :e8 { result == (self is not :f9) }
