@@ -104,6 +104,10 @@ fn Reader.add_group(edit self, definition: Str) {
 fn Reader.define(edit self, name: Str, subjects: [Subject]) {
   if name.is_empty() { fail @mistake("a name is missing") }
   if name.has(',') { fail @mistake("a name can't have a comma") }
+  if split_count(name) is not none {
+    fail @mistake("`{name}` would be read as a count, so it can't be a name")
+  }
+
   key = unicode.name_key(name)
   if @terms.has(key) { fail @mistake("`{name}` is already a subject or a group") }
   @terms[key] = Term { name, subjects }
@@ -187,7 +191,7 @@ fn Reader.limit_sittings(edit self, value: Str) {
 // Reads "Physics, Chemistry", which asks for one of them, or "2 of Physics, Chemistry, Biology".
 fn Reader.add_requirements(edit self, minimum: Grade, value: Str) {
   if minimum is :f9 { fail @mistake("F9 is a fail, so it can't be required") }
-  (count, names) = split_count(value)
+  (count, names) = split_count(value) else (1, value)
   terms = @look_up(names)
   subjects = subjects_in(terms)
   if not (1 <= count <= subjects.size) {
@@ -199,10 +203,9 @@ fn Reader.add_requirements(edit self, minimum: Grade, value: Str) {
   draft.requirements.grow_by(count, Requirement { subjects, minimum, wording })
 }
 
-fn split_count(value: Str) -> (Int, Str) {
-  if value.cut_text(" of ") is (number, some(names)) and number.trim().to_int() is some(count) {
-    (count, names)
-  } else {
-    (1, value)
-  }
+// Splits "2 of Physics, Chemistry" into the number and the names.
+fn split_count(value: Str) -> (Int, Str)? {
+  lower = value.lower_ascii()
+  (number, some(names)) = lower.cut_text(" of ") else return none
+  (try number.trim().to_int(), value.last_bytes(names.size))
 }

@@ -64,6 +64,20 @@ test "case, spaces, a byte-order mark and Windows line ends make no difference" 
   expect parse("\u{feff}{law}C6: English\n".replace("\n", "\r\n")) == plain
 }
 
+test "the `of` in a count can be in any case, and a mistake after it is quoted as it was typed" {
+  of = each("OF", "Of", "oF")
+  expect parse("{law}C6: 2 {of} English, History {of} Art")
+    == parse("{law}C6: 2 of English, History of Art")
+  expect mistake_in("{law}C6: 2 {of} English, Fisiks").starts_with("6: `Fisiks` isn't a subject")
+}
+
+test "a name can't begin with a count, since a requirement would read it as one" {
+  expect mistake_in("{heading}group: 1 of Physics = English")
+    == "3: `1 of Physics` would be read as a count, so it can't be a name"
+  expect mistake_in("{heading}subjects: 2 OF Us")
+    == "3: `2 OF Us` would be read as a count, so it can't be a name"
+}
+
 test "a mistake in a requirement is reported with its line" {
   expect mistake_in("{law}C6: Englsh")
     == "6: `Englsh` isn't a subject or a group that's listed above"
