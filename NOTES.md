@@ -22,4 +22,5 @@
 - Starting a new applicant asks first. So do `q` and removing a sitting, if grades would be lost. Ctrl-C quits at once, with exit code 130.
 - A requirement can't ask for F9, and a course has no default limit on sittings.
 - The name of a subject or a group can't begin with a count, such as `2 of`.
+- Lines end with LF or CR LF. Any other line break inside a line, even a comment, is a mistake.
 - A file that can't be read or has a mistake gives exit code 1, and only the first mistake is reported.

@@ -38,6 +38,10 @@ pub fn parse(text: Str) -> University {
   for index, line in text.trim_prefix("\u{feff}").lines() {
     reader.line = index + 1
     content = unicode.trim(line)
+    if has_line_break(content) {
+      fail reader.mistake("there's an unusual line break inside this line")
+    }
+
     if not content.is_empty() and not content.starts_with("#") { reader.read_line(content) }
   }
 
@@ -46,6 +50,12 @@ pub fn parse(text: Str) -> University {
   if reader.university.name.is_empty() { fail reader.mistake("there's no `university:` line") }
   if reader.university.courses.is_empty() { fail reader.mistake("there are no courses") }
   reader.university
+}
+
+// An editor may start a new line at any of these. What follows one would then look like a line of
+// its own, but be read as the rest of a comment or a name.
+fn has_line_break(line: Str) -> Bool {
+  line.chars.any(char => char is '\r' | '\u{b}' | '\u{c}' | '\u{85}' | '\u{2028}' | '\u{2029}')
 }
 
 fn Reader.mistake(self, message: Str) -> Mistake { Mistake { line: @line, message } }

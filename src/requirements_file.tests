@@ -94,6 +94,14 @@ test "a mistake in a requirement is reported with its line" {
     == "8: a requirement needs a `course:` line above it"
 }
 
+test "a requirement isn't lost behind a line break that only an editor would show" {
+  above = each("# A comment", "course: Art", "faculty: Arts")
+  line_break = each("\r", "\u{b}", "\u{c}", "\u{85}", "\u{2028}", "\u{2029}")
+  expect mistake_in("{law}C6: English\n{above}{line_break}C6: Physics")
+    == "7: there's an unusual line break inside this line"
+  expect parse("{law}{line_break}C6: English{line_break}\n") == parse("{law}C6: English")
+}
+
 test "a course has to be complete, and possible" {
   expect mistake_in(law) == "4: `Law` has no requirements"
   expect mistake_in("{heading}faculty: Law\ncourse: Law\nC6: English")
