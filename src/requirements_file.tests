@@ -1,3 +1,5 @@
+import ./prospectus { Line, text_of }
+
 const heading = "university: U\nsubjects: English, Physics, History of Art\n"
 const law = "{heading}faculty: Law\ncourse: Law\nsittings: 1\n"
 
@@ -142,4 +144,53 @@ test "a file has to have a university and courses" {
 test "no text makes it panic" (before: Text, after: Text) {
   key = each("subjects", "group", "faculty", "course", "sittings", "C6")
   _ = mistake_in("{each(heading, law)}{key}:{before}{each("", "=", " of ")}{after}")
+}
+
+test "a group holds the subjects of its groups, however deep, and counts each of them once" {
+  groups = "group: A = Physics\ngroup: B = A, English\ngroup: C = B, A, Physics\n"
+  expect parse("{law}{groups}C6: C").courses[0].requirements[0].subjects == [1, 0]
+  expect mistake_in("{law}{groups}C6: 3 of C, B") == "9: can't choose 3 of 2 subjects"
+  expect mistake_in("{law}group: A = A, Physics").starts_with("6: `A` isn't a subject or a group")
+}
+
+test "a file is read as the university that it was written from" (seed: u64) {
+  invented = prospectus.invent(seed)
+  expect parse(text_of(invented.lines)) == invented.university
+}
+
+// Each is this line with one slip in it.
+fn slips_in(line: Line) -> List<Text> {
+  (key, some(value)) = line.text.cut(':') else panic("a line with a key has a colon")
+  var slips: List<Text> = ["{key} {value}", "{key}x:{value}", "{key}:"]
+  if line.key == "sittings" or Grade.from_name(line.key) is not none {
+    slips.push("{key}:x{value}")
+  }
+
+  if line.key == "group" or Grade.from_name(line.key) is not none {
+    slips.push("{line.text.trim()}x")
+    slips.push("{line.text.trim()},")
+    if value.has(',') { slips.push("{key}:{value.replace(",", " ")}") }
+  }
+
+  slips
+}
+
+test "a slip in any line is reported at that line" (seed: u64) {
+  lines = prospectus.invent(seed).lines
+  for at, line in lines {
+    if line.key.is_empty() { continue }
+    for slip in slips_in(line) {
+      text = text_of(lines[..at] + [Line { text: slip }] + lines[at + 1..])
+      expect mistake_in(text).starts_with("{at + 1}: ")
+    }
+  }
+}
+
+test "a course's name or limit can't be lost or repeated unnoticed" (seed: u64) {
+  lines = prospectus.invent(seed).lines
+  for at, line in lines {
+    if line.key != "course" and line.key != "sittings" { continue }
+    expect parse(text_of(lines[..at] + lines[at + 1..])) fails Mistake { .. }
+    expect parse(text_of(lines[..at + 1] + lines[at..])) fails Mistake { .. }
+  }
 }
