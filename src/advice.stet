@@ -1,5 +1,7 @@
 // Everything that follows from one applicant's results at one university.
-import ./fitting { ExamResult, has_no_gap, is_valid, qualifies }
+part proofs/advice
+
+import ./fitting { ExamResult, Fit, has_no_gap, is_valid, qualifies }
 import ./grade { Grade }
 import ./retakes { Opening, Retake, is_opening, new_sitting, rank }
 import ./standing { Assessment, Standing, assess }
@@ -41,6 +43,8 @@ pub fn Advice.new(university: Frozen<University>, results: [ExamResult]) -> Advi
 
 // Replaces one line of a certificate, or removes it if `grade` is none.
 pub fn Advice.with_grade(self, sitting: Size, subject: Subject, grade: Grade?) -> Advice {
+  claim result.university == @university
+
   // The grade that it replaces no longer counts, and no other changes.
   claim every held: ExamResult {
     result.results.has(held)
@@ -61,11 +65,41 @@ pub fn Advice.with_grade(self, sitting: Size, subject: Subject, grade: Grade?) -
 
 // The later sittings move down to take its place.
 pub fn Advice.without_sitting(self, removed: Size) -> Advice {
+  claim result.university == @university
+
+  // Each sitting that's left has just the grades of one that was there before.
+  claim every held in result.results {
+    any was in @results { is_renumbered(was, removed, held) }
+  }
+
+  claim every was in @results {
+    if was.sitting != removed {
+      any held in result.results { is_renumbered(was, removed, held) }
+    }
+  }
+
+  // Taking a certificate away never opens a course, as it could if two others became one.
+  claim every course: Course {
+    if qualifies(course, result.results) { qualifies(course, @results) }
+  }
+
   results = @results.filter(held => held.sitting != removed).map(held => {
     if held.sitting > removed { ExamResult { ..held, sitting: held.sitting - 1 } } else { held }
   })
 
+  prove every course: Course {
+    if qualifies(course, results) { qualifies(course, @results) }
+  } by {
+    renumbering_opens_nothing(course, @results, removed, results)
+  }
+
   Advice.new(@university, results)
+}
+
+spec fn is_renumbered(was: ExamResult, removed: Size, now: ExamResult) -> Bool {
+  now.subject == was.subject
+    and now.grade == was.grade
+    and was.sitting == if now.sitting < removed { now.sitting } else { now.sitting + 1 }
 }
 
 pub fn Advice.grade(self, sitting: Size, subject: Subject) -> Grade? {

@@ -24,3 +24,9 @@ test "removing a sitting keeps the others apart" {
   advice = advice_for([got(0, english, :b2), got(1, english, :a1), got(2, physics, :c4)])
   expect advice.without_sitting(1).results == [got(0, english, :b2), got(1, physics, :c4)]
 }
+
+test "removing a sitting between two others doesn't open a course that takes only one" {
+  advice = advice_for([got(0, english, :b2), got(1, english, :f9), got(2, physics, :c4)])
+  expect advice.without_sitting(1).standings() == [:one_short, :eligible]
+  expect advice.without_sitting(each(0, 2)).count(:eligible) == 0
+}

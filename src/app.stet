@@ -75,6 +75,12 @@ pub fn App.add_sitting(edit self) {
 
 // Removes the sitting that has the cursor. If it's the only one, an empty one takes its place.
 pub fn App.remove_sitting(edit self) {
+  // The same sitting goes from the grades and from the names, so the rest stay in line.
+  claim @advice.results == (old self).advice.without_sitting(old @sitting).results
+  claim if (old @sitting_names).size > 1 {
+    @sitting_names == (old @sitting_names).without(old @sitting)
+  }
+
   @set_advice(@advice.without_sitting(@sitting))
   _ = @sitting_names.remove(@sitting)
   if @sitting_names.is_empty() { @sitting_names.push("") }
