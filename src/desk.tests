@@ -1,4 +1,4 @@
-// Runs the whole interface on the sample university, with no terminal.
+// Runs the whole interface on the sample university or another, with no terminal.
 import extra/term_ui as ui
 import extra/tui { Frame }
 import ./app { App }
@@ -20,7 +20,11 @@ const sample: [u8] = embed "../examples/confluence.txt"
 pub data Desk { app: App, session: ui.Session }
 
 pub fn Desk.new(keys: Str, size: (Int, Int) = (80, 24)) -> Desk {
-  university = requirements_file.parse(sample.utf8_lossy()) catch e { panic("{e.message}") }
+  Desk.with_file(sample.utf8_lossy(), keys, size)
+}
+
+pub fn Desk.with_file(requirements: Str, keys: Str, size: (Int, Int)) -> Desk {
+  university = requirements_file.parse(requirements) catch e { panic("{e.message}") }
   var desk = Desk { app: App.new(Frozen.of(university)), session: ui.Session.new(size) }
   desk.press(keys)
   desk

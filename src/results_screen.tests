@@ -1,4 +1,5 @@
 import ./desk { Desk, down, end, left, right, up }
+import ./fitting { ExamResult }
 
 test "each digit enters a grade and moves down, and the totals follow" {
   var desk = Desk.new("31467")
@@ -34,4 +35,125 @@ test "each sitting has its own column" {
 test "the columns scroll to the sitting that has the cursor" {
   var desk = Desk.new("+++++4{up}")
   expect desk.text().contains("Sitting 6") and desk.selected().ends_with("[C4]")
+}
+
+type Step = enter(Grade) | clear | up | down | left | right | add | remove | decline | rename
+
+data Certificate { name: Text = "", grades: List<Grade?> = [none, none, none] }
+
+// The adviser's table as a plain list of certificates, each of which keeps its own name and grades.
+data Pile { certificates: List<Certificate> = [Certificate {}], column: Size = 0, row: Size = 0 }
+
+const three_subjects = """
+  university: U
+  subjects: Art, Music, French
+  faculty: Arts
+  course: Drama
+  sittings: 1
+  C6: 2 of any subject
+  """
+
+// Takes the step, and returns the keys that do the same.
+fn Pile.apply(edit self, step: Step, new_name: Str) -> Text {
+  has_grades = @certificates[@column].grades.any(grade => grade is not none)
+  match step {
+    :enter(grade) => {
+      @certificates[@column].grades[@row] = grade
+      @row = min(@row + 1, 2)
+      grade.label
+    }
+    :clear => {
+      @certificates[@column].grades[@row] = none
+      "0"
+    }
+    :up | :down => {
+      @row = (@row + if step is :up { -1 } else { 1 }).clamp(0, 2)
+      if step is :up { up } else { down }
+    }
+    :left | :right => {
+      @column = (@column + if step is :left { -1 } else { 1 }).clamp(0, @certificates.size - 1)
+      if step is :left { left } else { right }
+    }
+    :add => {
+      @column = @certificates.size
+      @row = 0
+      @certificates.push(Certificate {})
+      "+"
+    }
+    :remove => {
+      _ = @certificates.remove(@column)
+      if @certificates.is_empty() { @certificates.push(Certificate {}) }
+      @column = min(@column, @certificates.size - 1)
+      if has_grades { "-y" } else { "-" }
+    }
+    // While the question is up, other keys mustn't enter a grade or choose another sitting.
+    :decline => if has_grades { "-1{left}{down}+n" } else { "" }
+    :rename => {
+      @certificates[@column].name = new_name
+      "r\x15{new_name}\r"
+    }
+  }
+}
+
+fn Pile.results(self) -> List<ExamResult> {
+  var results = List<ExamResult>()
+  for sitting, certificate in @certificates {
+    for subject, grade in certificate.grades {
+      if grade is some(given) { results.push(ExamResult { sitting, subject, grade: given }) }
+    }
+  }
+
+  results
+}
+
+fn Pile.drawn(self) -> Text {
+  var lines: List<Text> = ["Subject", "Art", "Music", "French"]
+  for column, certificate in @certificates {
+    lines[0] += if certificate.name.is_empty() {
+      " Sitting {column + 1}"
+    } else {
+      " {certificate.name}"
+    }
+
+    for row, grade in certificate.grades {
+      label = grade?.label else "··"
+      lines[row + 1] += if (column, row) == (@column, @row) { " [{label}]" } else { " {label}" }
+    }
+  }
+
+  "\n{lines.join("\n")}\n"
+}
+
+// Three sittings with a credit each, so that merging any two would open the course.
+const opening_steps: List<Step> = [
+  :enter(:a1),
+  :rename,
+  :add,
+  :down,
+  :enter(:b2),
+  :add,
+  :down,
+  :down,
+  :enter(:c6),
+  :rename,
+  :left,
+]
+
+type Steps = List<Step> where it.size <= 20
+
+test "the table and its total agree with a plain list of certificates" (steps: Steps) {
+  // This is wide enough for every sitting.
+  width = 40 + 15 * (3 + steps.count(step => step is :add))
+  var desk = Desk.with_file(three_subjects, "", (width, 14)), pile = Pile {}
+  for number, step in opening_steps + steps {
+    desk.press(pile.apply(step, "Exam {number}"))
+    expect desk.app.advice.results == pile.results()
+
+    is_open = pile.certificates.any(certificate => {
+      certificate.grades.count(grade => grade is some(given) and given.number <= 6) >= 2
+    })
+
+    text = desk.text()
+    expect text.contains(pile.drawn()) and text.contains("✓ {Int(is_open)} eligible")
+  }
 }
