@@ -22,6 +22,8 @@ pub spec fn is_full(picks: [Size?]) -> Bool {
   every pick in picks { pick is not none }
 }
 
+pub spec fn unfilled_count(picks: [Size?]) -> Int { picks.count(pick => pick is none) }
+
 // Fills as many requirements as can be filled at once. If some must go without, the earlier ones
 // are served first.
 pub fn largest_matching(options: [List<Size>]) -> List<Size?> {
@@ -32,22 +34,23 @@ pub fn largest_matching(options: [List<Size>]) -> List<Size?> {
     if is_matching(options, other) and is_full(other) { is_full(result) }
   }
 
+  // And if there isn't, no other matching leaves fewer unfilled.
+  claim every other: List<Size?> {
+    if is_matching(options, other) { unfilled_count(result) <= unfilled_count(other) }
+  }
+
   var picks: List<Size?> = List.filled(options.size, none)
   for requirement in 0..options.size {
-    invariant every r in requirement..options.size { picks[r] is none }
+    invariant is_matching(options, picks)
+    invariant is_unfilled_from(picks, requirement)
+    invariant is_largest_before(options, picks, requirement)
 
-    // A requirement has been left unfilled only if no matching is full.
-    invariant every other: List<Size?> {
-      if is_matching(options, other) and is_full(other) {
-        every r in 0..requirement { picks[r] is not none }
-      }
-    }
-
+    spec before = picks
     var visited = List.filled(options.size, false)
-    if not find_subject(options, requirement, edit picks, edit visited) {
-      prove every other: List<Size?> { not (is_matching(options, other) and is_full(other)) } by {
-        too_few_subjects(options, picks, visited, requirement, other)
-      }
+    if find_subject(options, requirement, edit picks, edit visited) {
+      proof one_more_is_largest(options, before, picks, requirement)
+    } else {
+      proof none_is_larger(options, picks, visited, requirement)
     }
   }
 

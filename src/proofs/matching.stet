@@ -7,42 +7,115 @@ spec fn are_all_held(subjects: [Size], picks: [Size?], group: [Bool]) -> Bool {
   }
 }
 
+spec fn is_unfilled_from(picks: [Size?], start: Int) -> Bool {
+  every r, pick in picks {
+    if r >= start { pick is none }
+  }
+}
+
+// No matching of the requirements before `end` fills more than this one does.
+spec fn is_largest_before(options: [List<Size>], picks: [Size?], end: Int) -> Bool {
+  every other: List<Size?> {
+    if is_matching(options, other) and is_unfilled_from(other, end) {
+      unfilled_count(picks) <= unfilled_count(other)
+    }
+  }
+}
+
+// A search that succeeds fills one more, and one more requirement can't add more than that.
+proof fn one_more_is_largest(options: [List<Size>], before: [Size?], after: [Size?], next: Int) {
+  require before.size == options.size, after.size == options.size, 0 <= next < options.size
+  require is_largest_before(options, before, next)
+  require before[next] is none and after[next] is not none
+  require every r in 0..options.size {
+    if r != next { (after[r] is none) == (before[r] is none) }
+  }
+
+  claim is_largest_before(options, after, next + 1)
+
+  same_gaps(before.with_item_at(next, after[next]), after)
+  prove unfilled_count(after) == unfilled_count(before) - 1
+  prove every other: List<Size?> {
+    if is_matching(options, other) and is_unfilled_from(other, next + 1) {
+      unfilled_count(after) <= unfilled_count(other)
+    }
+  } by {
+    spec shorter = other.with_item_at(next, none)
+    prove is_matching(options, shorter) and is_unfilled_from(shorter, next)
+    prove unfilled_count(before) <= unfilled_count(shorter)
+  }
+}
+
+proof fn same_gaps(a: [Size?], b: [Size?]) {
+  require a.size == b.size, every r in 0..a.size { (a[r] is none) == (b[r] is none) }
+  claim unfilled_count(a) == unfilled_count(b)
+}
+
 // A search that fails has visited a group of requirements that already hold every subject they
-// accept, though one of them has none. So they outnumber those subjects, and no matching is full.
-proof fn too_few_subjects(
-  options: [List<Size>],
-  picks: [Size?],
-  group: [Bool],
-  unfilled: Int,
-  other: [Size?],
-) {
+// accept. Any other matching can give that group the same picks and be no smaller, and then it
+// leaves `next` unfilled too.
+proof fn none_is_larger(options: [List<Size>], picks: [Size?], group: [Bool], next: Int) {
   require is_matching(options, picks), group.size == options.size
-  require 0 <= unfilled < options.size and group[unfilled] and picks[unfilled] is none
+  require 0 <= next < options.size and group[next]
+  require is_unfilled_from(picks, next), is_largest_before(options, picks, next)
   require every r in 0..options.size {
     if group[r] { are_all_held(options[r], picks, group) }
   }
 
-  claim not (is_matching(options, other) and is_full(other))
+  claim is_largest_before(options, picks, next + 1)
 
-  if is_matching(options, other) and is_full(other) {
-    // Send each member to the holder of its subject in `other`, and leave the rest where they are.
-    // No two land in one place, so one has to land on `unfilled`, which holds nothing.
+  prove every other: List<Size?> {
+    if is_matching(options, other) and is_unfilled_from(other, next + 1) {
+      unfilled_count(picks) <= unfilled_count(other)
+    }
+  } by {
+    spec merged = range_list(0, options.size).map(r => merged_pick(picks, group, other, r))
+    prove merged.size == options.size
+    prove every r in 0..options.size { merged[r] == merged_pick(picks, group, other, r) }
     prove every r in 0..options.size {
-      if group[r] {
-        picks.find(other[r]) is some(holder) and group[holder] and picks[holder] == other[r]
+      if group[r] and picks[r] is not none { is_held(picks[r], picks, group) }
+    }
+
+    prove is_matching(options, merged) and is_unfilled_from(merged, next)
+    prove unfilled_count(picks) <= unfilled_count(merged)
+    prove every subject in other {
+      if subject is not none { merged.has(subject) }
+    } by {
+      prove every r in 0..options.size {
+        if group[r] and other[r] is not none { is_held(other[r], picks, group) }
+      }
+
+      if picks.find(subject) is some(holder) and is_held(subject, picks, group) {
+        prove merged[holder] == subject
       }
     }
 
-    pigeonhole_in_range(
-      range_list(0, options.size),
-      r => landing(picks, group, other, r),
-      0,
-      options.size,
-    )
+    no_subject_is_lost(options, other, merged)
   }
 }
 
-spec fn landing(picks: [Size?], group: [Bool], other: [Size?], r: Int) -> Int {
-  if not (0 <= r < group.size and r < other.size and group[r]) { return r }
-  if picks.find(other[r]) is some(holder) { holder } else { r }
+spec fn is_held(pick: Size?, picks: [Size?], group: [Bool]) -> Bool {
+  picks.find(pick) is some(holder) and holder < group.size and group[holder]
+}
+
+// The group keeps its own picks. The rest keep those of `other`, unless the group holds them.
+spec fn merged_pick(picks: [Size?], group: [Bool], other: [Size?], r: Int) -> Size? {
+  if not (0 <= r < picks.size and r < group.size and r < other.size) { return none }
+  if group[r] { picks[r] } else if is_held(other[r], picks, group) { none } else { other[r] }
+}
+
+// A matching fills one requirement for each of its subjects, so one that has them all is as large.
+proof fn no_subject_is_lost(options: [List<Size>], other: [Size?], merged: [Size?]) {
+  require is_matching(options, other), merged.size == other.size
+  require every subject in other {
+    if subject is not none { merged.has(subject) }
+  }
+
+  claim unfilled_count(merged) <= unfilled_count(other)
+
+  spec theirs = other.filter(pick => pick is not none)
+  spec ours = merged.filter(pick => pick is not none)
+  pigeonhole(theirs, pick => pick, ours)
+  prove theirs.size + unfilled_count(other) == other.size
+  prove ours.size + unfilled_count(merged) == merged.size
 }
