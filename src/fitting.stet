@@ -38,21 +38,33 @@ pub spec fn has_no_gap(fit: Fit) -> Bool {
   every pick in fit.picks { pick is not none }
 }
 
+pub spec fn gaps(fit: Fit) -> Int { fit.picks.count(pick => pick is none) }
+
+// `sittings` names each sitting that a pick comes from once, and no other.
+pub spec fn has_no_spare_sitting(fit: Fit) -> Bool {
+  fit.sittings.all_distinct(sitting => sitting) and every sitting in fit.sittings {
+    any pick in fit.picks { pick?.sitting == sitting }
+  }
+}
+
 // Some valid assignment of subjects fills every requirement.
 pub spec fn qualifies(course: Course, results: [ExamResult]) -> Bool {
   any fit: Fit { is_valid(course, results, fit) and has_no_gap(fit) }
 }
 
 pub fn Fit.gap_count(self) -> Size {
-  claim (result == 0) == has_no_gap(self)
+  claim result == gaps(self), (result == 0) == has_no_gap(self)
 
   @picks.count(pick => pick is none)
 }
 
 // Returns a fit with as few gaps as there can be. Where there's a choice, it prefers better grades.
 pub fn best_fit(course: Course, results: [ExamResult]) -> Fit {
-  claim is_valid(course, results, result)
+  claim is_valid(course, results, result), has_no_spare_sitting(result)
   claim has_no_gap(result) == qualifies(course, results)
+  claim every other: Fit {
+    if is_valid(course, results, other) { gaps(result) <= gaps(other) }
+  }
 
   choose_sittings(course, results.sorted_by(held => held.grade.number), [])
 }
@@ -61,11 +73,9 @@ pub fn best_fit(course: Course, results: [ExamResult]) -> Fit {
 // If the best results are spread over too many sittings, it tries with and without one of them.
 fn choose_sittings(course: Course, results: [ExamResult], kept: [Size]) -> Fit {
   proved require kept.size <= course.max_sittings, kept.all_distinct(sitting => sitting)
-  claim is_valid(course, results, result)
+  claim is_valid(course, results, result), has_no_spare_sitting(result)
   claim every other: Fit {
-    if is_valid(course, results, other) and has_no_gap(other) and counts_all(other, kept) {
-      has_no_gap(result)
-    }
+    if is_valid(course, results, other) and counts_all(other, kept) { gaps(result) <= gaps(other) }
   }
 
   if kept.size == course.max_sittings {
@@ -108,31 +118,32 @@ fn choose_sittings(course: Course, results: [ExamResult], kept: [Size]) -> Fit {
 
 // Fills as many requirements as it can, from any number of sittings. It prefers earlier results.
 fn assign(requirements: [Requirement], results: [ExamResult]) -> Fit {
-  claim is_assignment(requirements, results, result)
-  claim result.sittings.all_distinct(sitting => sitting)
+  claim is_assignment(requirements, results, result), has_no_spare_sitting(result)
   claim every sitting in result.sittings {
     any held in results { held.sitting == sitting }
   }
 
   claim every other: Fit {
-    if is_assignment(requirements, results, other) and has_no_gap(other) { has_no_gap(result) }
+    if is_assignment(requirements, results, other) { gaps(result) <= gaps(other) }
   }
 
   options = requirements.map(requirement => subjects_for(requirement, results))
   subjects = matching.largest_matching(options)
   prove every other: Fit {
-    if is_assignment(requirements, results, other) and has_no_gap(other) {
-      matching.is_full(subjects)
+    if is_assignment(requirements, results, other) {
+      matching.unfilled_count(subjects) <= gaps(other)
     }
   } by {
     spec theirs = other.picks.map(pick => pick?.subject)
-    prove matching.is_matching(options, theirs) and matching.is_full(theirs)
+    prove matching.is_matching(options, theirs)
+    same_gaps(theirs, other.picks)
   }
 
   picks = List.filled_by(requirements.size, r => {
     results.first_where(held => subjects[r] == held.subject and fills(held, requirements[r]))
   })
 
+  proof same_gaps(subjects, picks)
   Fit { picks, sittings: sittings_of(picks) }
 }
 
@@ -172,4 +183,10 @@ fn sittings_of(picks: [ExamResult?]) -> List<Size> {
 
 spec fn counts_all(fit: Fit, sittings: [Size]) -> Bool {
   every sitting in sittings { fit.sittings.has(sitting) }
+}
+
+proof fn same_gaps(subjects: [Size?], picks: [ExamResult?]) {
+  require subjects.size == picks.size
+  require every r in 0..picks.size { (subjects[r] is none) == (picks[r] is none) }
+  claim matching.unfilled_count(subjects) == picks.count(pick => pick is none)
 }
