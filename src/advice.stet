@@ -4,7 +4,7 @@ part proofs/advice
 import ./fitting { ExamResult, Fit, has_no_gap, is_valid, qualifies }
 import ./grade { Grade }
 import ./retakes { Opening, Retake, is_opening, new_sitting, rank }
-import ./standing { Assessment, Standing, assess }
+import ./standing { Assessment, Standing, assess, has_best_fit, has_right_standing }
 import ./university { Course, Subject, University }
 
 // It's built whole and never edited, so the answers can't fall behind the results.
@@ -28,9 +28,7 @@ pub type Advice {
   }
 
 spec fn is_right(course: Course, results: [ExamResult], assessment: Assessment) -> Bool {
-  is_valid(course, results, assessment.fit)
-    and (assessment.standing is :eligible) == qualifies(course, results)
-    and (assessment.standing is :eligible) == has_no_gap(assessment.fit)
+  has_right_standing(course, results, assessment) and has_best_fit(course, results, assessment)
 }
 
 pub fn Advice.new(university: Frozen<University>, results: [ExamResult]) -> Advice {

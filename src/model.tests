@@ -43,13 +43,18 @@ fn fewest_gaps_from(wanted: Course, results: [ExamResult], at: Size, used: [Exam
 
 pub fn standing_for(wanted: Course, results: [ExamResult]) -> Standing {
   if fewest_gaps(wanted, results) == 0 { return :eligible }
-  for sitting in 0..sitting_count {
-    for subject in all_subjects {
-      if fewest_gaps(wanted, results + [got(sitting, subject, :a1)]) == 0 { return :one_short }
-    }
-  }
+  if short_of(wanted, results).is_empty() { :out_of_reach } else { :one_short }
+}
 
-  :out_of_reach
+pub fn short_of(wanted: Course, results: [ExamResult]) -> List<Subject> {
+  if fewest_gaps(wanted, results) == 0 { return [] }
+  all_subjects.filter(subject => {
+    for sitting in 0..sitting_count {
+      if fewest_gaps(wanted, results + [got(sitting, subject, :a1)]) == 0 { return true }
+    }
+
+    false
+  })
 }
 
 pub fn lowest_retake(wanted: Course, results: [ExamResult], subject: Subject) -> Grade? {

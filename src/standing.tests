@@ -31,7 +31,8 @@ test "one gap is out of reach if it takes two subjects to close it" {
 test "it agrees with changing each line of each certificate in turn" {
   var seen = Map<Standing, Int>()
   for world in model.worlds(2000) {
-    standing = assess(world.course, world.results).standing
+    Assessment { standing, short_of, .. } = assess(world.course, world.results)
+    expect short_of == model.short_of(world.course, world.results)
     expect standing == model.standing_for(world.course, world.results)
     seen.increment(standing)
   }

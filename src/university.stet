@@ -10,8 +10,14 @@ pub data Requirement { subjects: List<Subject>, minimum: Grade, wording: Text = 
 
 pub data Course { name: Text, max_sittings: SittingLimit, requirements: List<Requirement> }
 
+pub spec fn accepts(course: Course, subject: Subject) -> Bool {
+  any requirement in course.requirements { requirement.subjects.has(subject) }
+}
+
 // Every subject that any of its requirements accepts, once each and in the university's order.
 pub fn Course.subjects(self) -> List<Subject> {
+  claim every subject: Subject { result.has(subject) == accepts(self, subject) }
+
   Set.of(@requirements.flat_map(requirement => requirement.subjects)).keys().sorted()
 }
 
