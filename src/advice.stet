@@ -3,7 +3,9 @@ part proofs/advice
 
 import ./fitting { ExamResult, Fit, has_no_gap, is_valid, qualifies }
 import ./grade { Grade }
-import ./retakes { Opening, Retake, is_opening, new_sitting, rank }
+import ./retakes {
+  Opening, Retake, has_each_useful_subject, is_ranked, is_right_retake, new_sitting, rank,
+}
 import ./standing { Assessment, Standing, assess, has_best_fit, has_right_standing }
 import ./university { Course, Subject, University }
 
@@ -22,10 +24,13 @@ pub type Advice {
 
   claim every held in @results { held.sitting != @retake_sitting }
   claim every retake in @retakes {
-    every opening in retake.openings {
-      is_opening(@university.courses, @results, @retake_sitting, retake.subject, opening)
-    }
+    is_right_retake(@university.courses, @results, @retake_sitting, retake)
   }
+
+  claim has_each_useful_subject(
+    @university.courses, @results, @retake_sitting, @university.subjects.size, @retakes,
+  )
+  claim is_ranked(@results, @retakes)
 
 spec fn is_right(course: Course, results: [ExamResult], assessment: Assessment) -> Bool {
   has_right_standing(course, results, assessment) and has_best_fit(course, results, assessment)

@@ -3,6 +3,7 @@
 import random
 import ./fitting { ExamResult }
 import ./grade { Grade }
+import ./retakes { Opening, Retake }
 import ./standing { Standing }
 import ./university { Course, Requirement, SittingLimit, Subject }
 
@@ -64,6 +65,31 @@ pub fn lowest_retake(wanted: Course, results: [ExamResult], subject: Subject) ->
   )
 }
 
+// Goes through the subjects in order, and puts each just ahead of the first that it beats.
+pub fn ranking(courses: [Course], results: [ExamResult]) -> List<Retake> {
+  var retakes = List<Retake>()
+  for subject in all_subjects {
+    lowest = courses.map(wanted => lowest_retake(wanted, results, subject))
+    var retake = Retake { subject, openings: [] }
+    for needed in Grade.all.reversed() {
+      for at, grade in lowest {
+        if grade == needed { retake.openings.push(Opening { course: at, needed }) }
+      }
+    }
+
+    if retake.openings.is_empty() { continue }
+    place = retakes.find_where(other => worth(retake, results) > worth(other, results))
+    retakes.insert(place else retakes.size, retake)
+  }
+
+  retakes
+}
+
+fn worth(retake: Retake, results: [ExamResult]) -> (Int, Bool, Int) {
+  was_sat = results.map(held => held.subject).has(retake.subject)
+  (retake.openings.size, was_sat, retake.openings.sum(opening => Int(opening.needed)))
+}
+
 pub const sitting_count = 5
 pub const all_subjects: List<Subject> = [english, physics, chemistry, biology, 4]
 
@@ -75,7 +101,7 @@ pub fn worlds(count: Size) -> List<World> {
   List.filled_by(count, _ => World { course: any_course(edit rng), results: any_results(edit rng) })
 }
 
-fn any_course(edit rng: random.Rng) -> Course {
+pub fn any_course(edit rng: random.Rng) -> Course {
   requirements = List.filled_by(1 + rng.below(5), _ => Requirement {
     subjects: all_subjects.filter(_ => rng.below(2) == 0),
     minimum: Grade.all[2 + rng.below(6)],
@@ -84,7 +110,7 @@ fn any_course(edit rng: random.Rng) -> Course {
   course(1 + rng.below(3), requirements)
 }
 
-fn any_results(edit rng: random.Rng) -> List<ExamResult> {
+pub fn any_results(edit rng: random.Rng) -> List<ExamResult> {
   var results = List<ExamResult>()
   for sitting in 0..rng.below(sitting_count + 1) {
     for subject in all_subjects {

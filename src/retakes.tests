@@ -1,3 +1,4 @@
+import random
 import ./model { biology, chemistry, course, credit, english, got, physics }
 import ./standing { assess }
 import ./university { Requirement }
@@ -56,4 +57,19 @@ test "it finds just what trying every grade in every subject does" {
   }
 
   expect found > 300
+}
+
+test "it ranks many courses at once as the slow model does" {
+  var rng = random.new(2), ties = 0, shared_subjects = 0
+  for _ in 0..200 {
+    courses = List.filled_by(rng.below(12), _ => model.any_course(edit rng))
+    results = model.any_results(edit rng)
+    retakes = ranked(courses, results)
+    expect retakes == model.ranking(courses, results)
+
+    ties += retakes.size - retakes.chunks_by(retake => retake.openings.size).size
+    shared_subjects += retakes.count(retake => retake.openings.size > 1)
+  }
+
+  expect ties > 50 and shared_subjects > 50
 }

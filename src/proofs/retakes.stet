@@ -25,3 +25,26 @@ proof fn a_better_grade_does_no_harm(
     prove is_valid(course, results + [better], improved) and has_no_gap(improved)
   }
 }
+
+proof fn only_a_missing_subject_opens(
+  course: Course,
+  results: [ExamResult],
+  assessment: Assessment,
+  sitting: Size,
+  subject: Subject,
+) {
+  require has_right_standing(course, results, assessment)
+  claim if can_open(course, results, sitting, subject) {
+    assessment.standing is :one_short and assessment.short_of.has(subject)
+  }
+
+  prove if can_open(course, results, sitting, subject) {
+    standing.is_short_of(course, results, subject)
+  }
+}
+
+spec fn is_in_subject_order(retakes: [Retake]) -> Bool {
+  every later in 0..retakes.size {
+    every earlier in 0..later { retakes[earlier].subject < retakes[later].subject }
+  }
+}
