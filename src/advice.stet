@@ -4,7 +4,8 @@ part proofs/advice
 import ./fitting { ExamResult, Fit, has_no_gap, is_valid, qualifies }
 import ./grade { Grade }
 import ./retakes {
-  Opening, Retake, has_each_useful_subject, is_ranked, is_right_retake, new_sitting, rank,
+  Opening, Retake, can_open, has_each_useful_subject, is_opening, is_ranked, is_right_retake,
+  new_sitting, rank,
 }
 import ./standing { Assessment, Standing, assess, has_best_fit, has_right_standing }
 import ./university { Course, Subject, University }
@@ -119,6 +120,17 @@ pub fn Advice.count(self, standing: Standing) -> Size {
 
 // Each subject whose retake would open this course, with the lowest grade that would.
 pub fn Advice.retakes_for(self, course: Size) -> List<(Subject, Grade)> {
+  claim every (subject, needed) in result {
+    is_opening(@university.courses, @results, @retake_sitting, subject, Opening { course, needed })
+  }
+
+  claim every subject in 0..@university.subjects.size {
+    if course < @university.courses.size
+        and can_open(@university.courses[course], @results, @retake_sitting, subject) {
+      any choice in result { choice.0 == subject }
+    }
+  }
+
   @retakes.filter_map(retake => {
     opening = try retake.openings.first_where(opening => opening.course == course)
     (retake.subject, opening.needed)

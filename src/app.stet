@@ -106,21 +106,67 @@ pub fn App.switch_screen(edit self, step: Int) {
 
 pub fn App.standing(self, course: Size) -> Standing { @advice.assessments[course].standing }
 
+// The course is in this faculty, and its standing is good enough for the filter.
+spec fn is_listed(app: App, faculty: Size, course: Size) -> Bool {
+  faculty < app.advice.university.faculties.size
+    and app.advice.university.faculties[faculty].courses.has(course)
+    and course < app.advice.assessments.size
+    and Int(app.advice.assessments[course].standing) <= Int(app.worst_shown)
+}
+
+// A faculty has a row if any of its courses is listed, and they have rows if it's open.
+spec fn belongs(app: App, row: CourseRow) -> Bool {
+  match row {
+    :faculty(faculty) => any course: Size { is_listed(app, faculty, course) }
+    :course(faculty, course) => is_listed(app, faculty, course) and app.open_faculties.has(faculty)
+  }
+}
+
+spec fn faculty_of(row: CourseRow) -> Size {
+  match row {
+    :faculty(faculty) | :course(faculty, _) => faculty
+  }
+}
+
 // Each faculty, and below an open one its courses, with the best standing first.
 pub fn App.course_rows(self) -> List<CourseRow> {
-  var rows = List<CourseRow>()
-  for at, faculty in @advice.university.faculties {
-    courses = faculty.courses.filter(course => Int(@standing(course)) <= Int(@worst_shown))
-    if courses.is_empty() { continue }
+  claim every row: CourseRow { result.has(row) == belongs(self, row) }
 
-    rows.push(:faculty(at))
-    if not @open_faculties.has(at) { continue }
-    for course in courses.sorted_by(course => Int(@standing(course))) {
-      rows.push(:course(at, course))
+  var rows = List<CourseRow>()
+  for faculty in 0..@advice.university.faculties.size {
+    invariant every row: CourseRow {
+      rows.has(row) == (faculty_of(row) < faculty and belongs(self, row))
     }
+
+    rows.append(@faculty_rows(faculty))
   }
 
   rows
+}
+
+fn App.faculty_rows(self, faculty: Size) -> List<CourseRow> {
+  claim every row: CourseRow {
+    result.has(row) == (faculty_of(row) == faculty and belongs(self, row))
+  }
+
+  courses = @listed_courses(faculty)
+  if courses.is_empty() { return [] }
+
+  prove is_listed(self, faculty, courses[0])
+  var rows: List<CourseRow> = [:faculty(faculty)]
+  if @open_faculties.has(faculty) {
+    rows.append(courses.map(course => CourseRow.course(faculty, course)))
+  }
+
+  rows
+}
+
+fn App.listed_courses(self, faculty: Size) -> List<Size> {
+  claim every course: Size { result.has(course) == is_listed(self, faculty, course) }
+
+  @advice.university.faculties[faculty].courses
+    .filter(course => Int(@standing(course)) <= Int(@worst_shown))
+    .sorted_by(course => Int(@standing(course)))
 }
 
 // Opens or closes a faculty, and leaves the cursor on it.
@@ -153,6 +199,16 @@ pub fn App.is_retake_open(self, rank: Size) -> Bool {
 }
 
 pub fn App.retake_rows(self) -> List<RetakeRow> {
+  claim every row: RetakeRow {
+    result.has(row)
+      == (row.rank < @advice.retakes.size
+        and if row.opening is some(opening) {
+          @is_retake_open(row.rank) and @advice.retakes[row.rank].openings.has(opening)
+        } else {
+          true
+        })
+  }
+
   var rows = List<RetakeRow>()
   for rank, retake in @advice.retakes {
     rows.push(RetakeRow { rank })
