@@ -1,4 +1,6 @@
 import ./desk { Desk, down, left, right, science_grades, up }
+import ./interview { Interview, marked }
+import ./university { University }
 
 test "faculties start closed, with a count for each standing" {
   var desk = Desk.new("{science_grades}\t")
@@ -36,4 +38,41 @@ test "f narrows the list in steps" {
 
 test "Tab and Shift-Tab go between the screens" {
   expect Desk.new("\t\x1b[Z").app.screen == :results
+}
+
+// The list with every faculty open, and only the courses that have one of the `shown` standings.
+fn expected_rows(university: University, standings: [Standing], shown: [Standing]) -> List<Text> {
+  var rows = List<Text>()
+  for faculty in university.faculties {
+    if not faculty.courses.any(at => shown.has(standings[at])) { continue }
+
+    counts = Standing.all.map(standing => faculty.courses.count(at => standings[at] == standing))
+    rows.push("▾ {faculty.name} ✓ {counts[0]} ! {counts[1]} ✗ {counts[2]}")
+    for standing in shown {
+      for at in faculty.courses.filter(at => standings[at] == standing) {
+        rows.push("{university.courses[at].name} {marked(standing)}")
+      }
+    }
+  }
+
+  if rows.is_empty() { ["There are none."] } else { rows }
+}
+
+test "every row and total is what the slow model says, under each filter" {
+  var seen = Map<Standing, Int>()
+  for seed in 0..60 {
+    var visit = Interview.new(u64(seed), "\to")
+    standings = visit.standings()
+    counts = Standing.all.map(standing => standings.count(each => each == standing))
+    totals = "\n✓ {counts[0]} eligible ! {counts[1]} one subject short ✗ {counts[2]} out of reach\n"
+    for shown in [3, 2, 1] {
+      expect visit.body()[1..] == expected_rows(visit.university, standings, Standing.all[..shown])
+      expect visit.desk.text().contains(totals)
+      visit.desk.press("f")
+    }
+
+    for standing in standings { seen.increment(standing) }
+  }
+
+  expect Standing.all.all(standing => (seen.get(standing) else 0) > 30)
 }

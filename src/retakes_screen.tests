@@ -1,4 +1,7 @@
 import ./desk { Desk, down, escape, left, right, science_grades }
+import ./grade { Grade }
+import ./interview { Interview, marked }
+import ./model
 
 test "subjects are ranked by the courses that they would open" {
   var desk = Desk.new("{science_grades}\t\t")
@@ -41,4 +44,57 @@ test "it says so if no retake would help" {
 test "the subject can still be read on a narrow screen" {
   var desk = Desk.new("{science_grades}\t\t", size: (50, 16))
   expect desk.selected() == "▸ Biology now D7 opens 10 with C6"
+}
+
+// For each grade that some course needs, it counts the courses that would open with that grade.
+fn expected_summary(visit: Interview, retake: Retake) -> Text {
+  held = Grade.all.first_where(grade => {
+    visit.results.any(line => line.subject == retake.subject and line.grade == grade)
+  })
+
+  steps = Grade.all
+    .filter(grade => retake.openings.any(opening => opening.needed == grade))
+    .map(grade => {
+      "{retake.openings.count(opening => Int(grade) <= Int(opening.needed))} with {grade.label}"
+    })
+
+  now = if held is some(best) { "now {best.label}" } else { "new" }
+  "{visit.university.subjects[retake.subject]} {now} opens {steps.join(", ")}"
+}
+
+test "every row is what the slow model says, and opens its own course" {
+  var opened = 0, blocked_in_all = 0
+  for seed in 0..60 {
+    var visit = Interview.new(u64(seed), "\t\t"), rows = List<Text>()
+    ranking = model.ranking(visit.university.courses, visit.results)
+    for retake in ranking {
+      rows.push("▾ {expected_summary(visit, retake)}")
+      visit.desk.press("\r{down}")
+      for opening in retake.openings {
+        name = visit.university.courses[opening.course].name
+        rows.push("{name} needs {opening.needed.label}")
+        visit.desk.press("\r")
+        expect visit.body()[0] == "{name} {marked(:one_short)}"
+        visit.desk.press("{left}{down}")
+        opened += 1
+      }
+    }
+
+    var blocked = 0
+    for at, standing in visit.standings() {
+      can_open = ranking.any(retake => retake.openings.any(opening => opening.course == at))
+      if standing is :one_short and not can_open { blocked += 1 }
+    }
+
+    if ranking.is_empty() { rows.push("No single retake would open a course.") }
+    if blocked > 0 {
+      courses = if blocked == 1 { "1 course that's" } else { "{blocked} courses that are" }
+      rows.push("For {courses} one subject short, a retake is a sitting too many.")
+    }
+
+    expect visit.body()[1..] == rows
+    blocked_in_all += blocked
+  }
+
+  expect opened > 50 and blocked_in_all > 10
 }

@@ -1,0 +1,57 @@
+// An invented university's file is loaded, and an invented applicant's grades are typed in. Tests
+// then compare what's drawn with what the slow model says, so nothing between the two is left out.
+import random
+import ./desk { Desk, down }
+import ./fitting { ExamResult }
+import ./model
+import ./prospectus
+import ./standing { Standing }
+import ./university { University }
+
+// `university` is what the file was written from, and not what the program made of it.
+pub data Interview { desk: Desk, university: University, results: List<ExamResult> }
+
+// Nothing wraps or scrolls on a screen of this size.
+const size = (180, 44)
+
+pub fn Interview.new(seed: u64, keys: Str) -> Interview {
+  invented = prospectus.invent(seed)
+  var rng = random.new(~seed)
+  results = model.any_results(edit rng)
+  Interview {
+    desk: Desk.with_file(prospectus.text_of(invented.lines), typed(results) + keys, size),
+    university: invented.university,
+    results,
+  }
+}
+
+fn typed(results: [ExamResult]) -> Text {
+  var keys = ""
+  for sitting in 0..model.sitting_count {
+    for subject in model.all_subjects {
+      held = results.first_where(held => held.sitting == sitting and held.subject == subject)
+      keys += if held is some(line) { "{line.grade.number}" } else { down }
+    }
+
+    keys += "+"
+  }
+
+  keys
+}
+
+pub fn Interview.standings(self) -> List<Standing> {
+  @university.courses.map(course => model.standing_for(course, @results))
+}
+
+// The lines between the screen's two rules, without the blank ones.
+pub fn Interview.body(edit self) -> List<Text> {
+  text = @desk.text()
+  lines = text.lines().filter(line => not line.is_empty())
+  lines[3..lines.size - 2].map(line => "{line}")
+}
+
+pub table marked(standing: Standing) -> Str {
+  :eligible     => "✓ eligible"
+  :one_short    => "! one subject short"
+  :out_of_reach => "✗ out of reach"
+}
