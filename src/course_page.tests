@@ -1,4 +1,6 @@
 import ./desk { Desk, down, end, escape, left, science_grades }
+import ./interview { Interview, marked }
+import ./model
 
 fn opened(grades: Str, course: Str) -> Desk {
   var desk = Desk.new("{grades}\to")
@@ -54,4 +56,142 @@ test "it scrolls on a short screen" {
   expect not desk.text().contains("would be enough")
   desk.press(end)
   expect desk.text().contains("would be enough")
+}
+
+// A requirement's row as it was read off the page, with the lines that explain a gap.
+data PageRow { requirement: Requirement, pick: ExamResult?, reasons: List<Text> = [] }
+
+fn named(visit: Interview, held: ExamResult, separator: Str) -> Text {
+  "{held.grade.label}{separator}{visit.university.subjects[held.subject]}"
+}
+
+// Expects a row for each requirement, in order, that shows a gap or one of the applicant's results.
+fn read_rows(visit: Interview, course: Course, lines: [Text]) -> List<PageRow> {
+  var rows = List<PageRow>()
+  for line in lines {
+    if not line.starts_with("✓") and not line.starts_with("✗") {
+      rows[rows.size - 1].reasons.push(line)
+      continue
+    }
+
+    requirement = course.requirements[rows.size]
+    asked = "{requirement.minimum.label} {requirement.wording}"
+    pick = visit.results.first_where(held => {
+      line == "✓ {asked} {named(visit, held, " ")} Sitting {held.sitting + 1}"
+    })
+
+    if pick is none { expect line == "✗ {asked} nothing" }
+    rows.push(PageRow { requirement, pick })
+  }
+
+  expect rows.size == course.requirements.size
+  rows
+}
+
+// All that could truthfully be said about this gap, given the results that the page does use.
+fn true_reasons(
+  visit: Interview,
+  course: Course,
+  gap: Requirement,
+  used: [ExamResult],
+) -> List<Text> {
+  sittings = Set.of(used.map(held => held.sitting))
+  var reasons = List<Text>(), in_use = List<Text>()
+  for subject in gap.subjects {
+    tries = visit.results.filter(held => held.subject == subject)
+    good = tries.filter(held => Int(held.grade) <= Int(gap.minimum))
+    if good.is_empty() {
+      best = tries.min_by(held => Int(held.grade)) else continue
+      reasons.push("{named(visit, best, " in ")} is too low.")
+    } else if used.any(held => held.subject == subject) {
+      in_use.push(visit.university.subjects[subject])
+    } else if sittings.size == course.max_sittings
+        and good.all(held => not sittings.has(held.sitting)) {
+      for held in good {
+        reasons.push(
+          "{named(visit, held, " in ")} is from Sitting {held.sitting + 1}, which is a sitting too many."
+        )
+      }
+    }
+  }
+
+  if not in_use.is_empty() { reasons.push("Already used: {in_use.join(", ")}.") }
+  if not visit.results.any(held => gap.subjects.has(held.subject)) {
+    reasons.push("There's no result for it.")
+  }
+
+  reasons
+}
+
+fn expected_way_forward(visit: Interview, course: Course, ranked: [Subject]) -> Text {
+  subjects = visit.university.subjects
+  short_of = model.short_of(course, visit.results).map(subject => subjects[subject])
+  choices = ranked.filter_map(subject => {
+    needed = try model.lowest_retake(course, visit.results, subject)
+    "{needed.label} in {subjects[subject]}"
+  })
+
+  if not choices.is_empty() { return "One retake would open it: {choices.join(", or ")}." }
+  if short_of.is_empty() { return "No one subject would be enough." }
+  "It's short of {short_of.join(" or ")}. "
+    + "Retaking one subject won't open it, since that would be a sitting too many."
+}
+
+// Several assignments may be right, so this holds the one that's drawn to the rules in NOTES.md.
+fn check_page(visit: Interview, course: Course, ranked: [Subject], page: [Text]) {
+  standing = model.standing_for(course, visit.results)
+  expect page[0] == "{course.name} {marked(standing)}"
+  is_closed = standing is not :eligible
+  if is_closed {
+    expect page.last() == expected_way_forward(visit, course, ranked)
+  }
+
+  rows = read_rows(visit, course, page[3..page.size - Int(is_closed)])
+  used = rows.filter_map(row => row.pick)
+  sitting_count = Set.of(used.map(held => held.sitting)).size
+  expect Set.of(used.map(held => held.subject)).size == used.size
+  expect rows.size - used.size == model.fewest_gaps(course, visit.results)
+  expect sitting_count <= course.max_sittings
+  expect page[1] == "Sittings: {course.max_sittings} allowed, {sitting_count} used"
+  for PageRow { requirement, pick, reasons } in rows {
+    expect reasons.is_empty() == (pick is not none)
+    for reason in reasons {
+      expect true_reasons(visit, course, requirement, used).has(reason)
+    }
+
+    if pick is some(held) {
+      expect requirement.subjects.has(held.subject) and Int(held.grade) <= Int(requirement.minimum)
+    }
+  }
+}
+
+test "each row opens its own course's page, and all that the page says is true" {
+  var drawn = ""
+  for seed in 0..100 {
+    var visit = Interview.new(u64(seed), "\to")
+    university = visit.university
+    standings = visit.standings()
+    ranked = model.ranking(university.courses, visit.results).map(retake => retake.subject)
+    for faculty in university.faculties {
+      for at in faculty.courses.sorted_by(at => Int(standings[at])) {
+        visit.desk.press(down)
+        expect visit.desk.selected() == "{university.courses[at].name} {marked(standings[at])}"
+        visit.desk.press("\r")
+        page = visit.body()
+        check_page(visit, university.courses[at], ranked, page)
+        drawn += page.join("\n")
+        visit.desk.press(left)
+      }
+
+      visit.desk.press(down)
+    }
+  }
+
+  // Every kind of line was met.
+  for words in [
+    "3 used", "too low", "which is a sitting", "Already used", "no result", "One retake",
+    "short of", "No one",
+  ] {
+    expect drawn.split_text(words).size > 5
+  }
 }
