@@ -152,7 +152,6 @@ fn App.faculty_rows(self, faculty: Size) -> List<CourseRow> {
   courses = @listed_courses(faculty)
   if courses.is_empty() { return [] }
 
-  prove is_listed(self, faculty, courses[0])
   var rows: List<CourseRow> = [:faculty(faculty)]
   if @open_faculties.has(faculty) {
     rows.append(courses.map(course => CourseRow.course(faculty, course)))

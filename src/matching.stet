@@ -41,8 +41,8 @@ pub fn largest_matching(options: [List<Size>]) -> List<Size?> {
 
   var picks: List<Size?> = List.filled(options.size, none)
   for requirement in 0..options.size {
-    invariant is_matching(options, picks)
-    invariant is_unfilled_from(picks, requirement)
+    // Each requirement is tried once, and the matching is always a largest one of those so far.
+    invariant is_matching(options, picks) and is_unfilled_from(picks, requirement)
     invariant is_largest_before(options, picks, requirement)
 
     spec before = picks

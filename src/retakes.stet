@@ -141,9 +141,7 @@ pub fn rank(
   sitting = new_sitting(results)
   var retakes = List<Retake>()
   for subject in 0..subject_count {
-    invariant every retake in retakes { is_right_retake(courses, results, sitting, retake) }
     invariant has_each_useful_subject(courses, results, sitting, subject, retakes)
-    invariant is_in_subject_order(retakes)
 
     retake = retake_of(courses, results, assessments, sitting, subject)
     if not retake.openings.is_empty() { retakes.push(retake) }

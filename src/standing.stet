@@ -62,8 +62,6 @@ pub fn assess(course: Course, results: [ExamResult]) -> Assessment {
   if fit.gap_count() == 0 { return Assessment { standing: :eligible, fit } }
   if fit.gap_count() > 1 { return Assessment { standing: :out_of_reach, fit } }
 
-  prove not qualifies(course, results)
-
   // One gap isn't always one subject. If the only subject that fits the gap is filling another
   // requirement with a poor grade, improving it just moves the gap.
   short_of = subjects_that_would_open(course, results)

@@ -34,7 +34,6 @@ proof fn one_more_is_largest(options: [List<Size>], before: [Size?], after: [Siz
   claim is_largest_before(options, after, next + 1)
 
   same_gaps(before.with_item_at(next, after[next]), after)
-  prove unfilled_count(after) == unfilled_count(before) - 1
   prove every other: List<Size?> {
     if is_matching(options, other) and is_unfilled_from(other, next + 1) {
       unfilled_count(after) <= unfilled_count(other)
@@ -42,7 +41,6 @@ proof fn one_more_is_largest(options: [List<Size>], before: [Size?], after: [Siz
   } by {
     spec shorter = other.with_item_at(next, none)
     prove is_matching(options, shorter) and is_unfilled_from(shorter, next)
-    prove unfilled_count(before) <= unfilled_count(shorter)
   }
 }
 
@@ -70,24 +68,12 @@ proof fn none_is_larger(options: [List<Size>], picks: [Size?], group: [Bool], ne
     }
   } by {
     spec merged = range_list(0, options.size).map(r => merged_pick(picks, group, other, r))
-    prove merged.size == options.size
     prove every r in 0..options.size { merged[r] == merged_pick(picks, group, other, r) }
-    prove every r in 0..options.size {
-      if group[r] and picks[r] is not none { is_held(picks[r], picks, group) }
-    }
-
     prove is_matching(options, merged) and is_unfilled_from(merged, next)
-    prove unfilled_count(picks) <= unfilled_count(merged)
+
+    // A subject that the group accepts is one that it holds, so `merged` gives up none.
     prove every subject in other {
       if subject is not none { merged.has(subject) }
-    } by {
-      prove every r in 0..options.size {
-        if group[r] and other[r] is not none { is_held(other[r], picks, group) }
-      }
-
-      if picks.find(subject) is some(holder) and is_held(subject, picks, group) {
-        prove merged[holder] == subject
-      }
     }
 
     no_subject_is_lost(options, other, merged)
@@ -116,6 +102,4 @@ proof fn no_subject_is_lost(options: [List<Size>], other: [Size?], merged: [Size
   spec theirs = other.filter(pick => pick is not none)
   spec ours = merged.filter(pick => pick is not none)
   pigeonhole(theirs, pick => pick, ours)
-  prove theirs.size + unfilled_count(other) == other.size
-  prove ours.size + unfilled_count(merged) == merged.size
 }

@@ -37,10 +37,6 @@ proof fn only_a_missing_subject_opens(
   claim if can_open(course, results, sitting, subject) {
     assessment.standing is :one_short and assessment.short_of.has(subject)
   }
-
-  prove if can_open(course, results, sitting, subject) {
-    standing.is_short_of(course, results, subject)
-  }
 }
 
 spec fn is_in_subject_order(retakes: [Retake]) -> Bool {

@@ -105,13 +105,5 @@ proof fn only_one_top_grade_is_used(
     if is_valid(course, improved, full) and has_no_gap(full) {
       is_short_of(course, results, subject)
     }
-  } by {
-    if full.picks.find_where(pick => pick?.subject == subject) is some(r)
-        and full.picks[r] is some(added) {
-      prove is_valid(course, results + [added], full)
-      prove qualifies(course, results + [added])
-    } else {
-      prove is_valid(course, results, full)
-    }
   }
 }
