@@ -13,10 +13,14 @@
 4. A requirement is filled only by a grade that I really got, in a subject that it accepts, and that's good enough.
 5. If I'm told that a retake opens a course, then getting that grade in a new sitting does open it.
 6. A mistake in the requirements file is reported, and never quietly changes who's eligible.
+7. I'm told that a course is one subject short exactly when a better grade in one subject would have been enough, and I'm told every such subject.
+8. No retake that would open a course is left out, and no course is counted twice for one subject.
+9. Removing a sitting never joins two of my other certificates into one.
+10. A row or a page shows the answer for the course that it names.
 
 ## Other rules
 - Where several assignments are valid, the one that's shown leans toward better grades, and not toward fewer sittings. It doesn't promise the best total.
-- Retakes that open equally many courses are ranked by whether the subject has been sat, then by the lower grades needed, and then in the file's order. A subject's count is the courses that its best grade would open.
+- Retakes that open equally many courses are ranked by whether the subject has been sat, then by the lower grades needed over all their courses, and then in the file's order. A subject's count is the courses that its best grade would open.
 - Within a faculty, courses are listed by standing, and then in the file's order.
 - Entering a grade moves the cursor down. The letters A to F do nothing there, so `B3` can be typed in full.
 - Starting a new applicant asks first. So do `q` and removing a sitting, if grades would be lost. Ctrl-C quits at once, with exit code 130.

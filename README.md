@@ -41,14 +41,33 @@ A requirement gives the lowest grade that will do, and then the subjects or grou
 Subjects go before the first faculty, and are shown in that order. Case and indentation don't matter. A mistake, such as a misspelled subject or a course that nobody could qualify for, stops the program with its line number.
 
 ## What's proved
-For any courses and any results, in the answers that the screens are drawn from (src/advice.stet):
+These hold for any courses and any results, in the answers that the screens are drawn from (src/advice.stet).
+
+Courses:
 - One subject never fills two requirements for the same course, even if it was sat twice.
 - A course is marked eligible exactly when some valid assignment of subjects exists.
-- The grades that fill a course come from no more sittings than it allows. Each is one of the applicant's results, in a subject that the requirement accepts, and is good enough.
+- The grades that fill a course come from no more sittings than it allows. Each is one of the applicant's results, in a subject that the requirement accepts, and is good enough. The sittings that are counted as used are just those that they come from.
+- A closed course has as few gaps as any valid assignment would leave.
+- A closed course is one subject short exactly when one more result, at some grade and in some sitting, would open it. The subjects that it's short of are just those in which one would. Any other closed course is out of reach.
+
+Retakes:
 - Each course that's listed under a retake is closed now. The grade that's shown, or a better one, opens it from a new sitting, and no lower grade does.
+- Each of the university's subjects whose retake could open a course is listed once, and no other. It has every such course once, with the lowest grades first.
+- The subjects that open more courses come first, and ties are broken as NOTES.md says.
+- A course's page is given just the retakes that would open that course, each with its lowest grade.
+
+Changing the results:
 - A grade that's changed or cleared no longer counts, and the others are left alone.
+- Removing a sitting removes just its grades. The other sittings stay apart and keep their grades and names, and no course opens because of it.
+
+The lists (src/app.stet):
+- The list of courses has a row for a course exactly when it passes the filter and its faculty is open, and for a faculty exactly when one of its courses passes.
+- The list of retakes has a row for each ranked subject and for each course of an open one, and no others.
 
 ## What's only tested
-- These are compared with trying every assignment, on thousands of small cases: that a closed course shows as few gaps as it can, whether it's one short or out of reach, and that no useful retake is left out.
-- The order of the retakes, removing a sitting, reading the requirements file, the screens and the keys are tested by examples.
-- The proofs don't say that the program never panics, or how fast it is. With 150 courses and three sittings, a grade takes about 20 ms. test/large.py runs 2,000 courses and six sittings, where it takes about half a second.
+The proofs start from the courses as they were read, and stop before anything is drawn. These tests cover both ends.
+- **Reading the file.** Invented files, with groups within groups, counts, `any subject`, limits, and mixed case and spacing, have to be read as the university that they were written from. Slips such as a misspelled name or a lost colon are put in each line in turn, and have to be reported there. A slip that leaves a valid file can't be noticed, such as C5 for C6 or a requirement that's left out.
+- **The screens.** An invented file is loaded and grades are typed in. Every row and total of the two lists, and their order, is then compared with a slow model that tries every assignment. So is every course's page, including its reasons for a gap, and each row has to open its own page. These universities have five subjects and up to 12 courses.
+- **The keys.** Generated keys on the Results screen are compared with a plain list of certificates. The other keys, the dialogs, small screens, and starting and quitting are tested by examples.
+- **Which assignment is shown,** where several are valid, is tested by examples.
+- **Panics and speed.** The proofs don't say that the program never panics, or how fast it is. With 150 courses and three sittings, a grade takes about 20 ms. test/large.py runs 2,000 courses and six sittings, where it takes about half a second.
