@@ -37,6 +37,23 @@ test "a gap says when a grade is in a sitting too many" {
   expect desk.text().contains("It's short of Biology. Retaking one subject won't open it")
 }
 
+test "a subject that it's short of is named, even if only another's retake would open it" {
+  // Biology would need the B3 in Physics from the second sitting, and English from the first.
+  geology = """
+    university: U
+    subjects: English, Physics, Chemistry, Biology
+    faculty: Science
+    course: Geology
+    sittings: 2
+    C6: English
+    B3: Physics, Chemistry
+    C6: Physics, Biology
+    """
+  var desk = Desk.with_file(geology, "16+{down}3\to{down}\r", (80, 24))
+  expect desk.text().contains("One retake would open it: B3 in Chemistry.")
+  expect desk.text().contains("It's also short of Biology, but a retake of that would be a sitting")
+}
+
 test "a course that's out of reach shows what's filled so far" {
   var desk = opened("3", "Nursing")
   expect desk.text().contains("✓ C6 English Language B3 English Language Sitting 1")
