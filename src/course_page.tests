@@ -1,6 +1,8 @@
+import ./advice { Advice }
 import ./desk { Desk, down, end, escape, left, science_grades }
 import ./interview { Interview, marked }
-import ./model
+import ./model { World }
+import ./university { Faculty, University }
 
 fn opened(grades: Str, course: Str) -> Desk {
   var desk = Desk.new("{grades}\to")
@@ -211,4 +213,47 @@ test "each row opens its own course's page, and all that the page says is true" 
   ] {
     expect drawn.split_text(words).size > 5
   }
+}
+
+const subject_names: List<Text> = ["English", "Physics", "Chemistry", "Biology", "Music"]
+
+// What the page of this world's one course says below its requirements.
+fn closing_words(world: World) -> Text {
+  university = University {
+    subjects: subject_names,
+    faculties: [Faculty { name: "Science", courses: [0] }],
+    courses: [world.course],
+  }
+
+  advice = Advice.new(Frozen.of(university), world.results)
+  sitting_names = List.filled(model.sitting_count, Text())
+  var desk = Desk {
+    app: App { advice: Frozen.of(advice), sitting_names, opened_course: 0 },
+    session: ui.Session.new((80, 40)),
+  }
+
+  text = desk.text()
+  paragraphs = text.split_text("\n\n")
+  "{paragraphs[2]}"
+}
+
+// This doesn't depend on the page's wording, or on how it chooses a sentence.
+test "a page names every subject that its course is short of, and no other" {
+  var partly_blocked = 0
+  for world in model.worlds(3000) {
+    short_of = model.short_of(world.course, world.results)
+    if short_of.is_empty() { continue }
+
+    words = closing_words(world)
+    expect model.all_subjects.filter(subject => words.contains(subject_names[subject])) == short_of
+
+    helpful = short_of.count(subject => {
+      model.lowest_retake(world.course, world.results, subject) is not none
+    })
+
+    if 0 < helpful < short_of.size { partly_blocked += 1 }
+  }
+
+  // The rare case is a course that a retake opens in only some of those subjects.
+  expect partly_blocked > 3
 }
