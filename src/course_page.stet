@@ -110,7 +110,12 @@ fn way_forward(app: App, course: Size, assessment: Assessment) -> Text {
     "{needed.label} in {app.advice.university.subjects[subject]}"
   })
 
-  "One retake would open it: {choices.join(", or ")}."
+  offer = "One retake would open it: {choices.join(", or ")}."
+  blocked = assessment.short_of.filter(subject => not retakes.any(choice => choice.0 == subject))
+  if blocked.is_empty() { return offer }
+
+  "{offer}\nIt's also short of {names(app, blocked, " or ")}, "
+    + "but a retake of that would be a sitting too many."
 }
 
 fn names(app: App, subjects: [Subject], separator: Str) -> Text {

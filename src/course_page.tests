@@ -142,30 +142,40 @@ fn true_reasons(
   reasons
 }
 
-fn expected_way_forward(visit: Interview, course: Course, ranked: [Subject]) -> Text {
+// The lines that end the page of a closed course, and none for an open one.
+fn expected_way_forward(visit: Interview, course: Course, ranked: [Subject]) -> List<Text> {
+  standing = model.standing_for(course, visit.results)
+  if standing is :eligible { return [] }
+  if standing is :out_of_reach { return ["No one subject would be enough."] }
+
   subjects = visit.university.subjects
-  short_of = model.short_of(course, visit.results).map(subject => subjects[subject])
+  blocked = model.short_of(course, visit.results)
+    .filter(subject => model.lowest_retake(course, visit.results, subject) is none)
+    .map(subject => subjects[subject])
+    .join(" or ")
   choices = ranked.filter_map(subject => {
     needed = try model.lowest_retake(course, visit.results, subject)
     "{needed.label} in {subjects[subject]}"
   })
 
-  if not choices.is_empty() { return "One retake would open it: {choices.join(", or ")}." }
-  if short_of.is_empty() { return "No one subject would be enough." }
-  "It's short of {short_of.join(" or ")}. "
-    + "Retaking one subject won't open it, since that would be a sitting too many."
+  too_many = "would be a sitting too many."
+  if choices.is_empty() {
+    return ["It's short of {blocked}. Retaking one subject won't open it, since that {too_many}"]
+  }
+
+  offer = "One retake would open it: {choices.join(", or ")}."
+  if blocked.is_empty() { return [offer] }
+  [offer, "It's also short of {blocked}, but a retake of that {too_many}"]
 }
 
 // Several assignments may be right, so this holds the one that's drawn to the rules in NOTES.md.
 fn check_page(visit: Interview, course: Course, ranked: [Subject], page: [Text]) {
   standing = model.standing_for(course, visit.results)
   expect page[0] == "{course.name} {marked(standing)}"
-  is_closed = standing is not :eligible
-  if is_closed {
-    expect page.last() == expected_way_forward(visit, course, ranked)
-  }
+  ending = expected_way_forward(visit, course, ranked)
+  expect page.last_items(ending.size) == ending
 
-  rows = read_rows(visit, course, page[3..page.size - Int(is_closed)])
+  rows = read_rows(visit, course, page[3..page.size - ending.size])
   used = rows.filter_map(row => row.pick)
   sitting_count = Set.of(used.map(held => held.sitting)).size
   expect Set.of(used.map(held => held.subject)).size == used.size
