@@ -40,6 +40,11 @@ pub fn Desk.press(edit self, keys: Str) {
   _ = @render()
 }
 
+// Presses and releases the left button. The top left cell is (0, 0).
+pub fn Desk.click(edit self, column: Int, row: Int) {
+  @press("\x1b[<0;{column + 1};{row + 1}M\x1b[<0;{column + 1};{row + 1}m")
+}
+
 // The screen's text, with each run of spaces as one.
 pub fn Desk.text(edit self) -> Text { squeezed(@render().text()) }
 

@@ -37,6 +37,14 @@ test "the columns scroll to the sitting that has the cursor" {
   expect desk.text().contains("Sitting 6") and desk.selected().ends_with("[C4]")
 }
 
+test "a click on a grade chooses its sitting as well as its subject" {
+  var desk = Desk.new("31467+55")
+  desk.click(34, 9)
+  expect desk.selected() == "Biology [D7] ··"
+  desk.press("6")
+  expect desk.app.advice.grade(0, 4) == :c6 and desk.app.advice.grade(1, 4) is none
+}
+
 type Step = enter(Grade) | clear | up | down | left | right | add | remove | decline | rename
 
 data Certificate { name: Text = "", grades: List<Grade?> = [none, none, none] }
