@@ -12,6 +12,11 @@ pub const left = "\x1b[D"
 pub const escape = "\x1b"
 pub const end = "\x1b[F"
 
+// Presses and releases the left button. The top left cell is (0, 0).
+pub fn click(column: Int, row: Int) -> Text {
+  "\x1b[<0;{column + 1};{row + 1}M\x1b[<0;{column + 1};{row + 1}m"
+}
+
 // English B3, Mathematics A1, Physics C4, Chemistry C6 and Biology D7.
 pub const science_grades = "31467"
 
@@ -38,11 +43,6 @@ pub fn Desk.render(edit self) -> Frame {
 pub fn Desk.press(edit self, keys: Str) {
   @session.send_keys(keys, uses_alt: false)
   _ = @render()
-}
-
-// Presses and releases the left button. The top left cell is (0, 0).
-pub fn Desk.click(edit self, column: Int, row: Int) {
-  @press("\x1b[<0;{column + 1};{row + 1}M\x1b[<0;{column + 1};{row + 1}m")
 }
 
 // The screen's text, with each run of spaces as one.

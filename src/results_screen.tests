@@ -1,4 +1,4 @@
-import ./desk { Desk, down, end, left, right, up }
+import ./desk { Desk, click, down, end, left, right, up }
 import ./fitting { ExamResult }
 
 test "each digit enters a grade and moves down, and the totals follow" {
@@ -39,13 +39,35 @@ test "the columns scroll to the sitting that has the cursor" {
 
 test "a click on a grade chooses its sitting as well as its subject" {
   var desk = Desk.new("31467+55")
-  desk.click(34, 9)
+  desk.press(click(34, 9))
   expect desk.selected() == "Biology [D7] ··"
   desk.press("6")
   expect desk.app.advice.grade(0, 4) == :c6 and desk.app.advice.grade(1, 4) is none
 }
 
-type Step = enter(Grade) | clear | up | down | left | right | add | remove | decline | rename
+// The column is counted among those that are on the screen.
+fn click_grade(column: Int, row: Int) -> Text { click(34 + 14 * column, 5 + row) }
+
+test "a click, or two, chooses the sitting that's drawn there when the columns have scrolled" {
+  var desk = Desk.new("+++++")
+  expect desk.text().contains("Subject Sitting 4 Sitting 5 Sitting 6")
+  column = each(0..3)
+  desk.press(click_grade(column, 2).repeat(each(1, 2)) + "1")
+  expect desk.app.advice.results == [ExamResult { sitting: 3 + column, subject: 2, grade: :a1 }]
+}
+
+type Step =
+  | enter(Grade)
+  | clear
+  | up
+  | down
+  | left
+  | right
+  | click(u8, u8)
+  | add
+  | remove
+  | decline
+  | rename
 
 data Certificate { name: Text = "", grades: List<Grade?> = [none, none, none] }
 
@@ -82,6 +104,11 @@ fn Pile.apply(edit self, step: Step, new_name: Str) -> Text {
       @column = (@column + if step is :left { -1 } else { 1 }).clamp(0, @certificates.size - 1)
       if step is :left { left } else { right }
     }
+    :click(column, row) => {
+      @column = Int(column) % @certificates.size
+      @row = row % 3
+      click_grade(@column, @row)
+    }
     :add => {
       @column = @certificates.size
       @row = 0
@@ -94,8 +121,8 @@ fn Pile.apply(edit self, step: Step, new_name: Str) -> Text {
       @column = min(@column, @certificates.size - 1)
       if has_grades { "-y" } else { "-" }
     }
-    // While the question is up, other keys mustn't enter a grade or choose another sitting.
-    :decline => if has_grades { "-1{left}{down}+n" } else { "" }
+    // While the question is up, keys and clicks mustn't enter a grade or choose another sitting.
+    :decline => if has_grades { "-1{left}{down}{click_grade(0, 0)}+n" } else { "" }
     :rename => {
       @certificates[@column].name = new_name
       "r\x15{new_name}\r"
