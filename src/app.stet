@@ -28,6 +28,8 @@ pub data App {
   // The cursor on the table of results.
   sitting: Size = 0,
   subject: Subject = 0,
+  // The sitting in that table's first column, if they don't all fit.
+  first_shown: Size = 0,
   screen: Screen = :results,
   open_faculties: Set<Size> = Set(),
   // Courses whose standing is worse than this are hidden.

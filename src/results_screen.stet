@@ -40,7 +40,13 @@ pub fn show(edit app: App) {
 fn grade_table(edit app: App, width: Size) {
   name_width = min(subject_width, width / 2)
   shown = min(max((width - name_width - 2) / (sitting_width + 2), 1), app.sitting_names.size)
-  first = max(app.sitting + 1 - shown, 0)
+
+  // The columns move only when they have to, so a sitting that's clicked stays under the mouse.
+  first = app.first_shown.clamp(
+    max(app.sitting + 1 - shown, 0),
+    min(app.sitting, app.sitting_names.size - shown),
+  )
+  app.first_shown = first
 
   titles = List.filled_by(shown, column => app.sitting_name(first + column))
   var columns: List<ui.TableColumn> = [
@@ -51,13 +57,20 @@ fn grade_table(edit app: App, width: Size) {
   }
 
   subjects = app.advice.university.subjects
+  var clicked: (Size, Subject)? = none
   app.subject = ui.table_list("grades", columns, subjects.size, app.subject, (subject, column) => {
     if column == 0 {
       ui.label(subjects[subject])
     } else {
-      grade_cell(app, first + column - 1, subject)
+      sitting = first + column - 1
+      ui.row(() => {
+        grade_cell(app, sitting, subject)
+        if ui.is_clicked() { clicked = (sitting, subject) }
+      })
     }
   })
+
+  if clicked is some(cell) { (app.sitting, app.subject) = cell }
 }
 
 fn grade_cell(app: App, sitting: Size, subject: Subject) {
