@@ -26,6 +26,15 @@ test "it shows the grade and the sitting that fill each requirement" {
     """)
 }
 
+test "sittings whose names differ only at the end can be told apart" {
+  grades = "rWAEC May/June 2025\r{science_grades}+rWAEC May/June 2026\r{down.repeat(4)}2"
+  var desk = opened(grades, "Nursing")
+  expect desk.text().contains("C6 Chemistry WAEC May/June 2025")
+  expect desk.text().contains("B2 Biology WAEC May/June 2026")
+  desk.press("\t\t")
+  expect desk.text().contains("Subject WAEC May/June 2025 WAEC May/June 2026")
+}
+
 test "a gap says which grades are too low, and which are already used" {
   var desk = opened(science_grades, "Civil Engineering")
   expect desk.text().contains("D7 in Biology is too low.\nAlready used: Physics, Chemistry.")

@@ -15,6 +15,11 @@ test "a better grade may open more" {
   expect desk.selected() == "▸ Mathematics now D7 opens 14 with C4, 13 with C6"
 }
 
+test "every step of a long summary is shown" {
+  var desk = Desk.new("394666\t\t")
+  expect desk.text().replace("\n", " ").contains("opens 15 with C4, 14 with C6, 1 with E8")
+}
+
 test "a subject opens into its courses, and a course into its page" {
   var desk = Desk.new("{science_grades}\t\t{each("\r", right)}{down}")
   expect desk.selected() == "Agricultural Economics needs C6"
