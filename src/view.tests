@@ -1,4 +1,5 @@
-import ./desk { Desk, science_grades }
+import ./desk { Desk, down, science_grades }
+import ./grade { Grade }
 
 test "no keys or clicks cause a panic, or leave a grade without a sitting" (choices: List<u8>) {
   var desk = Desk.new(science_grades + each("", "\to", "\t\t"))
@@ -21,4 +22,39 @@ test "the help fits on one line of an 80-column screen" {
   var desk = Desk.new(science_grades + each("", "\t", "\to\x1b[B\r", "\t\t"))
   lines = desk.text().lines().map(line => "{line}")
   expect lines[22].starts_with("─") and lines[23].ends_with("q quit")
+}
+
+// A name of about `size` columns, which only its last word tells from the others.
+fn long_name(size: Size, last_word: Str) -> Text {
+  "Applied ".repeat(max(size - last_word.size, 0) / 8) + last_word
+}
+
+// Each course needs another grade in the second subject, so its retake has the longest summary.
+fn file_with_long_names(size: Size) -> Text {
+  (first, second) = (long_name(size, "Welding"), long_name(size, "Joinery"))
+  var file = "university: U\nsubjects: {first}, {second}\nfaculty: {long_name(size, "Crafts")}\n"
+  for grade in Grade.all.filter(grade => grade is not :f9) {
+    file += "course: {long_name(size, "Level-{grade.label}")}\n"
+    file += "sittings: 2\nC6: {first}\n{grade.label}: {second}\n"
+  }
+
+  file
+}
+
+test "no name or grade is cut off on a screen of 80 columns or more" {
+  size = each(8, 16, 24, 40, 64, 104)
+  sitting = long_name(min(size, 40), "2026")  // A heading has only one line.
+  (keys, words) = each(
+    ("", "Welding Joinery 2026"),
+    ("\to", "Crafts Level-A1 Level-E8"),
+    ("\to{down}\r", "Level-A1 Welding Joinery 2026"),
+    ("\t\t", "Joinery A1, B2, B3, C4, C5, C6, D7, E8"),
+    ("\t\t\r", "Level-A1 Level-E8"),
+  )
+
+  screen = (each(80, 97, 160), 60)
+  var desk = Desk.with_file(file_with_long_names(size), "+++r{sitting}\r1{keys}", screen)
+  text = desk.text()
+  expect not text.contains("…")
+  for word in words.words() { expect text.contains(word) }
 }
