@@ -52,6 +52,12 @@ pub fn App.sitting_name(self, sitting: Size) -> Text {
   if name.is_empty() { "Sitting {sitting + 1}" } else { name }
 }
 
+// The columns that the longest of the sittings' names takes on the screen.
+pub fn App.sitting_name_width(self) -> Int {
+  widths = List.filled_by(@sitting_names.size, at => unicode.display_width(@sitting_name(at)))
+  widths.max() else panic("there's always a sitting")
+}
+
 fn App.set_advice(edit self, take changed: Advice) {
   @advice = Frozen.of(changed)
   @retake_row = 0  // The ranking is new.

@@ -7,13 +7,14 @@ import ./standing { Assessment }
 import ./styles
 import ./university { Course, Requirement, Subject }
 
-const sitting_width = 12
+const min_sitting_width = 12
+const max_sitting_width = 20  // A longer name wraps, to leave room for the other columns.
 
 pub fn show(edit app: App, at: Size) {
   course = app.advice.university.courses[at]
   assessment = app.advice.assessments[at]
   ui.row(gap: 2, () => {
-    ui.label(course.name, style: styles.bold, width: :fill)
+    ui.text(course.name, style: styles.bold, width: :fill)
     ui.styled_text([styles.marked(assessment.standing, assessment.standing.label)], wraps: false)
   })
 
@@ -33,18 +34,21 @@ fn sittings_used(course: Course, fit: Fit) -> Text {
 }
 
 fn requirement_table(app: App, course: Course, fit: Fit) {
+  sitting_width: ui.Length =
+    :fixed(app.sitting_name_width().clamp(min_sitting_width, max_sitting_width))
   ui.column(() => {
     ui.row(gap: 2, style: styles.bold, () => {
       ui.label("Requirement", width: :fill)
       ui.label("Filled by", width: :fill)
-      ui.label("Sitting", width: :fixed(sitting_width))
+      ui.label("Sitting", width: sitting_width)
     })
 
     for at, requirement in course.requirements {
       pick = fit.picks[at]
       ui.row(gap: 2, () => {
         requirement_cell(requirement, pick is not none)
-        if pick is some(held) { filled_cells(app, held) } else { gap_cells() }
+        if pick is some(held) { filled_cell(app, held) } else { gap_cell() }
+        ui.text(pick.map(held => app.sitting_name(held.sitting)) else "", width: sitting_width)
       })
 
       if pick is none {
@@ -64,15 +68,13 @@ fn requirement_cell(requirement: Requirement, is_filled: Bool) {
   })
 }
 
-fn filled_cells(app: App, held: ExamResult) {
+fn filled_cell(app: App, held: ExamResult) {
   grade = Run { text: "{held.grade.label} ", style: styles.grade_style(held.grade) }
   ui.styled_text([grade, Run { text: app.advice.university.subjects[held.subject] }], width: :fill)
-  ui.label(app.sitting_name(held.sitting), width: :fixed(sitting_width))
 }
 
-fn gap_cells() {
+fn gap_cell() {
   ui.label("nothing", style: styles.standing_style(:out_of_reach), width: :fill)
-  ui.label("", width: :fixed(sitting_width))
 }
 
 // Says why none of the applicant's subjects fills this requirement.

@@ -2,6 +2,7 @@
 import extra/term_ui as ui
 import extra/tui { Run }
 import ./app { App, CourseRow }
+import ./outline
 import ./standing { Standing }
 import ./styles
 
@@ -61,8 +62,7 @@ fn faculty_row(app: App, at: Size) {
   })
 
   ui.row(gap: 1, () => {
-    arrow = styles.fold_mark(app.open_faculties.has(at))
-    ui.label("{arrow} {faculty.name}", style: styles.bold, width: :fill)
+    outline.heading(faculty.name, app.open_faculties.has(at))
     ui.styled_text(counts, wraps: false, width: :fixed(summary_width))
   })
 }
@@ -70,7 +70,7 @@ fn faculty_row(app: App, at: Size) {
 fn course_row(app: App, course: Size) {
   standing = app.standing(course)
   ui.row(gap: 1, () => {
-    ui.label("    {app.advice.university.courses[course].name}", width: :fill)
+    outline.course(app.advice.university.courses[course].name)
     ui.styled_text(
       [styles.marked(standing, standing.label)],
       wraps: false,

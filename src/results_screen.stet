@@ -6,7 +6,7 @@ import ./styles
 import ./university { Subject }
 
 const subject_width = 30
-const sitting_width = 13
+const min_sitting_width = 13
 
 pub fn show(edit app: App) {
   ui.label("Press 1 to 9 for {Grade.all.map(grade => grade.label).join(" ")}.", style: styles.muted)
@@ -39,7 +39,9 @@ pub fn show(edit app: App) {
 // Shows as many sittings as fit, always including the one with the cursor.
 fn grade_table(edit app: App, width: Size) {
   name_width = min(subject_width, width / 2)
-  shown = min(max((width - name_width - 2) / (sitting_width + 2), 1), app.sitting_names.size)
+  room = width - name_width - 2
+  sitting_width = max(min(app.sitting_name_width(), room - 2), min_sitting_width)
+  shown = min(max(room / (sitting_width + 2), 1), app.sitting_names.size)
 
   // The columns move only when they have to, so a sitting that's clicked stays under the mouse.
   first = app.first_shown.clamp(
@@ -60,7 +62,7 @@ fn grade_table(edit app: App, width: Size) {
   var clicked: (Size, Subject)? = none
   app.subject = ui.table_list("grades", columns, subjects.size, app.subject, (subject, column) => {
     if column == 0 {
-      ui.label(subjects[subject])
+      ui.text(subjects[subject])
     } else {
       sitting = first + column - 1
       ui.row(() => {

@@ -1,6 +1,7 @@
 // The subjects worth retaking, which open into the courses that each would open.
 import extra/term_ui as ui
 import ./app { App, RetakeRow }
+import ./outline
 import ./retakes { Opening, Retake }
 import ./styles
 
@@ -62,13 +63,9 @@ fn subject_row(app: App, rank: Size, retake: Retake) {
   }
 
   ui.row(gap: 1, () => {
-    ui.label(
-      "{styles.fold_mark(app.is_retake_open(rank))} {name}",
-      style: styles.bold,
-      width: :fill,
-    )
+    outline.heading(name, app.is_retake_open(rank))
     ui.label(now, width: :fixed(now_width))
-    ui.label(ladder(retake), width: opens_width)
+    ui.text(ladder(retake), width: opens_width)
   })
 }
 
@@ -85,7 +82,7 @@ fn ladder(retake: Retake) -> Text {
 
 fn course_row(app: App, opening: Opening) {
   ui.row(gap: 1, () => {
-    ui.label("    {app.advice.university.courses[opening.course].name}", width: :fill)
+    outline.course(app.advice.university.courses[opening.course].name)
     ui.label("needs {opening.needed.label}", width: opens_width)
   })
 }

@@ -26,7 +26,3 @@ pub fn marked(standing: Standing, text: Str) -> Run {
 pub fn grade_style(grade: Grade) -> Style {
   Style { color: if grade.meets(:c6) { :green } else if grade.meets(:e8) { :yellow } else { :red } }
 }
-
-pub fn fold_mark(is_open: Bool) -> Str {
-  if is_open { "▾" } else { "▸" }
-}
