@@ -30,6 +30,28 @@ test "a subject opens into its courses, and a course into its page" {
   expect desk.selected().starts_with("▸ Biology")
 }
 
+test "two faculties' courses that have one name can be told apart" {
+  file = """
+    university: U
+    subjects: English, Mathematics
+    faculty: Education
+    course: Economics
+    sittings: 2
+    C6: English
+    E8: Mathematics
+    faculty: Social Sciences
+    course: Economics
+    sittings: 2
+    C6: 2 of any subject
+    """
+  var desk = Desk.with_file(file, "39\t\t\r{down}", (80, 24))
+  expect desk.selected() == "Economics (Education) needs E8"
+  desk.press(down)
+  expect desk.selected() == "Economics (Social Sciences) needs C6"
+  desk.press("\r")
+  expect desk.text().contains("Economics (Social Sciences) ! one subject short")
+}
+
 test "entering the promised grade in a new sitting opens the promised number of courses" {
   var desk = Desk.new("{science_grades}+{down.repeat(4)}6")
   expect desk.text().contains("✓ 10 eligible")
