@@ -178,9 +178,10 @@ fn expected_way_forward(visit: Interview, course: Course, ranked: [Subject]) -> 
 }
 
 // Several assignments may be right, so this holds the one that's drawn to the rules in NOTES.md.
-fn check_page(visit: Interview, course: Course, ranked: [Subject], page: [Text]) {
+fn check_page(visit: Interview, at: Size, ranked: [Subject], page: [Text]) {
+  course = visit.university.courses[at]
   standing = model.standing_for(course, visit.results)
-  expect page[0] == "{course.name} {marked(standing)}"
+  expect page[0] == "{visit.title(at)} {marked(standing)}"
   ending = expected_way_forward(visit, course, ranked)
   expect page.last_items(ending.size) == ending
 
@@ -216,7 +217,7 @@ test "each row opens its own course's page, and all that the page says is true" 
         expect visit.desk.selected() == "{university.courses[at].name} {marked(standings[at])}"
         visit.desk.press("\r")
         page = visit.body()
-        check_page(visit, university.courses[at], ranked, page)
+        check_page(visit, at, ranked, page)
         drawn += page.join("\n")
         visit.desk.press(left)
       }

@@ -43,6 +43,15 @@ pub fn Interview.standings(self) -> List<Standing> {
   @university.courses.map(course => model.standing_for(course, @results))
 }
 
+// What a course has to be called wherever it isn't drawn below its faculty.
+pub fn Interview.title(self, course: Size) -> Text {
+  for faculty in @university.faculties {
+    if faculty.courses.has(course) { return "{@university.courses[course].name} ({faculty.name})" }
+  }
+
+  panic("every course is in a faculty")
+}
+
 // The lines between the screen's two rules, without the blank ones.
 pub fn Interview.body(edit self) -> List<Text> {
   text = @desk.text()

@@ -64,7 +64,7 @@ fn Writer.add_faculty(edit self) {
   @write("faculty", faculty.name)
   for number in 1..=@rng.between(1, 4) {
     faculty.courses.push(@university.courses.size)
-    @add_course("{faculty.name}: course {number}")
+    @add_course("Studies: part {number}")  // Other faculties have courses of the same name.
   }
 
   @university.faculties.push(faculty)

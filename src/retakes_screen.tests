@@ -98,7 +98,7 @@ test "every row is what the slow model says, and opens its own course" {
       rows.push("▾ {expected_summary(visit, retake)}")
       visit.desk.press("\r{down}")
       for opening in retake.openings {
-        name = visit.university.courses[opening.course].name
+        name = visit.title(opening.course)
         rows.push("{name} needs {opening.needed.label}")
         visit.desk.press("\r")
         expect visit.body()[0] == "{name} {marked(:one_short)}"
