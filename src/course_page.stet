@@ -14,7 +14,7 @@ pub fn show(edit app: App, at: Size) {
   course = app.advice.university.courses[at]
   assessment = app.advice.assessments[at]
   ui.row(gap: 2, () => {
-    ui.text(course.name, style: styles.bold, width: :fill)
+    ui.text(app.advice.university.course_title(at), style: styles.bold, width: :fill)
     ui.styled_text([styles.marked(assessment.standing, assessment.standing.label)], wraps: false)
   })
 

@@ -14,7 +14,7 @@ fn opened(grades: Str, course: Str) -> Desk {
 test "it shows the grade and the sitting that fill each requirement" {
   var desk = opened("{science_grades}+{down.repeat(4)}2", "Nursing")
   expect desk.text().contains("""
-    Nursing ✓ eligible
+    Nursing (Health Sciences) ✓ eligible
     Sittings: 2 allowed, 2 used
 
     Requirement Filled by Sitting

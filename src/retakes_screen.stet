@@ -82,7 +82,7 @@ fn ladder(retake: Retake) -> Text {
 
 fn course_row(app: App, opening: Opening) {
   ui.row(gap: 1, () => {
-    outline.course(app.advice.university.courses[opening.course].name)
+    outline.course(app.advice.university.course_title(opening.course))
     ui.label("needs {opening.needed.label}", width: opens_width)
   })
 }

@@ -22,7 +22,7 @@ test "every step of a long summary is shown" {
 
 test "a subject opens into its courses, and a course into its page" {
   var desk = Desk.new("{science_grades}\t\t{each("\r", right)}{down}")
-  expect desk.selected() == "Agricultural Economics needs C6"
+  expect desk.selected() == "Agricultural Economics (Agriculture) needs C6"
   desk.press("\r")
   expect desk.text().contains("One retake would open it: C6 in Biology")
   desk.press(escape)

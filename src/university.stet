@@ -30,3 +30,10 @@ pub data University {
   faculties: List<Faculty> = [],
   courses: List<Course> = [],
 }
+
+// A course's name with its faculty's, since two faculties may each have a course of that name.
+pub fn University.course_title(self, course: Size) -> Text {
+  faculty = @faculties.first_where(faculty => faculty.courses.has(course))
+    else panic("every course is in a faculty")
+  "{@courses[course].name} ({faculty.name})"
+}

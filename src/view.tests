@@ -52,7 +52,7 @@ test "no name or grade is cut off on a screen of 80 columns or more" {
     ("\t\t\r", "Level-A1 Level-E8"),
   )
 
-  screen = (each(80, 97, 160), 60)
+  screen = (each(80, 97, 160), 80)  // No list has to scroll.
   var desk = Desk.with_file(file_with_long_names(size), "+++r{sitting}\r1{keys}", screen)
   text = desk.text()
   expect not text.contains("…")
