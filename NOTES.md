@@ -3,8 +3,11 @@
 ## Open questions
 - **Does a retake count as another sitting?** The spec doesn't say. Here it does, since the new grade comes on a new certificate. So one retake can't open a course that takes a single sitting, or one for which the applicant already needs every sitting that it allows. Such a course is still marked one subject short.
 - **Should a subject that was never sat be ranked among the retakes?** Here it is, and it's marked as new.
-- **Can a course ask for more credits when sittings are combined,** as in five at one sitting or six at two? The spec gives each course one limit, so such a course has to be listed twice, under two names.
+- **Can a course ask for more credits when sittings are combined,** as in five at one sitting or six at two? The spec gives each course one limit, so such a course has to be listed twice, under two names. It then counts as two, in the totals and for a retake.
 - **Do UTME scores, cut-off marks and quotas count?** The spec speaks only of subject grades, so they don't.
+- **Should a file that's been cut short be refused?** Here it loads if what's left is valid, and its last course then asks for too little. A required last line, such as `end`, would catch that, but every existing file would need one.
+- **Should a page show the fewest sittings that would do?** Here it leans toward better grades, so it may use two certificates when one is enough.
+- **Should Backspace undo the grade that was just typed?** Here it clears the cell with the cursor, as `0` and Delete do. The cursor has moved down by then, so that's the next subject's grade.
 
 ## Rules that must always hold
 1. One subject never fills two requirements for the same course, even if I sat it twice.
@@ -16,13 +19,15 @@
 7. I'm told that a course is one subject short exactly when a better grade in one subject would have been enough, and I'm told every such subject.
 8. No retake that would open a course is left out, and no course is counted twice for one subject.
 9. Removing a sitting never joins two of my other certificates into one.
-10. A row or a page shows the answer for the course that it names.
+10. A row or a page shows the answer for the course that it names, and I can tell which faculty's course that is.
 
 ## Other rules
 - Where several assignments are valid, the one that's shown leans toward better grades, and not toward fewer sittings. It doesn't promise the best total.
 - Retakes that open equally many courses are ranked by whether the subject has been sat, then by the lower grades needed over all their courses, and then in the file's order. A subject's count is the courses that its best grade would open.
 - Within a faculty, courses are listed by standing, and then in the file's order.
 - Entering a grade moves the cursor down. The letters A to F do nothing there, so `B3` can be typed in full.
+- A click on a grade puts the cursor on it, in that sitting.
+- Long names wrap. Only the university's name and a sitting's heading on the Results screen are cut to one line, where 80 columns have room for about 45 characters.
 - Starting a new applicant asks first. So do `q` and removing a sitting, if grades would be lost. Ctrl-C quits at once, with exit code 130.
 - A requirement can't ask for F9, and a course has no default limit on sittings.
 - The name of a subject or a group can't begin with a count, such as `2 of`.

@@ -67,7 +67,7 @@ The lists (src/app.stet):
 ## What's only tested
 The proofs start from the courses as they were read, and stop before anything is drawn. These tests cover both ends.
 - **Reading the file.** Invented files, with groups within groups, counts, `any subject`, limits, and mixed case and spacing, have to be read as the university that they were written from. Slips such as a misspelled name or a lost colon are put in each line in turn, and have to be reported there. A slip that leaves a valid file can't be noticed, such as C5 for C6 or a requirement that's left out.
-- **The screens.** An invented file is loaded and grades are typed in. Every row and total of the two lists, and their order, is then compared with a slow model that tries every assignment. So is every course's page, including its reasons for a gap, and each row has to open its own page. These universities have five subjects and up to 12 courses.
-- **The keys.** Generated keys on the Results screen are compared with a plain list of certificates. The other keys, the dialogs, small screens, and starting and quitting are tested by examples.
+- **The screens.** An invented file is loaded and grades are typed in. Every row and total of the two lists, and their order, is then compared with a slow model that tries every assignment. So is every course's page, including its reasons for a gap, and each row has to open its own page. These universities have five subjects and up to 12 courses. Other tests check that a page names every subject that its course is short of, and that long names aren't cut off at 80 columns or more.
+- **The keys.** Generated keys and clicks on the Results screen are compared with a plain list of certificates. The other keys, the dialogs, small screens, and starting and quitting are tested by examples.
 - **Which assignment is shown,** where several are valid, is tested by examples.
 - **Panics and speed.** The proofs don't say that the program never panics, or how fast it is. With 150 courses and three sittings, a grade takes about 20 ms. test/large.py runs 2,000 courses and six sittings, where it takes about half a second.
