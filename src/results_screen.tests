@@ -83,6 +83,15 @@ const three_subjects = """
   C6: 2 of any subject
   """
 
+test "a click chooses the sitting on any line of a subject whose name wraps" {
+  name = "Electrical Installation and Maintenance Work for Homes and Small Workshops"
+  var desk = Desk.with_file(three_subjects.replace("Music", name), "++", (80, 24))
+  expect desk.text().contains("\nSmall Workshops\nFrench")
+  column = each(0..3)
+  desk.press(click(34 + 14 * column + each(-2, 0, 10), each(6, 7, 8)) + "1")
+  expect desk.app.advice.results == [ExamResult { sitting: column, subject: 1, grade: :a1 }]
+}
+
 // Takes the step, and returns the keys that do the same.
 fn Pile.apply(edit self, step: Step, new_name: Str) -> Text {
   has_grades = @certificates[@column].grades.any(grade => grade is not none)
