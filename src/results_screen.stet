@@ -65,7 +65,7 @@ fn grade_table(edit app: App, width: Size) {
       ui.text(subjects[subject])
     } else {
       sitting = first + column - 1
-      ui.row(() => {
+      ui.row(height: :fill, () => {
         grade_cell(app, sitting, subject)
         if ui.is_clicked() { clicked = (sitting, subject) }
       })
