@@ -1,11 +1,6 @@
 # Notes
 
 ## Open questions
-- **Does a retake count as another sitting?** The spec doesn't say. Here it does, since the new grade comes on a new certificate. So one retake can't open a course that takes a single sitting, or one for which the applicant already needs every sitting that it allows. Such a course is still marked one subject short.
-- **Should a subject that was never sat be ranked among the retakes?** Here it is, and it's marked as new.
-- **Can a course ask for more credits when sittings are combined,** as in five at one sitting or six at two? The spec gives each course one limit, so such a course has to be listed twice, under two names. It then counts as two, in the totals and for a retake.
-- **Do UTME scores, cut-off marks and quotas count?** The spec speaks only of subject grades, so they don't.
-- **Should a file that's been cut short be refused?** Here it loads if what's left is valid, and its last course then asks for too little. A required last line, such as `end`, would catch that, but every existing file would need one.
 - **Should a page show the fewest sittings that would do?** Here it leans toward better grades, so it may use two certificates when one is enough.
 - **Should Backspace undo the grade that was just typed?** Here it clears the cell with the cursor, as `0` and Delete do. The cursor has moved down by then, so that's the next subject's grade.
 
@@ -22,6 +17,11 @@
 10. A row or a page shows the answer for the course that it names, and I can tell which faculty's course that is.
 
 ## Other rules
+- A retake is another sitting. So it can't open a course that takes a single sitting, or one for which the applicant already needs every sitting that it allows. Such a course is still marked one subject short.
+- A subject that was never sat is ranked among the retakes, and marked as new.
+- A course has one list of requirements. One that's listed twice, under two names, counts as two, in the totals and for a retake.
+- UTME scores, cut-off marks and quotas don't count.
+- A file needs no closing line, so one that's cut short loads if what's left is valid.
 - Where several assignments are valid, the one that's shown leans toward better grades, and not toward fewer sittings. It doesn't promise the best total.
 - Retakes that open equally many courses are ranked by whether the subject has been sat, then by the lower grades needed over all their courses, and then in the file's order. A subject's count is the courses that its best grade would open.
 - Within a faculty, courses are listed by standing, and then in the file's order.

@@ -40,6 +40,8 @@ A requirement gives the lowest grade that will do, and then the subjects or grou
 
 Subjects go before the first faculty, and are shown in that order. Case and indentation don't matter. A mistake, such as a misspelled subject or a course that nobody could qualify for, stops the program with its line number.
 
+The file has no closing line, so one that's been cut short still loads if what's left is valid. Its later courses are then missing, and its last one may ask for too little.
+
 ## What's proved
 These hold for any courses and any results, in the answers that the screens are drawn from (src/advice.stet).
 
