@@ -10,6 +10,7 @@ pub const down = "\x1b[B"
 pub const right = "\x1b[C"
 pub const left = "\x1b[D"
 pub const escape = "\x1b"
+pub const backspace = "\x7f"
 pub const end = "\x1b[F"
 
 // Presses and releases the left button. The top left cell is (0, 0).

@@ -1,4 +1,4 @@
-import ./desk { Desk, click, down, end, left, right, up }
+import ./desk { Desk, backspace, click, down, end, left, right, up }
 import ./fitting { ExamResult }
 
 test "each digit enters a grade and moves down, and the totals follow" {
@@ -18,6 +18,37 @@ test "a grade can be typed with its letter" {
 
 test "a grade can be cleared" {
   expect Desk.new("3{up}{each("0", "\x7f", "\x1b[3~")}").app.advice.results.is_empty()
+}
+
+test "Backspace takes back a grade that was typed over another, and leaves the next alone" {
+  var desk = Desk.new("31466{up.repeat(3)}5{backspace}")
+  expect desk.app.advice.results == Desk.new("31466").app.advice.results
+  expect desk.selected() == "Physics [C4]"
+}
+
+test "after Backspace, the next grades land on the right subjects" {
+  var desk = Desk.new("39{backspace}1467")
+  expect desk.app.advice.results == Desk.new("31467").app.advice.results
+  expect desk.text().contains("✓ 0 eligible ! 17 one subject short ✗ 13 out of reach")
+}
+
+test "Backspace goes back through a run of grades, past their letters and on the last subject" {
+  var desk = Desk.new("B3A1C4{backspace}{backspace}")
+  english = [ExamResult { sitting: 0, subject: 0, grade: :b3 }]
+  expect desk.app.advice.results == english and desk.selected() == "Mathematics [··]"
+  desk.select("Music")
+  desk.press("35{backspace}")
+  expect desk.selected() == "Music [B3]"
+  desk.press(backspace)
+  expect desk.app.advice.results == english and desk.selected() == "Music [··]"
+}
+
+test "once a run has ended, Backspace clears the cell with the cursor" {
+  var desk = Desk.new("31466{up}{up}{backspace}")
+  expect desk.app.advice.results == Desk.new("314{down}6").app.advice.results
+  desk.press("6+{backspace}")
+  expect desk.app.advice.results == Desk.new("31466").app.advice.results
+  expect desk.selected() == "English Language B3 [··]"
 }
 
 test "the cursor stays on the last subject" {
