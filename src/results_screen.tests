@@ -89,21 +89,35 @@ test "a click, or two, chooses the sitting that's drawn there when the columns h
 
 type Step =
   | enter(Grade)
+  | backspace
+  | letter(Grade)
   | clear
+  | delete
   | up
   | down
   | left
   | right
+  | end
   | click(u8, u8)
+  | click_name(u8)
   | add
   | remove
   | decline
   | rename
+  | visit_screens
+  | new_applicant
 
 data Certificate { name: Text = "", grades: List<Grade?> = [none, none, none] }
 
 // The adviser's table as a plain list of certificates, each of which keeps its own name and grades.
-data Pile { certificates: List<Certificate> = [Certificate {}], column: Size = 0, row: Size = 0 }
+// `run` has the cursor's row and its certificate's grades as they were before each grade of the
+// run.
+data Pile {
+  certificates: List<Certificate> = [Certificate {}],
+  column: Size = 0,
+  row: Size = 0,
+  run: List<(Size, List<Grade?>)> = [],
+}
 
 const three_subjects = """
   university: U
@@ -125,16 +139,41 @@ test "a click chooses the sitting on any line of a subject whose name wraps" {
 
 // Takes the step, and returns the keys that do the same.
 fn Pile.apply(edit self, step: Step, new_name: Str) -> Text {
+  cursor = (@column, @row)
+  keys = @change(step, new_name)
+  ends_run = match step {
+    :enter(_) | :backspace | :letter(_) | :decline | :rename => false
+    :up | :down | :left | :right | :end | :click(_, _) | :click_name(_) => cursor != (@column, @row)
+    :clear | :delete | :add | :remove | :visit_screens | :new_applicant => true
+  }
+
+  if ends_run { @run.clear() }
+  keys
+}
+
+fn Pile.change(edit self, step: Step, new_name: Str) -> Text {
   has_grades = @certificates[@column].grades.any(grade => grade is not none)
   match step {
     :enter(grade) => {
+      @run.push((@row, @certificates[@column].grades))
       @certificates[@column].grades[@row] = grade
       @row = min(@row + 1, 2)
       grade.label
     }
-    :clear => {
+    :backspace => {
+      if @run.pop() is some((row, grades)) {
+        @row = row
+        @certificates[@column].grades = grades
+      } else {
+        @certificates[@column].grades[@row] = none
+      }
+
+      backspace
+    }
+    :letter(grade) => grade.label[..1]
+    :clear | :delete => {
       @certificates[@column].grades[@row] = none
-      "0"
+      if step is :clear { "0" } else { "\x1b[3~" }
     }
     :up | :down => {
       @row = (@row + if step is :up { -1 } else { 1 }).clamp(0, 2)
@@ -144,10 +183,18 @@ fn Pile.apply(edit self, step: Step, new_name: Str) -> Text {
       @column = (@column + if step is :left { -1 } else { 1 }).clamp(0, @certificates.size - 1)
       if step is :left { left } else { right }
     }
+    :end => {
+      @row = 2
+      end
+    }
     :click(column, row) => {
       @column = Int(column) % @certificates.size
       @row = row % 3
       click_grade(@column, @row)
+    }
+    :click_name(row) => {
+      @row = row % 3
+      click(3, 5 + @row)
     }
     :add => {
       @column = @certificates.size
@@ -161,11 +208,16 @@ fn Pile.apply(edit self, step: Step, new_name: Str) -> Text {
       @column = min(@column, @certificates.size - 1)
       if has_grades { "-y" } else { "-" }
     }
-    // While the question is up, keys and clicks mustn't enter a grade or choose another sitting.
-    :decline => if has_grades { "-1{left}{down}{click_grade(0, 0)}+n" } else { "" }
+    // While the question is up, keys and clicks mustn't change a grade or choose another sitting.
+    :decline => if has_grades { "-1{backspace}{left}{down}{click_grade(0, 0)}+n" } else { "" }
     :rename => {
       @certificates[@column].name = new_name
-      "r\x15{new_name}\r"
+      "r\x15{new_name}7{backspace}\r"
+    }
+    :visit_screens => "\t{backspace}\t{backspace}\t"
+    :new_applicant => {
+      self = Pile {}
+      "ny"
     }
   }
 }
@@ -214,9 +266,7 @@ const opening_steps: List<Step> = [
   :left,
 ]
 
-type Steps = List<Step> where it.size <= 20
-
-test "the table and its total agree with a plain list of certificates" (steps: Steps) {
+fn check_against_pile(steps: [Step]) {
   // This is wide enough for every sitting.
   width = 40 + 15 * (3 + steps.count(step => step is :add))
   var desk = Desk.with_file(three_subjects, "", (width, 14)), pile = Pile {}
@@ -231,4 +281,39 @@ test "the table and its total agree with a plain list of certificates" (steps: S
     text = desk.text()
     expect text.contains(pile.drawn()) and text.contains("✓ {Int(is_open)} eligible")
   }
+}
+
+type Steps = List<Step> where it.size <= 20
+
+test "the table and its total agree with a plain list of certificates" (steps: Steps) {
+  check_against_pile(steps)
+}
+
+const each_kind_of_step: List<Step> = [
+  :enter(:f9),
+  :backspace,
+  :letter(:b2),
+  :clear,
+  :delete,
+  :up,
+  :down,
+  :left,
+  :right,
+  :end,
+  :click(0, 2),
+  :click(1, 2),
+  :click_name(0),
+  :add,
+  :remove,
+  :decline,
+  :rename,
+  :visit_screens,
+  :new_applicant,
+]
+
+// Generated steps seldom make a long run, so this starts with one, over a gap and a grade.
+test "Backspace takes back just the grades of the run, whatever comes between" {
+  run: List<Step> = [:up, :up, :enter(:c4), :enter(:d7)]
+  between: List<Step> = [each(each_kind_of_step), each(each_kind_of_step)]
+  check_against_pile(run + between + List.filled(4, Step.backspace))
 }
