@@ -2,7 +2,6 @@
 
 ## Open questions
 - **Should a page show the fewest sittings that would do?** Here it leans toward better grades, so it may use two certificates when one is enough.
-- **Should Backspace undo the grade that was just typed?** Here it clears the cell with the cursor, as `0` and Delete do. The cursor has moved down by then, so that's the next subject's grade.
 
 ## Rules that must always hold
 1. One subject never fills two requirements for the same course, even if I sat it twice.
@@ -15,6 +14,7 @@
 8. No retake that would open a course is left out, and no course is counted twice for one subject.
 9. Removing a sitting never joins two of my other certificates into one.
 10. A row or a page shows the answer for the course that it names, and I can tell which faculty's course that is.
+11. Taking back grades that I've just typed leaves all my results exactly as they were before I typed them.
 
 ## Other rules
 - A retake is another sitting. So it can't open a course that takes a single sitting, or one for which the applicant already needs every sitting that it allows. Such a course is still marked one subject short.
@@ -26,6 +26,7 @@
 - Retakes that open equally many courses are ranked by whether the subject has been sat, then by the lower grades needed over all their courses, and then in the file's order. A subject's count is the courses that its best grade would open.
 - Within a faculty, courses are listed by standing, and then in the file's order.
 - Entering a grade moves the cursor down. The letters A to F do nothing there, so `B3` can be typed in full.
+- A run of grades, which Backspace can take back, ends when I move the cursor by key or mouse, clear a cell (even an empty one), add or remove a sitting, start a new applicant or change screen. Nothing else ends it: not the letters A to F, renaming a sitting, saying no to a question, or a key or a click that leaves the cursor where it was.
 - A click on a grade puts the cursor on it, in that sitting.
 - Long names wrap. Only the university's name and a sitting's heading on the Results screen are cut to one line, where 80 columns have room for about 45 characters.
 - Starting a new applicant asks first. So do `q` and removing a sitting, if grades would be lost. Ctrl-C quits at once, with exit code 130.

@@ -12,7 +12,7 @@ Tab and Shift-Tab go between the three screens, Up and Down move, and `q` quits.
 
 | Screen | Keys |
 |-|-|
-| Results | `1` to `9` enter A1 to F9, and `0` clears a grade. Left and Right choose a sitting. `+` adds one, `-` removes it and `r` renames it. `n` starts a new applicant. |
+| Results | `1` to `9` enter A1 to F9, and `0` or Delete clears a grade. Backspace takes back the grades that you've just typed, one at a time, and clears the cell with the cursor if there are none. Left and Right choose a sitting. `+` adds one, `-` removes it and `r` renames it. `n` starts a new applicant. |
 | Courses | Enter or Right opens a faculty or a course, and Left goes back. `o` opens or closes every faculty. `f` hides the courses that are out of reach, and then those that are one short. |
 | Retakes | Enter or Right opens a subject into the courses that it would open, with the lowest grade that each needs. |
 
@@ -70,6 +70,6 @@ The lists (src/app.stet):
 The proofs start from the courses as they were read, and stop before anything is drawn. These tests cover both ends.
 - **Reading the file.** Invented files, with groups within groups, counts, `any subject`, limits, and mixed case and spacing, have to be read as the university that they were written from. Slips such as a misspelled name or a lost colon are put in each line in turn, and have to be reported there. A slip that leaves a valid file can't be noticed, such as C5 for C6 or a requirement that's left out.
 - **The screens.** An invented file is loaded and grades are typed in. Every row and total of the two lists, and their order, is then compared with a slow model that tries every assignment. So is every course's page, including its reasons for a gap, and each row has to open its own page. These universities have five subjects and up to 12 courses. Other tests check that a page names every subject that its course is short of, and that long names aren't cut off at 80 columns or more.
-- **The keys.** Generated keys and clicks on the Results screen are compared with a plain list of certificates. The other keys, the dialogs, small screens, and starting and quitting are tested by examples.
+- **The keys.** Generated keys and clicks on the Results screen are compared with a plain list of certificates. So is Backspace, with every pair of those steps between it and a run of grades. The other keys, the dialogs, small screens, and starting and quitting are tested by examples.
 - **Which assignment is shown,** where several are valid, is tested by examples.
 - **Panics and speed.** The proofs don't say that the program never panics, or how fast it is. With 150 courses and three sittings, a grade takes about 20 ms. test/large.py runs 2,000 courses and six sittings, where it takes about half a second.

@@ -1,6 +1,7 @@
 // The state of the interface, and what the adviser can do to it.
 import unicode
 import ./advice { Advice }
+import ./fitting { ExamResult }
 import ./grade { Grade }
 import ./retakes { Opening }
 import ./standing { Standing }
@@ -20,6 +21,9 @@ pub data RetakeRow { rank: Size, opening: Opening? = none }
 
 pub type Dialog = name_sitting | remove_sitting | new_applicant | quit
 
+// The results and the cursor's row, as they were before a grade was typed.
+pub data Checkpoint { results: Frozen<List<ExamResult>>, subject: Subject }
+
 pub data App {
   // The state is copied at every key, and this part can be large.
   advice: Frozen<Advice>,
@@ -28,6 +32,9 @@ pub data App {
   // The cursor on the table of results.
   sitting: Size = 0,
   subject: Subject = 0,
+  // The run of grades that Backspace can take back, with the latest last. Any other change to the
+  // results, the cursor or the screen has to end it.
+  run: List<Checkpoint> = [],
   // The sitting in that table's first column, if they don't all fit.
   first_shown: Size = 0,
   screen: Screen = :results,
@@ -65,19 +72,35 @@ fn App.set_advice(edit self, take changed: Advice) {
 
 // Moves on to the next subject, so that a certificate can be typed straight down.
 pub fn App.enter_grade(edit self, grade: Grade) {
+  @run.push(Checkpoint { results: Frozen.of(@advice.results), subject: @subject })
   @set_advice(@advice.with_grade(@sitting, @subject, grade))
   if @subject + 1 < @advice.university.subjects.size { @subject += 1 }
 }
 
-pub fn App.clear_grade(edit self) { @set_advice(@advice.with_grade(@sitting, @subject, none)) }
+// Takes back the run's latest grade. If there's none, it clears the cell with the cursor.
+pub fn App.take_back_grade(edit self) {
+  before = @run.pop() else return @clear_grade()
+  @set_advice(Advice.new(@advice.university, before.results))
+  @subject = before.subject
+}
+
+pub fn App.clear_grade(edit self) {
+  @run.clear()
+  @set_advice(@advice.with_grade(@sitting, @subject, none))
+}
+
+// The table calls this each time that it's drawn, so staying in place mustn't end the run.
+pub fn App.move_to(edit self, sitting: Size, subject: Subject) {
+  if (sitting, subject) != (@sitting, @subject) { @run.clear() }
+  (@sitting, @subject) = (sitting, subject)
+}
 
 pub fn App.move_to_sitting(edit self, sitting: Int) {
-  if 0 <= sitting < @sitting_names.size { @sitting = sitting }
+  if 0 <= sitting < @sitting_names.size { @move_to(sitting, @subject) }
 }
 
 pub fn App.add_sitting(edit self) {
-  @sitting = @sitting_names.size
-  @subject = 0
+  @move_to(@sitting_names.size, 0)
   @sitting_names.push("")
 }
 
@@ -89,6 +112,7 @@ pub fn App.remove_sitting(edit self) {
     @sitting_names == (old @sitting_names).without(old @sitting)
   }
 
+  @run.clear()
   @set_advice(@advice.without_sitting(@sitting))
   _ = @sitting_names.remove(@sitting)
   if @sitting_names.is_empty() { @sitting_names.push("") }
@@ -108,6 +132,7 @@ pub fn App.finish_naming(edit self) {
 pub fn App.start_again(edit self) { self = App.new(@advice.university) }
 
 pub fn App.switch_screen(edit self, step: Int) {
+  @run.clear()
   @opened_course = none
   @screen = Screen.all[(Int(@screen) + step).floor_mod(Screen.all.size)]
 }

@@ -18,12 +18,8 @@ pub fn show(edit app: App) {
     if ui.is_pressed(:char(Char(grade.label[1]))) { app.enter_grade(grade) }
   }
 
-  if ui.is_pressed(:char('0'), help: "clear")
-      or ui.is_pressed(:delete)
-      or ui.is_pressed(:backspace) {
-    app.clear_grade()
-  }
-
+  if ui.is_pressed(:backspace) { app.take_back_grade() }
+  if ui.is_pressed(:char('0'), help: "clear") or ui.is_pressed(:delete) { app.clear_grade() }
   if ui.is_pressed(:left) { app.move_to_sitting(app.sitting - 1) }
   if ui.is_pressed(:right) { app.move_to_sitting(app.sitting + 1) }
   if ui.is_pressed(:char('+'), help: "add sitting") { app.add_sitting() }
@@ -60,7 +56,7 @@ fn grade_table(edit app: App, width: Size) {
 
   subjects = app.advice.university.subjects
   var clicked: (Size, Subject)? = none
-  app.subject = ui.table_list("grades", columns, subjects.size, app.subject, (subject, column) => {
+  row = ui.table_list("grades", columns, subjects.size, app.subject, (subject, column) => {
     if column == 0 {
       ui.text(subjects[subject])
     } else {
@@ -72,7 +68,8 @@ fn grade_table(edit app: App, width: Size) {
     }
   })
 
-  if clicked is some(cell) { (app.sitting, app.subject) = cell }
+  (sitting, subject) = clicked else (app.sitting, row)
+  app.move_to(sitting, subject)
 }
 
 fn grade_cell(app: App, sitting: Size, subject: Subject) {

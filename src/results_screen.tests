@@ -51,6 +51,14 @@ test "once a run has ended, Backspace clears the cell with the cursor" {
   expect desk.selected() == "English Language B3 [··]"
 }
 
+test "the wheel, Home and Page Up end a run, as any move does" {
+  var desk = Desk.new("31466{each("\x1b[<64;5;9M", "\x1b[H", "\x1b[5~")}")
+  row = desk.app.subject
+  desk.press(backspace)
+  expect row < 5 and desk.app.subject == row
+  expect desk.app.advice.results.size == 4 and desk.app.advice.grade(0, row) is none
+}
+
 test "the cursor stays on the last subject" {
   var desk = Desk.new("{end}12")
   expect desk.selected() == "Music [B2]"
