@@ -61,6 +61,7 @@ Retakes:
 Changing the results:
 - A grade that's changed or cleared no longer counts, and the others are left alone.
 - Removing a sitting removes just its grades. The other sittings stay apart and keep their grades and names, and no course opens because of it.
+- Typing any grades and then taking as many back leaves the results and the cursor exactly as they were (src/proofs/app.stet). Which keys end a run of grades is only tested.
 
 The lists (src/app.stet):
 - The list of courses has a row for a course exactly when it passes the filter and its faculty is open, and for a faculty exactly when one of its courses passes.

@@ -1,4 +1,6 @@
 // The state of the interface, and what the adviser can do to it.
+part proofs/app
+
 import unicode
 import ./advice { Advice }
 import ./fitting { ExamResult }
