@@ -26,6 +26,54 @@ test "it shows the grade and the sitting that fill each requirement" {
     """)
 }
 
+// The rows of Nursing's five requirements, filled with these grades from these sittings.
+fn nursing_rows(picks: [(Str, Int)]) -> Text {
+  subjects = ["English Language", "Mathematics", "Physics", "Chemistry", "Biology"]
+  var rows = ""
+  for at, (grade, sitting) in picks {
+    rows += "✓ C6 {subjects[at]} {grade} {subjects[at]} Sitting {sitting}\n"
+  }
+
+  rows
+}
+
+test "it uses one sitting where one is enough" {
+  (grades, pick) = each(("66666+3", ("C6", 1)), ("66666+33333", ("B3", 2)))
+  var desk = opened(grades, "Nursing")
+  expect desk.text().contains("Nursing (Health Sciences) ✓ eligible\nSittings: 2 allowed, 1 used")
+  expect desk.text().contains(nursing_rows([pick; 5]))
+}
+
+test "a closed course uses no sitting that wouldn't fill another gap" {
+  var desk = opened("66669+3", "Nursing")
+  expect desk.text().contains("! one subject short\nSittings: 2 allowed, 1 used")
+  expect desk.text().contains(nursing_rows([("C6", 1); 4]) + "✗ C6 Biology nothing")
+  expect desk.text().contains("One retake would open it: C6 in Biology.")
+}
+
+test "where two sittings are needed, it takes the better grades from each" {
+  var desk = opened("66669+33{down}{down}6", "Nursing")
+  expect desk.text().contains("✓ eligible\nSittings: 2 allowed, 2 used")
+  expect desk.text().contains(nursing_rows([("B3", 2), ("B3", 2), ("C6", 1), ("C6", 1), ("C6", 2)]))
+}
+
+test "the sitting with the best grades is left out if two others are enough" {
+  geology = """
+    university: U
+    subjects: English, Mathematics, Physics, Chemistry
+    faculty: Science
+    course: Geology
+    sittings: 3
+    C6: English
+    C6: Mathematics
+    C6: Physics
+    C6: Chemistry
+    """
+  var desk = Desk.with_file(geology, "66+{down}{down}66+1{down}1\to{down}\r", (80, 24))
+  expect desk.text().contains("✓ eligible\nSittings: 3 allowed, 2 used")
+  expect not desk.text().contains("Sitting 3")
+}
+
 test "sittings whose names differ only at the end can be told apart" {
   grades = "rWAEC May/June 2025\r{science_grades}+rWAEC May/June 2026\r{down.repeat(4)}2"
   var desk = opened(grades, "Nursing")
