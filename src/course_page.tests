@@ -239,6 +239,7 @@ fn check_page(visit: Interview, at: Size, ranked: [Subject], page: [Text]) {
   expect Set.of(used.map(held => held.subject)).size == used.size
   expect rows.size - used.size == model.fewest_gaps(course, visit.results)
   expect sitting_count <= course.max_sittings
+  expect sitting_count == model.fewest_sittings(course, visit.results)
   expect page[1] == "Sittings: {course.max_sittings} allowed, {sitting_count} used"
   for PageRow { requirement, pick, reasons } in rows {
     expect reasons.is_empty() == (pick is not none)

@@ -42,6 +42,19 @@ fn fewest_gaps_from(wanted: Course, results: [ExamResult], at: Size, used: [Exam
   fewest
 }
 
+// Tries every set of certificates, for the smallest that leaves no more gaps than they all do.
+pub fn fewest_sittings(wanted: Course, results: [ExamResult]) -> Int {
+  gaps = fewest_gaps(wanted, results)
+  var fewest = sitting_count
+  for bits in 0..1 << sitting_count {
+    presented = results.filter(held => ((bits >> held.sitting) & 1) == 1)
+    size = Set.of(presented.map(held => held.sitting)).size
+    if size < fewest and fewest_gaps(wanted, presented) == gaps { fewest = size }
+  }
+
+  fewest
+}
+
 pub fn standing_for(wanted: Course, results: [ExamResult]) -> Standing {
   if fewest_gaps(wanted, results) == 0 { return :eligible }
   if short_of(wanted, results).is_empty() { :out_of_reach } else { :one_short }
