@@ -1,7 +1,7 @@
 # Notes
 
 ## Open questions
-- **Should a page show the fewest sittings that would do?** Here it leans toward better grades, so it may use two certificates when one is enough.
+There are none.
 
 ## Rules that must always hold
 1. One subject never fills two requirements for the same course, even if I sat it twice.
@@ -15,6 +15,7 @@
 9. Removing a sitting never joins two of my other certificates into one.
 10. A row or a page shows the answer for the course that it names, and I can tell which faculty's course that is.
 11. Taking back grades that I've just typed leaves all my results exactly as they were before I typed them.
+12. A page never uses more sittings than it needs to fill as many requirements as it does.
 
 ## Other rules
 - A retake is another sitting. So it can't open a course that takes a single sitting, or one for which the applicant already needs every sitting that it allows. Such a course is still marked one subject short.
@@ -22,7 +23,7 @@
 - A course has one list of requirements. One that's listed twice, under two names, counts as two, in the totals and for a retake.
 - UTME scores, cut-off marks and quotas don't count.
 - A file needs no closing line, so one that's cut short loads if what's left is valid.
-- Where several assignments are valid, the one that's shown leans toward better grades, and not toward fewer sittings. It doesn't promise the best total.
+- A page shows an assignment with the fewest gaps, and among those, one from the fewest sittings, even for a closed course. Where that leaves a choice, it leans toward better grades. It doesn't promise the best total.
 - Retakes that open equally many courses are ranked by whether the subject has been sat, then by the lower grades needed over all their courses, and then in the file's order. A subject's count is the courses that its best grade would open.
 - Within a faculty, courses are listed by standing, and then in the file's order.
 - Entering a grade moves the cursor down. The letters A to F do nothing there, so `B3` can be typed in full.

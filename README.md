@@ -1,6 +1,6 @@
 # Courses Your Results Open
 
-A full-screen terminal program for an admissions adviser at a Nigerian university. Load the university's requirements and type one applicant's grades, from one or more sittings. It marks each course as eligible, one subject short or out of reach, shows which grade fills each requirement, and ranks the subjects worth retaking.
+A full-screen terminal program for an admissions adviser at a Nigerian university. Load the university's requirements and type one applicant's grades, from one or more sittings. It marks each course as eligible, one subject short or out of reach, shows which grade fills each requirement, from as few certificates as will do, and ranks the subjects worth retaking.
 
     stet build
     tmp/main examples/confluence.txt
@@ -50,6 +50,7 @@ Courses:
 - A course is marked eligible exactly when some valid assignment of subjects exists.
 - The grades that fill a course come from no more sittings than it allows. Each is one of the applicant's results, in a subject that the requirement accepts, and is good enough. The sittings that are counted as used are just those that they come from.
 - A closed course has as few gaps as any valid assignment would leave.
+- No valid assignment fills as many requirements from fewer sittings than a course's page uses, whether the course is open or closed.
 - A closed course is one subject short exactly when one more result, at some grade and in some sitting, would open it. The subjects that it's short of are just those in which one would. Any other closed course is out of reach.
 
 Retakes:
@@ -70,7 +71,7 @@ The lists (src/app.stet):
 ## What's only tested
 The proofs start from the courses as they were read, and stop before anything is drawn. These tests cover both ends.
 - **Reading the file.** Invented files, with groups within groups, counts, `any subject`, limits, and mixed case and spacing, have to be read as the university that they were written from. Slips such as a misspelled name or a lost colon are put in each line in turn, and have to be reported there. A slip that leaves a valid file can't be noticed, such as C5 for C6 or a requirement that's left out.
-- **The screens.** An invented file is loaded and grades are typed in. Every row and total of the two lists, and their order, is then compared with a slow model that tries every assignment. So is every course's page, including its reasons for a gap, and each row has to open its own page. These universities have five subjects and up to 12 courses. Other tests check that a page names every subject that its course is short of, and that long names aren't cut off at 80 columns or more.
+- **The screens.** An invented file is loaded and grades are typed in. Every row and total of the two lists, and their order, is then compared with a slow model that tries every assignment. So is every course's page, including its number of sittings and its reasons for a gap, and each row has to open its own page. These universities have five subjects and up to 12 courses. Other tests check that a page names every subject that its course is short of, and that long names aren't cut off at 80 columns or more.
 - **The keys.** Generated keys and clicks on the Results screen are compared with a plain list of certificates. So is Backspace, with every pair of those steps between it and a run of grades. The other keys, the dialogs, small screens, and starting and quitting are tested by examples.
-- **Which assignment is shown,** where several are valid, is tested by examples.
-- **Panics and speed.** The proofs don't say that the program never panics, or how fast it is. With 150 courses and three sittings, a grade takes about 20 ms. test/large.py runs 2,000 courses and six sittings, where it takes about half a second.
+- **Which assignment is shown,** where several have the fewest gaps and sittings, is tested by examples.
+- **Panics and speed.** The proofs don't say that the program never panics, or how fast it is. With 150 courses and three sittings, a grade takes about 20 ms. test/large.py runs 2,000 courses and six sittings, where it takes about half a second. The fewest sittings are worked out only for the page that's open. That takes about a millisecond with six sittings, but can take seconds with 20, for a course that allows nine.

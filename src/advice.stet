@@ -1,7 +1,10 @@
 // Everything that follows from one applicant's results at one university.
 part proofs/advice
 
-import ./fitting { ExamResult, Fit, has_no_gap, is_valid, qualifies }
+import ./fitting {
+  ExamResult, Fit, has_fewest_gaps, has_fewest_sittings, has_no_gap, is_valid, qualifies,
+  with_fewest_sittings,
+}
 import ./grade { Grade }
 import ./retakes {
   Opening, Retake, can_open, has_each_useful_subject, is_opening, is_ranked, is_right_retake,
@@ -116,6 +119,17 @@ pub fn Advice.best_result(self, subject: Subject) -> ExamResult? {
 
 pub fn Advice.count(self, standing: Standing) -> Size {
   @assessments.count(assessment => assessment.standing == standing)
+}
+
+// The assignment on a course's page. It takes a longer search than a standing does, so it's worked
+// out for the page that's open, and not for every course at every grade.
+pub fn Advice.shown_fit(self, course: Size) -> Fit {
+  require course < @university.courses.size
+  claim has_fewest_gaps(@university.courses[course], @results, result)
+  claim has_fewest_sittings(@university.courses[course], @results, result)
+  claim has_no_gap(result) == (@assessments[course].standing is :eligible)
+
+  with_fewest_sittings(@university.courses[course], @results, @assessments[course].fit)
 }
 
 // Each subject whose retake would open this course, with the lowest grade that would.

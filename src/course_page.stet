@@ -13,14 +13,15 @@ const max_sitting_width = 20  // A longer name wraps, to leave room for the othe
 pub fn show(edit app: App, at: Size) {
   course = app.advice.university.courses[at]
   assessment = app.advice.assessments[at]
+  fit = app.advice.shown_fit(at)
   ui.row(gap: 2, () => {
     ui.text(app.advice.university.course_title(at), style: styles.bold, width: :fill)
     ui.styled_text([styles.marked(assessment.standing, assessment.standing.label)], wraps: false)
   })
 
   ui.scroll("course {at}", () => ui.column(gap: 1, () => {
-    ui.text(sittings_used(course, assessment.fit), style: styles.muted)
-    requirement_table(app, course, assessment.fit)
+    ui.text(sittings_used(course, fit), style: styles.muted)
+    requirement_table(app, course, fit)
     if assessment.standing is not :eligible { ui.text(way_forward(app, at, assessment)) }
   }))
 

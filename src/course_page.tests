@@ -44,6 +44,12 @@ test "it uses one sitting where one is enough" {
   expect desk.text().contains(nursing_rows([pick; 5]))
 }
 
+test "of two sittings that would each be enough, it takes the one with the better grades" {
+  var desk = opened(each("66666+61111", "16666+11116", "66666+66665"), "Nursing")
+  text = desk.text()
+  expect text.contains("2 allowed, 1 used") and not text.contains("Sitting 1")
+}
+
 test "a closed course uses no sitting that wouldn't fill another gap" {
   var desk = opened("66669+3", "Nursing")
   expect desk.text().contains("! one subject short\nSittings: 2 allowed, 1 used")
@@ -254,8 +260,11 @@ fn check_page(visit: Interview, at: Size, ranked: [Subject], page: [Text]) {
 }
 
 test "each row opens its own course's page, and all that the page says is true" {
+  set_time_limit(120s)
   var drawn = ""
-  for seed in 0..100 {
+
+  // It takes this many to meet several pages that need three sittings.
+  for seed in 0..400 {
     var visit = Interview.new(u64(seed), "\to")
     university = visit.university
     standings = visit.standings()

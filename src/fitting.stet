@@ -52,11 +52,30 @@ pub spec fn qualifies(course: Course, results: [ExamResult]) -> Bool {
   any fit: Fit { is_valid(course, results, fit) and has_no_gap(fit) }
 }
 
+// It's valid, and no valid fit has fewer gaps.
+pub spec fn has_fewest_gaps(course: Course, results: [ExamResult], fit: Fit) -> Bool {
+  is_valid(course, results, fit) and has_no_spare_sitting(fit) and every other: Fit {
+    if is_valid(course, results, other) { gaps(fit) <= gaps(other) }
+  }
+}
+
+// No valid fit fills as many requirements from fewer sittings.
+pub spec fn has_fewest_sittings(course: Course, results: [ExamResult], fit: Fit) -> Bool {
+  every other: Fit {
+    if is_valid(course, results, other) and gaps(other) <= gaps(fit) {
+      fit.sittings.size <= other.sittings.size
+    }
+  }
+}
+
 pub fn Fit.gap_count(self) -> Size {
   claim result == gaps(self), (result == 0) == has_no_gap(self)
 
   @picks.count(pick => pick is none)
 }
+
+// Lower is better.
+fn Fit.grade_total(self) -> Int { @picks.sum(pick => pick?.grade.number else 0) }
 
 // Returns a fit with as few gaps as there can be. Where there's a choice, it prefers better grades.
 pub fn best_fit(course: Course, results: [ExamResult]) -> Fit {
@@ -66,12 +85,45 @@ pub fn best_fit(course: Course, results: [ExamResult]) -> Fit {
     if is_valid(course, results, other) { gaps(result) <= gaps(other) }
   }
 
-  choose_sittings(course, results.sorted_by(held => held.grade.number), [])
+  choose_sittings(course, best_first(results), [], compares_grades: false)
+}
+
+// Returns a fit that fills as much as `best` does, from as few sittings as there can be.
+pub fn with_fewest_sittings(course: Course, results: [ExamResult], best: Fit) -> Fit {
+  proved require has_fewest_gaps(course, results, best)
+  claim has_fewest_gaps(course, results, result), has_fewest_sittings(course, results, result)
+
+  var stricter = copy course
+  for limit in 1..best.sittings.size {
+    invariant stricter.requirements == course.requirements
+    invariant every other: Fit {
+      if is_valid(course, results, other) and gaps(other) <= gaps(best) {
+        min(limit, best.sittings.size) <= other.sittings.size
+      }
+    }
+
+    stricter.max_sittings = limit
+    fit = choose_sittings(stricter, best_first(results), [], compares_grades: true)
+    if fit.gap_count() == best.gap_count() { return fit }
+  }
+
+  best
+}
+
+fn best_first(results: [ExamResult]) -> List<ExamResult> {
+  results.sorted_by(held => held.grade.number)
 }
 
 // Returns the best fit among those that count the sittings in `kept` toward the course's limit.
 // If the best results are spread over too many sittings, it tries with and without one of them.
-fn choose_sittings(course: Course, results: [ExamResult], kept: [Size]) -> Fit {
+// With `compares_grades` it always tries both, which is slower, and a tie goes to the better
+// grades.
+fn choose_sittings(
+  course: Course,
+  results: [ExamResult],
+  kept: [Size],
+  compares_grades: Bool,
+) -> Fit {
   proved require kept.size <= course.max_sittings, kept.all_distinct(sitting => sitting)
   claim is_valid(course, results, result), has_no_spare_sitting(result)
   claim every other: Fit {
@@ -97,10 +149,11 @@ fn choose_sittings(course: Course, results: [ExamResult], kept: [Size]) -> Fit {
 
   next = unlimited.sittings.first_where(sitting => not kept.has(sitting))
     else panic("it uses more sittings than are kept")
-  keeping = choose_sittings(course, results, kept + [next])
-  if keeping.gap_count() <= unlimited.gap_count() { return keeping }
+  keeping = choose_sittings(course, results, kept + [next], compares_grades)
+  if not compares_grades and keeping.gap_count() <= unlimited.gap_count() { return keeping }
 
-  dropping = choose_sittings(course, results.filter(held => held.sitting != next), kept)
+  others = results.filter(held => held.sitting != next)
+  dropping = choose_sittings(course, others, kept, compares_grades)
 
   // Any valid fit either counts `next` or does without it, so one of the two searches covers it.
   prove every other: Fit {
@@ -108,9 +161,13 @@ fn choose_sittings(course: Course, results: [ExamResult], kept: [Size]) -> Fit {
       if other.sittings.has(next) {
         counts_all(other, kept + [next])
       } else {
-        is_valid(course, results.filter(held => held.sitting != next), other)
+        is_valid(course, others, other)
       }
     }
+  }
+
+  if compares_grades and dropping.gap_count() == keeping.gap_count() {
+    return if dropping.grade_total() < keeping.grade_total() { dropping } else { keeping }
   }
 
   if dropping.gap_count() < keeping.gap_count() { dropping } else { keeping }

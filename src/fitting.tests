@@ -1,4 +1,4 @@
-import ./model { biology, chemistry, course, credit, english, got, physics }
+import ./model { World, biology, chemistry, course, credit, english, got, physics }
 
 test "a subject is saved for the requirement that has no other" {
   fit = best_fit(course(1, [credit([physics, biology]), credit([physics])]), [
@@ -43,4 +43,17 @@ test "it leaves as few gaps as trying every assignment does" {
     expect best_fit(world.course, world.results).gap_count()
       == model.fewest_gaps(world.course, world.results)
   }
+}
+
+test "it uses as few sittings as trying every set of certificates does" {
+  var saved = 0
+  for World { course: wanted, results } in model.worlds(3000) {
+    best = best_fit(wanted, results)
+    fit = with_fewest_sittings(wanted, results, best)
+    expect fit.gap_count() == best.gap_count()
+    expect fit.sittings.size == model.fewest_sittings(wanted, results)
+    if fit.sittings.size < best.sittings.size { saved += 1 } else { expect fit == best }
+  }
+
+  expect saved > 300
 }

@@ -2,7 +2,7 @@
 part proofs/standing
 
 import ./fitting {
-  ExamResult, Fit, best_fit, gaps, has_no_gap, has_no_spare_sitting, is_valid, qualifies,
+  ExamResult, Fit, best_fit, gaps, has_fewest_gaps, has_no_gap, is_valid, qualifies,
 }
 import ./university { Course, Subject, accepts }
 
@@ -13,6 +13,7 @@ pub table Standing | label: Str {
   out_of_reach     | "out of reach"
 }
 
+// `fit` may use more sittings than it needs, so a page shows `Advice.shown_fit` instead.
 // `short_of` lists the subjects in which a better grade would have been enough by itself.
 pub data Assessment { standing: Standing, fit: Fit, short_of: List<Subject> = [] }
 
@@ -38,12 +39,8 @@ pub spec fn has_right_standing(
 }
 
 pub spec fn has_best_fit(course: Course, results: [ExamResult], assessment: Assessment) -> Bool {
-  is_valid(course, results, assessment.fit)
-    and has_no_spare_sitting(assessment.fit)
+  has_fewest_gaps(course, results, assessment.fit)
     and (assessment.standing is :eligible) == has_no_gap(assessment.fit)
-    and every other: Fit {
-      if is_valid(course, results, other) { gaps(assessment.fit) <= gaps(other) }
-    }
 }
 
 pub fn assess(course: Course, results: [ExamResult]) -> Assessment {
