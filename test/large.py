@@ -34,6 +34,10 @@ def is_eligible(limit, requirements, sittings):
     return False
 
 
+def fewest_sittings(limit, requirements, sittings):
+    return next(size for size in range(1, limit + 1) if is_eligible(size, requirements, sittings))
+
+
 def names(subjects):
     return ", ".join(f"Subject {subject}" for subject in subjects)
 
@@ -74,10 +78,19 @@ try:
         os.write(keyboard, b"\r")
         print(f"sitting {number + 1}: {(time.monotonic() - started) / len(grades):.3f} s a grade")
 
+    # These would open every course, but they're all taken back.
+    os.write(keyboard, b"1" * len(SUBJECTS) + b"\x7f" * len(SUBJECTS))
+
     eligible = sum(is_eligible(*course, sittings) for course in courses)
     assert 0 < eligible < COURSES
     os.write(keyboard, b"\to\x0c")  # Ctrl-L draws the whole screen again.
     wait_for(f"✓ {eligible} eligible")
+
+    # The first course under the first faculty is its first eligible one, if it has any.
+    first = next((course for course in courses[:50] if is_eligible(*course, sittings)), None)
+    assert first, "the first faculty has no eligible course to open"
+    os.write(keyboard, f"{DOWN}\r\x0c".encode())
+    wait_for(f"{first[0]} allowed, {fewest_sittings(*first, sittings)} used")
     os.write(keyboard, b"\t\r")
     wait_for("needs C6")
 
