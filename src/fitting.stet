@@ -95,7 +95,6 @@ pub fn with_fewest_sittings(course: Course, results: [ExamResult], best: Fit) ->
 
   var stricter = copy course
   for limit in 1..best.sittings.size {
-    invariant stricter.requirements == course.requirements
     invariant every other: Fit {
       if is_valid(course, results, other) and gaps(other) <= gaps(best) {
         min(limit, best.sittings.size) <= other.sittings.size

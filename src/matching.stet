@@ -41,8 +41,10 @@ pub fn largest_matching(options: [List<Size>]) -> List<Size?> {
 
   var picks: List<Size?> = List.filled(options.size, none)
   for requirement in 0..options.size {
-    // Each requirement is tried once, and the matching is always a largest one of those so far.
+    // Each requirement is tried once.
     invariant is_matching(options, picks) and is_unfilled_from(picks, requirement)
+
+    // The matching is always a largest one of those so far.
     invariant is_largest_before(options, picks, requirement)
 
     spec before = picks
