@@ -7,7 +7,7 @@ There are none.
 1. One subject never fills two requirements for the same course, even if I sat it twice.
 2. If there's any valid way to fit my subjects to a course, I'm told that I'm eligible.
 3. My results are combined from no more sittings than the course allows.
-4. A requirement is filled only by a grade that I really got, in a subject that it accepts, and that's good enough.
+4. A requirement is filled only by a grade that I really got, in a subject that it accepts, and that's good enough. A page that says "would be eligible" may also use planned grades, and shows them as from "Resit".
 5. If I'm told that a retake opens a course, then getting that grade in a new sitting does open it.
 6. A mistake in the requirements file is reported, and never quietly changes who's eligible.
 7. I'm told that a course is one subject short exactly when a better grade in one subject would have been enough, and I'm told every such subject.
@@ -16,6 +16,9 @@ There are none.
 10. A row or a page shows the answer for the course that it names, and I can tell which faculty's course that is.
 11. Taking back grades that I've just typed leaves all my results exactly as they were before I typed them.
 12. A page never uses more sittings than it needs to fill as many requirements as it does.
+13. If I get the planned grades, or better, at one new sitting, every course that the plan promises does open.
+14. If any allowed resit would open all my picks, I'm given a plan, and none with fewer subjects would do.
+15. A planned grade never counts as one that I got. Picks and ruled-out subjects change no mark, total or retake.
 
 ## Other rules
 - A retake is another sitting. So it can't open a course that takes a single sitting, or one for which the applicant already needs every sitting that it allows. Such a course is still marked one subject short.
@@ -23,8 +26,15 @@ There are none.
 - A course has one list of requirements. One that's listed twice, under two names, counts as two, in the totals and for a retake.
 - UTME scores, cut-off marks and quotas don't count.
 - A file needs no closing line, so one that's cut short loads if what's left is valid.
-- A page shows an assignment with the fewest gaps, and among those, one from the fewest sittings, even for a closed course. Where that leaves a choice, it leans toward better grades. It doesn't promise the best total.
+- A page shows an assignment with the fewest gaps, and among those, one from the fewest sittings, even for a closed course. Among those, it shows one with the best total, counting A1 as 1 and F9 as 9.
 - Retakes that open equally many courses are ranked by whether the subject has been sat, then by the lower grades needed over all their courses, and then in the file's order. A subject's count is the courses that its best grade would open.
+- Up to three courses can be picked. A fourth is refused, with a message that stays until the next key. Picks and ruled-out subjects survive changes to the results, and a new applicant starts with none.
+- A plan is at most nine subjects, none of them ruled out, each with a grade, that together at one new sitting would make every picked course eligible. The resit counts toward each course's limit on sittings, and each course may pair it with different old ones. Grades already held in a ruled-out subject still count.
+- Plans are chosen by the fewest subjects, then the fewest that were never sat, then the fewest steps to climb in all, and then the earliest subjects in the university's order. Steps count from the best grade held, or from F9 in a subject that was never sat. A subject with only an F9 has been sat.
+- A tie that remains goes to the plan with the lower grade in the first subject where they differ. So no planned grade is better than it must be, and the order of picking makes no difference.
+- Plan lists courses in the file's order. A pick that's eligible now keeps today's sittings and today's page, even if the resit would let it use fewer sittings.
+- From Plan, a closed course that the plan would open shows its page as it would be after the resit. That follows the plan, so unpicking a course on its page can turn it back into today's. Pages opened from other screens always show today's results.
+- When `p` or `x` changes the plan, the cursor follows its course if that's still listed, and otherwise keeps its place in the list.
 - Within a faculty, courses are listed by standing, and then in the file's order.
 - Entering a grade moves the cursor down. The letters A to F do nothing there, so `B3` can be typed in full.
 - A run of grades, which Backspace can take back, ends when I move the cursor by key or mouse, clear a cell (even an empty one), add or remove a sitting, start a new applicant or change screen. Nothing else ends it: not the letters A to F, renaming a sitting, saying no to a question, or a key or a click that leaves the cursor where it was.
