@@ -2,8 +2,8 @@
 part proofs/advice
 
 import ./fitting {
-  ExamResult, Fit, has_fewest_gaps, has_fewest_sittings, has_no_gap, is_valid, qualifies,
-  with_fewest_sittings,
+  ExamResult, Fit, fit_to_show, has_fewest_gaps, has_fewest_sittings, has_no_gap, is_valid,
+  qualifies,
 }
 import ./grade { Grade }
 import ./retakes {
@@ -129,7 +129,7 @@ pub fn Advice.shown_fit(self, course: Size) -> Fit {
   claim has_fewest_sittings(@university.courses[course], @results, result)
   claim has_no_gap(result) == (@assessments[course].standing is :eligible)
 
-  with_fewest_sittings(@university.courses[course], @results, @assessments[course].fit)
+  fit_to_show(@university.courses[course], @results, @assessments[course].fit)
 }
 
 // Each subject whose retake would open this course, with the lowest grade that would.

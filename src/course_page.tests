@@ -50,6 +50,12 @@ test "of two sittings that would each be enough, it takes the one with the bette
   expect text.contains("2 allowed, 1 used") and not text.contains("Sitting 1")
 }
 
+test "a course that allows one sitting takes the better certificate" {
+  var desk = opened("66666+61111", "Pharmacy")
+  expect desk.text().contains("1 allowed, 1 used")
+  expect desk.text().contains(nursing_rows([("C6", 2), ("A1", 2), ("A1", 2), ("A1", 2), ("A1", 2)]))
+}
+
 test "a closed course uses no sitting that wouldn't fill another gap" {
   var desk = opened("66669+3", "Nursing")
   expect desk.text().contains("! one subject short\nSittings: 2 allowed, 1 used")
@@ -246,6 +252,7 @@ fn check_page(visit: Interview, at: Size, ranked: [Subject], page: [Text]) {
   expect rows.size - used.size == model.fewest_gaps(course, visit.results)
   expect sitting_count <= course.max_sittings
   expect sitting_count == model.fewest_sittings(course, visit.results)
+  expect used.sum(held => Int(held.grade) + 1) == model.best_total(course, visit.results)
   expect page[1] == "Sittings: {course.max_sittings} allowed, {sitting_count} used"
   for PageRow { requirement, pick, reasons } in rows {
     expect reasons.is_empty() == (pick is not none)

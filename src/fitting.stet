@@ -75,7 +75,7 @@ pub fn Fit.gap_count(self) -> Size {
 }
 
 // Lower is better.
-fn Fit.grade_total(self) -> Int { @picks.sum(pick => pick?.grade.number else 0) }
+fn Fit.grade_numbers(self) -> List<Int> { @picks.filter_map(pick => pick?.grade.number) }
 
 // Returns a fit with as few gaps as there can be. Where there's a choice, it prefers better grades.
 pub fn best_fit(course: Course, results: [ExamResult]) -> Fit {
@@ -85,11 +85,22 @@ pub fn best_fit(course: Course, results: [ExamResult]) -> Fit {
     if is_valid(course, results, other) { gaps(result) <= gaps(other) }
   }
 
-  choose_sittings(course, best_first(results), [], compares_grades: false)
+  choose_sittings(course, best_first(results), [])
+}
+
+// Returns the fit for a page, which has the fewest gaps, then the fewest sittings, and then the
+// best total of grades.
+pub fn fit_to_show(course: Course, results: [ExamResult], best: Fit) -> Fit {
+  proved require has_fewest_gaps(course, results, best)
+  claim has_fewest_gaps(course, results, result), has_fewest_sittings(course, results, result)
+
+  var fit = with_fewest_sittings(course, results, best)
+  improve_total(course.requirements, best_first(results), [], edit fit)
+  fit
 }
 
 // Returns a fit that fills as much as `best` does, from as few sittings as there can be.
-pub fn with_fewest_sittings(course: Course, results: [ExamResult], best: Fit) -> Fit {
+fn with_fewest_sittings(course: Course, results: [ExamResult], best: Fit) -> Fit {
   proved require has_fewest_gaps(course, results, best)
   claim has_fewest_gaps(course, results, result), has_fewest_sittings(course, results, result)
 
@@ -102,11 +113,59 @@ pub fn with_fewest_sittings(course: Course, results: [ExamResult], best: Fit) ->
     }
 
     stricter.max_sittings = limit
-    fit = choose_sittings(stricter, best_first(results), [], compares_grades: true)
+    fit = choose_sittings(stricter, best_first(results), [])
     if fit.gap_count() == best.gap_count() { return fit }
   }
 
   best
+}
+
+// Replaces `best` if a fit that counts the sittings in `kept` fills as much, from no more sittings,
+// with a better total. It divides the sittings as `choose_sittings` does.
+fn improve_total(requirements: [Requirement], results: [ExamResult], kept: [Size], edit best: Fit) {
+  claim gaps(best) <= gaps(old best), best.sittings.size <= (old best).sittings.size
+  claim best == old best
+    or (is_assignment(requirements, results, best) and has_no_spare_sitting(best))
+
+  usable = results.filter(held => kept.size < best.sittings.size or kept.has(held.sitting))
+  fullest = assign(requirements, usable)
+  if fullest.gap_count() > best.gap_count() { return }
+
+  // More sittings may fill more, but no fit of the size of `best` can beat this one's best grades.
+  unlimited = without_worst_grades(requirements, usable, fullest)
+  to_beat = best.grade_numbers()
+  if unlimited.grade_numbers().sorted().first_items(to_beat.size).sum() >= to_beat.sum() { return }
+  if unlimited.sittings.size <= best.sittings.size {
+    best = unlimited
+    return
+  }
+
+  next = unlimited.sittings.first_where(sitting => not kept.has(sitting))
+    else panic("it uses more sittings than are kept")
+  improve_total(requirements, results, kept + [next], edit best)
+  improve_total(requirements, results.filter(held => held.sitting != next), kept, edit best)
+}
+
+// The results come best first. This goes up from the worst, and drops each that the rest can do
+// without. A result counts the same whichever requirement it fills, so that leaves the best total.
+fn without_worst_grades(requirements: [Requirement], results: [ExamResult], start: Fit) -> Fit {
+  proved require is_assignment(requirements, results, start), has_no_spare_sitting(start)
+  claim is_assignment(requirements, results, result), has_no_spare_sitting(result)
+  claim gaps(result) <= gaps(start)
+
+  var fit = start, left = copy results
+  for held in reverse results {
+    fewer = left.filter(other => other != held)
+    if fit.picks.has(held) {
+      without = assign(requirements, fewer)
+      if without.gap_count() > fit.gap_count() { continue }
+      fit = without
+    }
+
+    left = fewer
+  }
+
+  fit
 }
 
 fn best_first(results: [ExamResult]) -> List<ExamResult> {
@@ -115,14 +174,7 @@ fn best_first(results: [ExamResult]) -> List<ExamResult> {
 
 // Returns the best fit among those that count the sittings in `kept` toward the course's limit.
 // If the best results are spread over too many sittings, it tries with and without one of them.
-// With `compares_grades` it always tries both, which is slower, and a tie goes to the better
-// grades.
-fn choose_sittings(
-  course: Course,
-  results: [ExamResult],
-  kept: [Size],
-  compares_grades: Bool,
-) -> Fit {
+fn choose_sittings(course: Course, results: [ExamResult], kept: [Size]) -> Fit {
   proved require kept.size <= course.max_sittings, kept.all_distinct(sitting => sitting)
   claim is_valid(course, results, result), has_no_spare_sitting(result)
   claim every other: Fit {
@@ -148,11 +200,11 @@ fn choose_sittings(
 
   next = unlimited.sittings.first_where(sitting => not kept.has(sitting))
     else panic("it uses more sittings than are kept")
-  keeping = choose_sittings(course, results, kept + [next], compares_grades)
-  if not compares_grades and keeping.gap_count() <= unlimited.gap_count() { return keeping }
+  keeping = choose_sittings(course, results, kept + [next])
+  if keeping.gap_count() <= unlimited.gap_count() { return keeping }
 
   others = results.filter(held => held.sitting != next)
-  dropping = choose_sittings(course, others, kept, compares_grades)
+  dropping = choose_sittings(course, others, kept)
 
   // Any valid fit either counts `next` or does without it, so one of the two searches covers it.
   prove every other: Fit {
@@ -163,10 +215,6 @@ fn choose_sittings(
         is_valid(course, others, other)
       }
     }
-  }
-
-  if compares_grades and dropping.gap_count() == keeping.gap_count() {
-    return if dropping.grade_total() < keeping.grade_total() { dropping } else { keeping }
   }
 
   if dropping.gap_count() < keeping.gap_count() { dropping } else { keeping }

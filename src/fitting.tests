@@ -57,3 +57,24 @@ test "it uses as few sittings as trying every set of certificates does" {
 
   expect saved > 300
 }
+
+test "a page's total is as good as trying every assignment gives" {
+  var improved = 0
+  for World { course: wanted, results } in model.worlds(3000) {
+    best = best_fit(wanted, results)
+    fewest = with_fewest_sittings(wanted, results, best)
+    fit = fit_to_show(wanted, results, best)
+    total = fit.grade_numbers().sum()
+    expect total == model.best_total(wanted, results)
+    if total < fewest.grade_numbers().sum() { improved += 1 } else { expect fit == fewest }
+  }
+
+  expect improved > 100
+}
+
+test "a good grade moves aside if that lets in a better one than would be left" {
+  wanted = course(1, [credit([physics, chemistry]), credit([physics, biology])])
+  results = [got(0, physics, :a1), got(0, chemistry, :b2), got(0, biology, :c6)]
+  expect fit_to_show(wanted, results, best_fit(wanted, results)).picks
+    == [got(0, chemistry, :b2), got(0, physics, :a1)]
+}

@@ -31,15 +31,24 @@ fn fewest_gaps_from(wanted: Course, results: [ExamResult], at: Size, used: [Exam
   requirement = wanted.requirements.get(at) else return 0
   var fewest = 1 + fewest_gaps_from(wanted, results, at + 1, used)
   for held in results {
-    if requirement.subjects.has(held.subject)
-        and Int(held.grade) <= Int(requirement.minimum)
-        and used.all(other => other.subject != held.subject)
-        and Set.of((used + [held]).map(other => other.sitting)).size <= wanted.max_sittings {
+    if can_fill(wanted, requirement, held, used) {
       fewest = min(fewest, fewest_gaps_from(wanted, results, at + 1, used + [held]))
     }
   }
 
   fewest
+}
+
+fn can_fill(
+  wanted: Course,
+  requirement: Requirement,
+  held: ExamResult,
+  used: [ExamResult],
+) -> Bool {
+  requirement.subjects.has(held.subject)
+    and Int(held.grade) <= Int(requirement.minimum)
+    and used.all(other => other.subject != held.subject)
+    and Set.of((used + [held]).map(other => other.sitting)).size <= wanted.max_sittings
 }
 
 // Tries every set of certificates, for the smallest that leaves no more gaps than they all do.
@@ -53,6 +62,33 @@ pub fn fewest_sittings(wanted: Course, results: [ExamResult]) -> Int {
   }
 
   fewest
+}
+
+// Tries every assignment, for the total of the one with the fewest gaps, sittings and then points.
+pub fn best_total(wanted: Course, results: [ExamResult]) -> Int {
+  best_score_from(wanted, results, 0, []).2
+}
+
+fn best_score_from(
+  wanted: Course,
+  results: [ExamResult],
+  at: Size,
+  used: [ExamResult],
+) -> (Int, Int, Int) {
+  requirement = wanted.requirements.get(at) else {
+    sittings = Set.of(used.map(held => held.sitting)).size
+    return (at - used.size, sittings, used.sum(held => Int(held.grade) + 1))
+  }
+
+  var best = best_score_from(wanted, results, at + 1, used)
+  for held in results {
+    if can_fill(wanted, requirement, held, used) {
+      score = best_score_from(wanted, results, at + 1, used + [held])
+      if score < best { best = score }
+    }
+  }
+
+  best
 }
 
 pub fn standing_for(wanted: Course, results: [ExamResult]) -> Standing {
