@@ -9,6 +9,8 @@ import ./retakes { Opening }
 import ./standing { Standing }
 import ./university { Subject, University }
 
+pub const max_picks = 3
+
 pub table Screen | title: Str {
   results        | "Results"
   courses        | "Courses"
@@ -46,6 +48,9 @@ pub data App {
   course_row: Size = 0,
   open_retakes: Set<Subject> = Set(),
   retake_row: Size = 0,
+  // The courses that the applicant wants, in the university's order.
+  picked: List<Size> = [],
+  is_pick_refused: Bool = false,
   // This covers the screen that it was opened from.
   opened_course: Size? = none,
   dialog: Dialog? = none,
@@ -137,6 +142,18 @@ pub fn App.switch_screen(edit self, step: Int) {
   @run.clear()
   @opened_course = none
   @screen = Screen.all[(Int(@screen) + step).floor_mod(Screen.all.size)]
+}
+
+// Picks a course or unpicks it. A pick too many is refused.
+pub fn App.toggle_pick(edit self, course: Size) {
+  if @picked.find(course) is some(at) {
+    _ = @picked.remove(at)
+  } else if @picked.size < max_picks {
+    @picked.push(course)
+    @picked.sort()
+  } else {
+    @is_pick_refused = true
+  }
 }
 
 pub fn App.standing(self, course: Size) -> Standing { @advice.assessments[course].standing }

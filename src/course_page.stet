@@ -3,6 +3,7 @@ import extra/term_ui as ui
 import extra/tui { Run }
 import ./app { App }
 import ./fitting { ExamResult, Fit }
+import ./picking
 import ./standing { Assessment }
 import ./styles
 import ./university { Course, Requirement, Subject }
@@ -16,6 +17,7 @@ pub fn show(edit app: App, at: Size) {
   fit = app.advice.shown_fit(at)
   ui.row(gap: 2, () => {
     ui.text(app.advice.university.course_title(at), style: styles.bold, width: :fill)
+    if app.picked.has(at) { ui.label("{styles.picked_mark} picked") }
     ui.styled_text([styles.marked(assessment.standing, assessment.standing.label)], wraps: false)
   })
 
@@ -28,6 +30,8 @@ pub fn show(edit app: App, at: Size) {
   if ui.is_pressed(:escape, help: "back") or ui.is_pressed(:left) or ui.is_pressed(:enter) {
     app.opened_course = none
   }
+
+  picking.handle_key(edit app, at)
 }
 
 fn sittings_used(course: Course, fit: Fit) -> Text {

@@ -3,6 +3,7 @@ import extra/term_ui as ui
 import extra/tui { Run }
 import ./app { App, CourseRow }
 import ./outline
+import ./picking
 import ./standing { Standing }
 import ./styles
 
@@ -49,6 +50,7 @@ fn handle_keys(edit app: App, row: CourseRow) {
     :course(faculty, course) => {
       if ui.is_pressed(:enter, help: "open") or ui.is_pressed(:right) { app.opened_course = course }
       if ui.is_pressed(:left) { app.set_faculty_open(faculty, false) }
+      picking.handle_key(edit app, course)
     }
   }
 }
@@ -70,7 +72,7 @@ fn faculty_row(app: App, at: Size) {
 fn course_row(app: App, course: Size) {
   standing = app.standing(course)
   ui.row(gap: 1, () => {
-    outline.course(app.advice.university.courses[course].name)
+    outline.course(app.advice.university.courses[course].name, app.picked.has(course))
     ui.styled_text(
       [styles.marked(standing, standing.label)],
       wraps: false,

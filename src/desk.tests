@@ -1,7 +1,7 @@
 // Runs the whole interface on the sample university or another, with no terminal.
 import extra/term_ui as ui
 import extra/tui { Frame }
-import ./app { App }
+import ./app { App, Screen }
 import ./requirements_file
 import ./view
 
@@ -11,6 +11,7 @@ pub const right = "\x1b[C"
 pub const left = "\x1b[D"
 pub const escape = "\x1b"
 pub const backspace = "\x7f"
+pub const home = "\x1b[H"
 pub const end = "\x1b[F"
 
 // Presses and releases the left button. The top left cell is (0, 0).
@@ -59,6 +60,23 @@ pub fn Desk.select(edit self, text: Str) {
   }
 
   panic("{text} isn't in the list")
+}
+
+pub fn Desk.go_to(edit self, screen: Screen) {
+  while @app.screen != screen { @press("\t") }
+}
+
+// Presses `p` on this course's row of the Courses screen.
+pub fn Desk.pick(edit self, course: Str) {
+  @go_to(:courses)
+  if @app.open_faculties.is_empty() { @press("o") }
+  @press(home)
+  for _ in 0..100 {
+    if @selected().trim_prefix("★ ").starts_with("{course} ") { return @press("p") }
+    @press(down)
+  }
+
+  panic("{course} isn't in the list")
 }
 
 fn squeezed(text: Str) -> Text {

@@ -1,4 +1,4 @@
-import ./desk { Desk, escape, left }
+import ./desk { Desk, down, escape, left }
 
 test "a sitting can be named, and what's typed there isn't taken as grades or commands" {
   var desk = Desk.new("rWAEC 2026 q+\r")
@@ -25,7 +25,7 @@ test "an empty sitting is removed at once, and one always remains" {
 }
 
 test "nothing of one applicant is left for the next" {
-  expect Desk.new("11111+rNECO\r2\tof\t\tny").app == Desk.new("").app
+  expect Desk.new("11111+rNECO\r2\to{down}pf\t\tny").app == Desk.new("").app
   expect Desk.new("1nn").app.advice.results.size == 1
 }
 

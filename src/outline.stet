@@ -9,7 +9,9 @@ pub fn heading(name: Str, is_open: Bool) {
   entry(if is_open { "▾" } else { "▸" }, 2, name, styles.bold)
 }
 
-pub fn course(name: Str) { entry("", 4, name, Style {}) }
+pub fn course(name: Str, is_picked: Bool) {
+  entry(if is_picked { "  {styles.picked_mark}" } else { "" }, 4, name, Style {})
+}
 
 fn entry(mark: Str, indent: Size, name: Str, style: Style) {
   ui.row(width: :fill, () => {

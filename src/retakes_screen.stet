@@ -2,6 +2,7 @@
 import extra/term_ui as ui
 import ./app { App, RetakeRow }
 import ./outline
+import ./picking
 import ./retakes { Opening, Retake }
 import ./styles
 
@@ -43,6 +44,7 @@ fn handle_keys(edit app: App, row: RetakeRow) {
       app.opened_course = opening.course
     }
 
+    picking.handle_key(edit app, opening.course)
     return
   }
 
@@ -82,7 +84,10 @@ fn ladder(retake: Retake) -> Text {
 
 fn course_row(app: App, opening: Opening) {
   ui.row(gap: 1, () => {
-    outline.course(app.advice.university.course_title(opening.course))
+    outline.course(
+      app.advice.university.course_title(opening.course),
+      app.picked.has(opening.course),
+    )
     ui.label("needs {opening.needed.label}", width: opens_width)
   })
 }

@@ -5,6 +5,7 @@ import ./app { App, Screen }
 import ./course_page
 import ./courses_screen
 import ./dialogs
+import ./picking
 import ./results_screen
 import ./retakes_screen
 import ./standing { Standing }
@@ -17,6 +18,7 @@ pub fn show(edit app: App) {
     totals(app)
     ui.separator()
     body(edit app)
+    picking.show_refusal(edit app)
     if ui.is_pressed(:tab, help: "next") { app.switch_screen(1) }
     if ui.is_pressed(:tab, mods: :shift) { app.switch_screen(-1) }
     if ui.is_pressed(:char('q'), help: "quit") {
