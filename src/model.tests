@@ -139,6 +139,58 @@ fn worth(retake: Retake, results: [ExamResult]) -> (Int, Bool, Int) {
   (retake.openings.size, was_sat, retake.openings.sum(opening => Int(opening.needed)))
 }
 
+// Every resit that has just what one assignment for each course needs from it. Any other that opens
+// them all has a subject or a grade to spare. This takes the first in the ticket's order.
+pub fn best_plan(
+  courses: [Course],
+  results: [ExamResult],
+  allowed: [Subject],
+) -> List<ExamResult>? {
+  var plans: List<List<ExamResult>> = [[]]
+  for wanted in courses {
+    needs = Set.of(resit_needs(wanted, results, allowed, [])).keys()
+    plans = Set.of(plans.flat_map(plan => needs.map(need => merged(plan + need)))).keys()
+  }
+
+  plans.filter(plan => plan.size <= 9).min_by(plan => plan_order(plan, results))
+}
+
+// What each way to fill the rest of a course's requirements would need from the resit.
+fn resit_needs(
+  wanted: Course,
+  results: [ExamResult],
+  allowed: [Subject],
+  used: [ExamResult],
+) -> List<List<ExamResult>> {
+  requirement = wanted.requirements.get(used.size)
+    else return [merged(used.filter(held => held.sitting == sitting_count))]
+  (results + allowed.map(subject => got(sitting_count, subject, requirement.minimum)))
+    .filter(held => can_fill(wanted, requirement, held, used))
+    .flat_map(held => resit_needs(wanted, results, allowed, used + [held]))
+}
+
+// The best grade in each subject, in the university's order.
+fn merged(lines: [ExamResult]) -> List<ExamResult> {
+  var sorted = lines.sorted_by(line => (line.subject, Int(line.grade)))
+  sorted.dedup_by(line => line.subject)
+  sorted
+}
+
+fn plan_order(
+  plan: [ExamResult],
+  results: [ExamResult],
+) -> (Int, Int, Int, List<Subject>, List<Int>) {
+  var never_sat = 0, steps = 0
+  for line in plan {
+    held = results.filter(held => held.subject == line.subject).map(held => Int(held.grade))
+    if held.is_empty() { never_sat += 1 }
+    from = held.min() else Int(Grade.f9)
+    if from > Int(line.grade) { steps += from - Int(line.grade) }
+  }
+
+  (plan.size, never_sat, steps, plan.map(line => line.subject), plan.map(line => -Int(line.grade)))
+}
+
 pub const sitting_count = 5
 pub const all_subjects: List<Subject> = [english, physics, chemistry, biology, 4]
 
