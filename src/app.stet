@@ -5,6 +5,7 @@ import unicode
 import ./advice { Advice }
 import ./fitting { ExamResult }
 import ./grade { Grade }
+import ./plan { Plan }
 import ./retakes { Opening }
 import ./standing { Standing }
 import ./university { Subject, University }
@@ -15,6 +16,7 @@ pub table Screen | title: Str {
   results        | "Results"
   courses        | "Courses"
   retakes        | "Retakes"
+  plan           | "Plan"
 }
 
 // A row of the list of courses. Both numbers are positions in the university's lists.
@@ -22,6 +24,9 @@ pub type CourseRow = faculty(Size) | course(faculty: Size, course: Size)
 
 // A row of the list of retakes, which is a subject or one of the courses that it would open.
 pub data RetakeRow { rank: Size, opening: Opening? = none }
+
+// A row of the plan's list. A course is a position in the university's list.
+pub type PlanRow = heading(Text) | planned(Subject, Grade) | course(Size)
 
 pub type Dialog = name_sitting | remove_sitting | new_applicant | quit
 
@@ -51,6 +56,10 @@ pub data App {
   // The courses that the applicant wants, in the university's order.
   picked: List<Size> = [],
   is_pick_refused: Bool = false,
+  // There's one only while its screen is open, where the results can't change. So it can't fall
+  // behind them, and typing a grade never waits for it.
+  plan: Frozen<Plan>? = none,
+  plan_row: Size = 0,
   // This covers the screen that it was opened from.
   opened_course: Size? = none,
   dialog: Dialog? = none,
@@ -64,6 +73,11 @@ pub fn App.new(university: Frozen<University>) -> App {
 pub fn App.sitting_name(self, sitting: Size) -> Text {
   name = @sitting_names[sitting]
   if name.is_empty() { "Sitting {sitting + 1}" } else { name }
+}
+
+// The plan's sitting may have the number of an empty one on the Results screen.
+pub fn App.presented_name(self, sitting: Size) -> Text {
+  if @plan?.sitting == sitting { "Resit" } else { @sitting_name(sitting) }
 }
 
 // The columns that the longest of the sittings' names takes on the screen.
@@ -142,6 +156,12 @@ pub fn App.switch_screen(edit self, step: Int) {
   @run.clear()
   @opened_course = none
   @screen = Screen.all[(Int(@screen) + step).floor_mod(Screen.all.size)]
+  @plan_row = 0
+  @update_plan()
+}
+
+fn App.update_plan(edit self) {
+  @plan = if @screen is :plan { Frozen.of(Plan.new(@advice, @picked)) } else { none }
 }
 
 // Picks a course or unpicks it. A pick too many is refused.
@@ -153,7 +173,11 @@ pub fn App.toggle_pick(edit self, course: Size) {
     @picked.sort()
   } else {
     @is_pick_refused = true
+    return
   }
+
+  @update_plan()
+  @plan_row = @plan_rows().find(:course(course)) else @plan_row
 }
 
 pub fn App.standing(self, course: Size) -> Standing { @advice.assessments[course].standing }
@@ -275,4 +299,19 @@ pub fn App.set_retake_open(edit self, rank: Size, is_open: Bool) {
   subject = @advice.retakes[rank].subject
   if is_open { _ = @open_retakes.add(subject) } else { _ = @open_retakes.swap_remove(subject) }
   @retake_row = @retake_rows().find(RetakeRow { rank }) else panic("every retake has a row")
+}
+
+// The plan's subjects, the picks, and the other courses that it would open.
+pub fn App.plan_rows(self) -> List<PlanRow> {
+  plan = @plan else return []
+  var rows = (plan.grades else []).map(line => PlanRow.planned(line.subject, line.grade))
+  if not @picked.is_empty() { rows.push(:heading("Picked courses")) }
+  rows.append(@picked.map(course => PlanRow.course(course)))
+  if not plan.opened.is_empty() {
+    others = plan.opened.filter(course => not @picked.has(course))
+    rows.push(:heading("{others.size.with_noun("other course", "other courses")} would open"))
+    rows.append(others.map(course => PlanRow.course(course)))
+  }
+
+  rows
 }

@@ -91,7 +91,7 @@ test "sittings whose names differ only at the end can be told apart" {
   var desk = opened(grades, "Nursing")
   expect desk.text().contains("C6 Chemistry WAEC May/June 2025")
   expect desk.text().contains("B2 Biology WAEC May/June 2026")
-  desk.press("\t\t")
+  desk.go_to(:results)
   expect desk.text().contains("Subject WAEC May/June 2025 WAEC May/June 2026")
 }
 

@@ -22,6 +22,10 @@ pub fn click(column: Int, row: Int) -> Text {
 // English B3, Mathematics A1, Physics C4, Chemistry C6 and Biology D7.
 pub const science_grades = "31467"
 
+// English B3, Mathematics D7, Physics E8, Chemistry C6, Biology D7, Economics C6, Civic Education
+// C4, Agricultural Science C5 and Geography D7.
+pub const usual_grades = "378676\x1b[B\x1b[B45\x1b[B7"
+
 const sample: [u8] = embed "../examples/confluence.txt"
 
 pub data Desk { app: App, session: ui.Session }

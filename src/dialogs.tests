@@ -25,7 +25,7 @@ test "an empty sitting is removed at once, and one always remains" {
 }
 
 test "nothing of one applicant is left for the next" {
-  expect Desk.new("11111+rNECO\r2\to{down}pf\t\tny").app == Desk.new("").app
+  expect Desk.new("11111+rNECO\r2\to{down}pf\t\t\tny").app == Desk.new("").app
   expect Desk.new("1nn").app.advice.results.size == 1
 }
 

@@ -49,8 +49,7 @@ fn Search.choose_subjects(
   edit best: List<ExamResult>?,
 ) {
   // Each subject that's added fills at most one gap in a course.
-  results = @results + @top_grades(chosen)
-  gap_counts = @courses.map(course => best_fit(course, results).gap_count())
+  gap_counts = @gap_counts(@top_grades(chosen))
   if gap_counts.any(count => count > room) { return }
   if gap_counts.all(count => count == 0) {
     return @lower_grades(@top_grades(chosen.sorted()), 0, edit best)
@@ -127,6 +126,11 @@ fn Search.grades_asked(self, subject: Subject) -> List<Grade> {
 
 fn Search.top_grades(self, subjects: [Subject]) -> List<ExamResult> {
   subjects.map(subject => ExamResult { sitting: @sitting, subject, grade: :a1 })
+}
+
+fn Search.gap_counts(self, resit: [ExamResult]) -> List<Size> {
+  results = @results + resit
+  @courses.map(course => best_fit(course, results).gap_count())
 }
 
 fn Search.opens_all(self, resit: [ExamResult]) -> Bool {

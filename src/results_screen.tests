@@ -222,7 +222,7 @@ fn Pile.change(edit self, step: Step, new_name: Str) -> Text {
       @certificates[@column].name = new_name
       "r\x15{new_name}7{backspace}\r"
     }
-    :visit_screens => "\t{backspace}\t{backspace}\t"
+    :visit_screens => "\t{backspace}\t{backspace}\t{backspace}\t"
     :new_applicant => {
       self = Pile {}
       "ny"

@@ -6,7 +6,6 @@ import ./picking
 import ./retakes { Opening, Retake }
 import ./styles
 
-const now_width = 8
 const opens_width: ui.Length = :percent(45)
 
 pub fn show(edit app: App) {
@@ -58,15 +57,9 @@ fn handle_keys(edit app: App, row: RetakeRow) {
 
 fn subject_row(app: App, rank: Size, retake: Retake) {
   name = app.advice.university.subjects[retake.subject]
-  now = if app.advice.best_result(retake.subject) is some(best) {
-    "now {best.grade.label}"
-  } else {
-    "new"
-  }
-
   ui.row(gap: 1, () => {
     outline.heading(name, app.is_retake_open(rank))
-    ui.label(now, width: :fixed(now_width))
+    outline.best_grade(app.advice.best_result(retake.subject)?.grade)
     ui.text(ladder(retake), width: opens_width)
   })
 }

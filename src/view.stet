@@ -6,6 +6,7 @@ import ./course_page
 import ./courses_screen
 import ./dialogs
 import ./picking
+import ./plan_screen
 import ./results_screen
 import ./retakes_screen
 import ./standing { Standing }
@@ -39,6 +40,7 @@ fn body(edit app: App) {
     :results => results_screen.show(edit app)
     :courses => courses_screen.show(edit app)
     :retakes => retakes_screen.show(edit app)
+    :plan => plan_screen.show(edit app)
   }
 }
 

@@ -1,0 +1,79 @@
+// The one resit that would open every picked course.
+import extra/term_ui as ui
+import ./app { App, PlanRow, max_picks }
+import ./grade { Grade }
+import ./outline
+import ./picking
+import ./plan { Plan }
+import ./styles
+import ./university { Subject }
+
+const detail_width: ui.Length = :percent(45)
+
+pub fn show(edit app: App) {
+  plan = app.plan else panic("its screen always has a plan")
+  ui.text(summary(app, plan))
+  rows = app.plan_rows()
+  if rows.is_empty() { return ui.spacer() }
+
+  app.plan_row = ui.list("plan", rows.size, app.plan_row, at => {
+    match rows[at] {
+      :heading(title) => ui.text(title, style: styles.bold)
+      :planned(subject, grade) => planned_row(app, subject, grade)
+      :course(course) => course_row(app, plan, course)
+    }
+  })
+
+  handle_keys(edit app, rows[app.plan_row])
+}
+
+fn summary(app: App, plan: Plan) -> Text {
+  if app.picked.is_empty() {
+    return "To pick a course, press p on its row or its page. You can pick up to {max_picks}."
+  }
+
+  grades = plan.grades else return "No one resit of up to nine subjects would open them all."
+  if grades.is_empty() { return "No resit is needed." }
+  "Resit {grades.size.with_noun("subject", "subjects")} at one new sitting."
+}
+
+fn handle_keys(edit app: App, row: PlanRow) {
+  match row {
+    :heading(_) | :planned(_, _) => {}
+    :course(course) => picking.handle_key(edit app, course)
+  }
+}
+
+fn planned_row(app: App, subject: Subject, needed: Grade) {
+  ui.row(gap: 1, () => {
+    outline.subject(app.advice.university.subjects[subject])
+    outline.best_grade(app.advice.best_result(subject)?.grade)
+    ui.label("needs {needed.label}", width: detail_width)
+  })
+}
+
+fn course_row(app: App, plan: Plan, course: Size) {
+  is_picked = app.picked.has(course)
+  ui.row(gap: 1, () => {
+    outline.course(app.advice.university.course_title(course), is_picked)
+    if is_picked { prospect(app, plan, course) }
+  })
+}
+
+// The sittings to present for a picked course, or its standing if it stays closed.
+fn prospect(app: App, plan: Plan, course: Size) {
+  if plan.opened.has(course) {
+    return ui.text("presents {sittings(app, plan, course)}", width: detail_width)
+  }
+
+  standing = app.standing(course)
+  with_sittings = if standing is :eligible { " with {sittings(app, plan, course)}" } else { "" }
+  ui.styled_text([styles.marked(standing, "{standing.label}{with_sittings}")], width: detail_width)
+}
+
+// As in "Sitting 1, Sitting 3 and Resit".
+fn sittings(app: App, plan: Plan, course: Size) -> Text {
+  var names = plan.shown_fit(course).sittings.sorted().map(sitting => app.presented_name(sitting))
+  last = names.pop() else panic("every course has a requirement")
+  if names.is_empty() { last } else { "{names.join(", ")} and {last}" }
+}

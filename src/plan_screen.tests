@@ -1,0 +1,155 @@
+import ./desk { Desk, down, end, up, usual_grades }
+
+// This is tall enough for the whole plan.
+fn planned(grades: Str, courses: [Str]) -> Desk {
+  var desk = Desk.new(grades, size: (80, 50))
+  for course in courses { desk.pick(course) }
+  desk.go_to(:plan)
+  desk
+}
+
+// The rows of the plan's subjects, without the scroll bar.
+fn Desk.needs(edit self) -> List<Text> {
+  @go_to(:plan)
+  text = @text()
+  text.lines().filter(line => line.contains(" needs ")).map(line => "{line.trim_suffix(" ┃")}")
+}
+
+const nursing_needs: List<Text> = [
+  "Mathematics now D7 needs C6",
+  "Physics now E8 needs C6",
+  "Biology now D7 needs C6",
+]
+
+const no_plan = "No one resit of up to nine subjects would open them all."
+
+test "Plan follows Retakes, and with no pick it says how to pick" {
+  var desk = Desk.new(usual_grades + each("\t\t\t", "\x1b[Z"))
+  expect desk.text().contains("Retakes [Plan]")
+  expect desk.text().contains("To pick a course, press p on its row or its page.")
+  expect not desk.text().contains("No resit")
+}
+
+test "it lists the subjects, the sittings to present and the other courses that would open" {
+  var desk = planned(usual_grades, ["Nursing"])
+  expect desk.text().contains("""
+    Resit 3 subjects at one new sitting.
+    {nursing_needs.join("\n")}
+    Picked courses
+    ★ Nursing (Health Sciences) presents Sitting 1 and Resit
+    12 other courses would open
+    """)
+  expect desk.text().contains("\nCivil Engineering (Engineering)\n")
+  desk.go_to(:courses)
+  expect desk.text().contains("★ Nursing ✗ out of reach")
+  expect desk.text().contains("✓ 1 eligible ! 5 one subject short ✗ 24 out of reach")
+}
+
+test "a course that allows one sitting takes all of its grades from the resit" {
+  var desk = planned(usual_grades, ["Nursing", "Medicine and Surgery"])
+  expect desk.text().contains("""
+    Resit 5 subjects at one new sitting.
+    English Language now B3 needs C6
+    Mathematics now D7 needs C6
+    Physics now E8 needs B3
+    Chemistry now C6 needs B3
+    Biology now D7 needs B3
+    Picked courses
+    ★ Medicine and Surgery (Health Sciences) presents Resit
+    ★ Nursing (Health Sciences) presents Resit
+    14 other courses would open
+    """)
+  desk.select("Medicine and Surgery")
+  desk.press("p")
+  expect desk.needs() == nursing_needs
+  desk.pick("Statistics")
+  expect desk.needs().has("Mathematics now D7 needs C4")
+}
+
+test "the fewest subjects come first, then those that were sat, and then the fewest steps" {
+  var desk = planned("66669", ["Civil Engineering"])
+  expect desk.needs() == ["Biology now F9 needs C6"]
+  desk.pick("Architecture")
+  expect desk.needs() == ["Geography new needs C6"]
+  desk.press("\tny")
+  expect desk.app.picked.is_empty()
+  desk.press("666697")
+  desk.pick("Mathematics Education")
+  expect desk.needs() == ["Economics now D7 needs C6"]
+}
+
+test "each course may pair the resit with a different sitting" {
+  var desk = planned("66689+66999667", ["Nursing", "Political Science"])
+  expect desk.needs() == [
+    "Chemistry now E8 needs C6",
+    "Biology now F9 needs C6",
+    "Literature in English now D7 needs C6",
+  ]
+  expect desk.text().contains("Nursing (Health Sciences) presents Sitting 1 and Resit")
+  expect desk.text().contains("Political Science (Social Sciences) presents Sitting 2 and Resit")
+}
+
+test "a plan of nine subjects fits on a small screen, and there's none of ten" {
+  var desk = planned("", ["Electrical Engineering", "Pharmacy", "Law"])
+  desk.session.resize((80, 24))
+  subjects = [
+    "English Language",
+    "Mathematics",
+    "Physics",
+    "Chemistry",
+    "Biology",
+    "Economics",
+    "Government",
+    "Literature in English",
+    "Further Mathematics",
+  ]
+  expect desk.needs() == subjects.map(subject => "{subject} new needs C6")
+  expect desk.text().count("presents Resit") == 3 and desk.text().contains("courses would open")
+  desk.pick("Theatre Arts")
+  expect desk.text().contains("Only 3 courses can be picked.")
+  desk.pick("Law")
+  desk.pick("Theatre Arts")
+  expect desk.needs().is_empty() and not desk.text().contains("other course")
+  expect desk.text().contains("""
+    {no_plan}
+    Picked courses
+    ★ Theatre Arts (Arts) ✗ out of reach
+    ★ Electrical Engineering (Engineering) ✗ out of reach
+    ★ Pharmacy (Health Sciences) ✗ out of reach
+    """)
+}
+
+test "a course that's eligible needs no resit, until a grade changes" {
+  var desk = planned(usual_grades, ["Guidance and Counselling"])
+  expect desk.text().contains("No resit is needed.\nPicked courses")
+  expect desk.text().contains("★ Guidance and Counselling (Education) ✓ eligible with Sitting 1")
+  desk.press("\t{up.repeat(11)}9")
+  expect desk.needs() == ["Mathematics now F9 needs E8"]
+  expect desk.text().contains("★ Guidance and Counselling (Education) presents Sitting 1 and Resit")
+}
+
+test "sittings go by their names, and an empty one isn't taken for the resit" {
+  var desk = planned("+rWAEC 2026\r{usual_grades}+rNECO\r", ["Nursing"])
+  expect desk.text().contains("presents WAEC 2026 and Resit")
+}
+
+test "the cursor follows a course that's picked or unpicked, or else keeps its place" {
+  var desk = planned(usual_grades, ["Nursing"])
+  desk.select("Biochemistry")
+  desk.press("p")
+  expect desk.selected() == "★ Biochemistry (Science) presents Sitting 1 and Resit"
+  desk.press("p")
+  expect desk.selected() == "Biochemistry (Science)"
+  desk.pick("Law")
+  desk.go_to(:plan)
+  desk.select("Law")
+  row = desk.app.plan_row
+  desk.press("p")
+  expect desk.app.plan_row == row and desk.needs() == nursing_needs
+}
+
+test "a fourth pick is refused here too" {
+  var desk = planned(usual_grades, ["Nursing", "Statistics", "Pharmacy"])
+  desk.press("{end}p")
+  expect desk.text().contains("Only 3 courses can be picked.") and desk.text().count("★") == 3
+}
