@@ -14,17 +14,26 @@ const max_sitting_width = 20  // A longer name wraps, to leave room for the othe
 pub fn show(edit app: App, at: Size) {
   course = app.advice.university.courses[at]
   assessment = app.advice.assessments[at]
-  fit = app.advice.shown_fit(at)
+
+  // There's no plan under a page that was opened from another screen.
+  is_after_resit = app.plan is some(plan) and plan.opened.has(at)
+  fit = if app.plan is some(plan) { plan.shown_fit(at) } else { app.advice.shown_fit(at) }
   ui.row(gap: 2, () => {
     ui.text(app.advice.university.course_title(at), style: styles.bold, width: :fill)
     if app.picked.has(at) { ui.label("{styles.picked_mark} picked") }
-    ui.styled_text([styles.marked(assessment.standing, assessment.standing.label)], wraps: false)
+    if is_after_resit {
+      ui.label("would be eligible", style: styles.planned)
+    } else {
+      ui.styled_text([styles.marked(assessment.standing, assessment.standing.label)], wraps: false)
+    }
   })
 
   ui.scroll("course {at}", () => ui.column(gap: 1, () => {
     ui.text(sittings_used(course, fit), style: styles.muted)
     requirement_table(app, course, fit)
-    if assessment.standing is not :eligible { ui.text(way_forward(app, at, assessment)) }
+    if assessment.standing is not :eligible and not is_after_resit {
+      ui.text(way_forward(app, at, assessment))
+    }
   }))
 
   if ui.is_pressed(:escape, help: "back") or ui.is_pressed(:left) or ui.is_pressed(:enter) {
@@ -53,7 +62,7 @@ fn requirement_table(app: App, course: Course, fit: Fit) {
       ui.row(gap: 2, () => {
         requirement_cell(requirement, pick is not none)
         if pick is some(held) { filled_cell(app, held) } else { gap_cell() }
-        ui.text(pick.map(held => app.sitting_name(held.sitting)) else "", width: sitting_width)
+        ui.text(pick.map(held => app.presented_name(held.sitting)) else "", width: sitting_width)
       })
 
       if pick is none {

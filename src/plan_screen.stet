@@ -40,7 +40,10 @@ fn summary(app: App, plan: Plan) -> Text {
 fn handle_keys(edit app: App, row: PlanRow) {
   match row {
     :heading(_) | :planned(_, _) => {}
-    :course(course) => picking.handle_key(edit app, course)
+    :course(course) => {
+      if ui.is_pressed(:enter, help: "open") or ui.is_pressed(:right) { app.opened_course = course }
+      picking.handle_key(edit app, course)
+    }
   }
 }
 
@@ -63,7 +66,11 @@ fn course_row(app: App, plan: Plan, course: Size) {
 // The sittings to present for a picked course, or its standing if it stays closed.
 fn prospect(app: App, plan: Plan, course: Size) {
   if plan.opened.has(course) {
-    return ui.text("presents {sittings(app, plan, course)}", width: detail_width)
+    return ui.text(
+      "presents {sittings(app, plan, course)}",
+      style: styles.planned,
+      width: detail_width,
+    )
   }
 
   standing = app.standing(course)

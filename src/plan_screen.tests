@@ -1,4 +1,4 @@
-import ./desk { Desk, down, end, up, usual_grades }
+import ./desk { Desk, end, escape, right, up, usual_grades }
 
 // This is tall enough for the whole plan.
 fn planned(grades: Str, courses: [Str]) -> Desk {
@@ -152,4 +152,58 @@ test "a fourth pick is refused here too" {
   var desk = planned(usual_grades, ["Nursing", "Statistics", "Pharmacy"])
   desk.press("{end}p")
   expect desk.text().contains("Only 3 courses can be picked.") and desk.text().count("★") == 3
+}
+
+// Opens the page of a course in the list, and returns what it says.
+fn Desk.open(edit self, course: Str) -> Text {
+  @select(course)
+  @press("\r")
+  @text()
+}
+
+test "a course that the plan would open shows its page as it would be, and only from Plan" {
+  var desk = planned(usual_grades, ["Nursing"])
+  expect desk.open("Nursing").contains("""
+    Nursing (Health Sciences) ★ picked would be eligible
+    Sittings: 2 allowed, 2 used
+
+    Requirement Filled by Sitting
+    ✓ C6 English Language B3 English Language Sitting 1
+    ✓ C6 Mathematics C6 Mathematics Resit
+    ✓ C6 Physics C6 Physics Resit
+    ✓ C6 Chemistry C6 Chemistry Sitting 1
+    ✓ C6 Biology C6 Biology Resit
+    """)
+  expect not desk.text().contains("No one subject") and desk.text().contains("✓ 1 eligible")
+  desk.press(escape)
+  expect desk.open("Civil").contains("Civil Engineering (Engineering) would be eligible")
+  desk.go_to(:courses)
+  expect desk.open("Nursing").contains("Nursing (Health Sciences) ★ picked ✗ out of reach")
+  expect not desk.text().contains("Resit")
+}
+
+test "a course that's eligible now keeps today's page, though the resit has better grades" {
+  var desk = planned("66666", ["Nursing", "Medicine and Surgery"])
+  expect desk.text().contains("★ Nursing (Health Sciences) ✓ eligible with Sitting 1")
+  page = desk.open("Nursing")
+  expect page.contains("★ picked ✓ eligible") and not page.contains("Resit")
+}
+
+test "with no plan, a pick opens today's page" {
+  var desk = planned("", ["Electrical Engineering", "Pharmacy", "Theatre Arts"])
+  desk.select("Pharmacy")
+  desk.press(each("\r", right))
+  expect desk.text().contains("★ picked ✗ out of reach\nSittings: 1 allowed, 0 used")
+}
+
+test "a page follows the plan when its course is unpicked and picked again" {
+  var desk = planned(usual_grades, ["Nursing"])
+  page = desk.open("Nursing")
+  desk.press("p")
+  expect desk.text().contains("Nursing (Health Sciences) ✗ out of reach")
+  expect not desk.text().contains("Resit")
+  desk.press("p")
+  expect desk.text() == page
+  desk.press(escape)
+  expect desk.selected().starts_with("★ Nursing")
 }

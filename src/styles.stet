@@ -5,6 +5,7 @@ import ./standing { Standing }
 
 pub const bold = Style { bold: true }
 pub const muted = Style { dim: true }
+pub const planned = Style { color: :cyan }
 pub const picked_mark = "★"
 
 pub table standing_mark(standing: Standing) -> Str {
