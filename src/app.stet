@@ -26,7 +26,7 @@ pub type CourseRow = faculty(Size) | course(faculty: Size, course: Size)
 pub data RetakeRow { rank: Size, opening: Opening? = none }
 
 // A row of the plan's list. A course is a position in the university's list.
-pub type PlanRow = heading(Text) | planned(Subject, Grade) | course(Size)
+pub type PlanRow = heading(Text) | planned(Subject, Grade) | course(Size) | ruled_out(Subject)
 
 pub type Dialog = name_sitting | remove_sitting | new_applicant | quit
 
@@ -56,6 +56,8 @@ pub data App {
   // The courses that the applicant wants, in the university's order.
   picked: List<Size> = [],
   is_pick_refused: Bool = false,
+  // The subjects that the applicant won't sit, in the university's order.
+  ruled_out: List<Subject> = [],
   // There's one only while its screen is open, where the results can't change. So it can't fall
   // behind them, and typing a grade never waits for it.
   plan: Frozen<Plan>? = none,
@@ -161,7 +163,7 @@ pub fn App.switch_screen(edit self, step: Int) {
 }
 
 fn App.update_plan(edit self) {
-  @plan = if @screen is :plan { Frozen.of(Plan.new(@advice, @picked)) } else { none }
+  @plan = if @screen is :plan { Frozen.of(Plan.new(@advice, @picked, @ruled_out)) } else { none }
 }
 
 // Picks a course or unpicks it. A pick too many is refused.
@@ -178,6 +180,18 @@ pub fn App.toggle_pick(edit self, course: Size) {
 
   @update_plan()
   @plan_row = @plan_rows().find(:course(course)) else @plan_row
+}
+
+// Rules a subject out of the plan, or allows it again.
+pub fn App.toggle_ruled_out(edit self, subject: Subject) {
+  if @ruled_out.find(subject) is some(at) {
+    _ = @ruled_out.remove(at)
+  } else {
+    @ruled_out.push(subject)
+    @ruled_out.sort()
+  }
+
+  @update_plan()
 }
 
 pub fn App.standing(self, course: Size) -> Standing { @advice.assessments[course].standing }
@@ -301,7 +315,7 @@ pub fn App.set_retake_open(edit self, rank: Size, is_open: Bool) {
   @retake_row = @retake_rows().find(RetakeRow { rank }) else panic("every retake has a row")
 }
 
-// The plan's subjects, the picks, and the other courses that it would open.
+// The plan's subjects, the picks, the other courses that it would open, and what's ruled out.
 pub fn App.plan_rows(self) -> List<PlanRow> {
   plan = @plan else return []
   var rows = (plan.grades else []).map(line => PlanRow.planned(line.subject, line.grade))
@@ -313,5 +327,7 @@ pub fn App.plan_rows(self) -> List<PlanRow> {
     rows.append(others.map(course => PlanRow.course(course)))
   }
 
+  if not @ruled_out.is_empty() { rows.push(:heading("Ruled out")) }
+  rows.append(@ruled_out.map(subject => PlanRow.ruled_out(subject)))
   rows
 }

@@ -15,10 +15,12 @@ pub type Plan {
   pub readonly opened: List<Size>,         // the closed courses that it would open, picked or not
 }
 
-pub fn Plan.new(advice: Frozen<Advice>, picked: [Size]) -> Plan {
+pub fn Plan.new(advice: Frozen<Advice>, picked: [Size], ruled_out: [Subject]) -> Plan {
   university = advice.university
   sitting = new_sitting(advice.results)
-  allowed = List.filled_by(university.subjects.size, subject => Subject(subject))
+  allowed = List
+    .filled_by(university.subjects.size, subject => Subject(subject))
+    .filter(subject => not ruled_out.has(subject))
   grades = best_resit(picked.map(at => university.courses[at]), advice.results, sitting, allowed)
 
   var opened = List<Size>()

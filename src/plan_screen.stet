@@ -21,6 +21,7 @@ pub fn show(edit app: App) {
       :heading(title) => ui.text(title, style: styles.bold)
       :planned(subject, grade) => planned_row(app, subject, grade)
       :course(course) => course_row(app, plan, course)
+      :ruled_out(subject) => outline.subject(app.advice.university.subjects[subject])
     }
   })
 
@@ -34,12 +35,19 @@ fn summary(app: App, plan: Plan) -> Text {
 
   grades = plan.grades else return "No one resit of up to nine subjects would open them all."
   if grades.is_empty() { return "No resit is needed." }
-  "Resit {grades.size.with_noun("subject", "subjects")} at one new sitting."
+
+  // The subjects that are ruled out are listed last, which is often out of sight.
+  without = if app.ruled_out.is_empty() { "" } else { ", with {app.ruled_out.size} ruled out" }
+  "Resit {grades.size.with_noun("subject", "subjects")} at one new sitting{without}."
 }
 
 fn handle_keys(edit app: App, row: PlanRow) {
   match row {
-    :heading(_) | :planned(_, _) => {}
+    :heading(_) => {}
+    :planned(subject, _) | :ruled_out(subject) => {
+      help = if row is :ruled_out(_) { "allow" } else { "rule out" }
+      if ui.is_pressed(:char('x'), help: help) { app.toggle_ruled_out(subject) }
+    }
     :course(course) => {
       if ui.is_pressed(:enter, help: "open") or ui.is_pressed(:right) { app.opened_course = course }
       picking.handle_key(edit app, course)

@@ -1,4 +1,4 @@
-import ./desk { Desk, end, escape, right, up, usual_grades }
+import ./desk { Desk, end, escape, home, right, up, usual_grades }
 
 // This is tall enough for the whole plan.
 fn planned(grades: Str, courses: [Str]) -> Desk {
@@ -206,4 +206,51 @@ test "a page follows the plan when its course is unpicked and picked again" {
   expect desk.text() == page
   desk.press(escape)
   expect desk.selected().starts_with("★ Nursing")
+}
+
+fn Desk.toggle(edit self, subject: Str) {
+  @press(home)
+  @select(subject)
+  @press("x")
+}
+
+test "x rules a subject out of the plan, and allows it again" {
+  var desk = planned("66689+66769", ["Nursing"])
+  first: List<Text> = ["Physics now C6 needs C6", "Biology now F9 needs C6"]
+  expect desk.needs() == first and desk.text().contains("presents Sitting 2 and Resit")
+  desk.toggle("Physics")
+  expect desk.needs() == ["Chemistry now C6 needs C6", "Biology now F9 needs C6"]
+  expect desk.text().contains("Resit 2 subjects at one new sitting, with 1 ruled out.")
+  expect desk.text().contains("presents Sitting 1 and Resit")
+  expect desk.text().contains("Ruled out\nPhysics\n")
+  expect desk.open("Nursing").contains("✓ C6 Physics C6 Physics Sitting 1")
+  desk.press(escape)
+  desk.toggle("Chemistry")
+  expect desk.text().contains("""
+    {no_plan}
+    Picked courses
+    ★ Nursing (Health Sciences) ! one subject short
+    Ruled out
+    Physics
+    Chemistry
+    """)
+  desk.toggle("Physics")
+  expect desk.needs() == first
+}
+
+test "a subject stays ruled out, and can be allowed, until there's a new applicant" {
+  var desk = planned(usual_grades, ["Nursing"])
+  desk.toggle("Physics")
+  desk.press("\t{each("1", "-y", "+")}")
+  desk.pick("Nursing")
+  desk.go_to(:plan)
+  expect desk.text().contains("You can pick up to 3.\nRuled out\nPhysics\n")
+  desk.press(each("{end}x", "\tny"))
+  expect desk.app.ruled_out.is_empty()
+}
+
+test "x does nothing on a course or a heading" {
+  var desk = planned(usual_grades, ["Nursing"])
+  desk.toggle(each("Picked courses", "Nursing", "Civil"))
+  expect desk.needs() == nursing_needs and desk.app.ruled_out.is_empty()
 }

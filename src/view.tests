@@ -1,8 +1,11 @@
 import ./desk { Desk, down, science_grades }
 import ./grade { Grade }
 
+// This picks the first course.
+const to_plan = "\to\x1b[Bp\t\t"
+
 test "no keys or clicks cause a panic, or leave a grade without a sitting" (choices: List<u8>) {
-  var desk = Desk.new(science_grades + each("", "\to", "\t\t"))
+  var desk = Desk.new(science_grades + each("", "\to", "\t\t", to_plan))
   for choice in choices.first_items(60) {
     events = desk.session.active_events()
     desk.session.send_event(events[choice % events.size])
@@ -13,13 +16,13 @@ test "no keys or clicks cause a panic, or leave a grade without a sitting" (choi
 }
 
 test "every screen can be drawn at any size" {
-  keys = each("++", "r", "q", "\to", "\to\x1b[B\r", "\t\t\r")
+  keys = each("++", "r", "q", "\to", "\to\x1b[B\r", "\t\t\r", to_plan, "{to_plan}x")
   desk = Desk.new(science_grades + keys, size: (each(0, 1, 7, 40, 250), each(0, 1, 8, 70)))
   expect desk.app.advice.results.size == 5
 }
 
 test "the help fits on one line of an 80-column screen" {
-  var desk = Desk.new(science_grades + each("", "\t", "\to\x1b[B\r", "\t\t"))
+  var desk = Desk.new(science_grades + each("", "\t", "\to\x1b[B\r", "\t\t", "\to{down}p", to_plan))
   lines = desk.text().lines().map(line => "{line}")
   expect lines[22].starts_with("─") and lines[23].ends_with("q quit")
 }
@@ -50,6 +53,9 @@ test "no name or grade is cut off on a screen of 80 columns or more" {
     ("\to{down}\r", "Level-A1 Welding Joinery 2026"),
     ("\t\t", "Joinery A1, B2, B3, C4, C5, C6, D7, E8"),
     ("\t\t\r", "Level-A1 Level-E8"),
+    (to_plan, "Joinery Level-A1 Level-E8 2026 Resit"),
+    ("{to_plan}{down}{down}\r", "Level-A1 picked eligible 2026 Resit"),
+    ("{to_plan}x", "Level-A1 Joinery"),
   )
 
   screen = (each(80, 97, 160), 80)  // No list has to scroll.
