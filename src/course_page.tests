@@ -300,6 +300,39 @@ test "each row opens its own course's page, and all that the page says is true" 
   }
 }
 
+test "from Plan, a page follows the usual rules, after the resit if that would open it" {
+  set_time_limit(120s)
+  var after_resit = 0, as_today = 0
+  for seed in 0..80 {
+    var visit = Interview.new(u64(seed), "")
+    plan = visit.plan(u64(seed))
+    ranked = model.ranking(visit.university.courses, visit.results).map(retake => retake.subject)
+    later = Interview { ..visit, results: visit.results + (plan.grades else []) }
+    for at in plan.picked + plan.opened.filter(at => not plan.picked.has(at)) {
+      visit.desk.select(visit.title(at))
+      visit.desk.press("\r")
+      var page = visit.body()
+      expect page[0].contains(" ★ picked ") == plan.picked.has(at)
+      page[0] = page[0].replace(" ★ picked", "")
+      if plan.opened.has(at) {
+        expect page[0].ends_with(" would be eligible")
+        page[0] = page[0].replace("would be", "✓")
+        resit = "Sitting {model.sitting_count + 1}"
+        expect not page.any(line => line.contains(resit))
+        check_page(later, at, [], page.map(line => line.replace("Resit", resit)))
+        after_resit += 1
+      } else {
+        check_page(visit, at, ranked, page)
+        as_today += 1
+      }
+
+      visit.desk.press(left)
+    }
+  }
+
+  expect after_resit > 50 and as_today > 50
+}
+
 const subject_names: List<Text> = ["English", "Physics", "Chemistry", "Biology", "Music"]
 
 // What the page of this world's one course says below its requirements.

@@ -1,12 +1,12 @@
 // An invented university's file is loaded, and an invented applicant's grades are typed in. Tests
 // then compare what's drawn with what the slow model says, so nothing between the two is left out.
 import random
-import ./desk { Desk, down }
+import ./desk { Desk, down, home }
 import ./fitting { ExamResult }
 import ./model
 import ./prospectus
 import ./standing { Standing }
-import ./university { University }
+import ./university { Subject, University }
 
 // `university` is what the file was written from, and not what the program made of it.
 pub data Interview { desk: Desk, university: University, results: List<ExamResult> }
@@ -41,6 +41,55 @@ fn typed(results: [ExamResult]) -> Text {
 
 pub fn Interview.standings(self) -> List<Standing> {
   @university.courses.map(course => model.standing_for(course, @results))
+}
+
+// What the slow model says of a plan. `opened` has the closed courses that it would open.
+pub data ModelPlan {
+  picked: List<Size>,
+  ruled_out: List<Subject> = [],
+  grades: List<ExamResult>? = none,
+  opened: List<Size> = [],
+}
+
+// Picks up to three courses and goes to Plan, where it sometimes rules out a subject or two.
+pub fn Interview.plan(edit self, seed: u64) -> ModelPlan {
+  var rng = random.new(seed), picked = List<Size>()
+  standings = @standings()
+  @desk.go_to(:courses)
+  @desk.press("o")
+  for faculty in @university.faculties {
+    for at in faculty.courses.sorted_by(at => Int(standings[at])) {
+      @desk.press(down)
+      if picked.size == 3 or (not picked.is_empty() and rng.below(2) == 0) { continue }
+      @desk.press("p")
+      picked.push(at)
+    }
+
+    @desk.press(down)
+  }
+
+  @desk.go_to(:plan)
+  var plan = ModelPlan { picked: picked.sorted() }
+  loop {
+    allowed = model.all_subjects.filter(subject => not plan.ruled_out.has(subject))
+    plan.grades = model.best_plan(picked.map(at => @university.courses[at]), @results, allowed)
+    grades = plan.grades else break
+    if grades.is_empty() or rng.below(3) > 0 { break }
+
+    row = rng.below(grades.size)
+    @desk.press("{down.repeat(row)}x{home}")
+    plan.ruled_out.push(grades[row].subject)
+    plan.ruled_out.sort()
+  }
+
+  after = @results + (plan.grades else [])
+  for at, course in @university.courses {
+    if standings[at] is not :eligible and model.fewest_gaps(course, after) == 0 {
+      plan.opened.push(at)
+    }
+  }
+
+  plan
 }
 
 // What a course has to be called wherever it isn't drawn below its faculty.

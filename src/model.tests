@@ -55,7 +55,8 @@ fn can_fill(
 pub fn fewest_sittings(wanted: Course, results: [ExamResult]) -> Int {
   gaps = fewest_gaps(wanted, results)
   var fewest = sitting_count
-  for bits in 0..1 << sitting_count {
+  has_resit = results.any(held => held.sitting == sitting_count)
+  for bits in 0..1 << (sitting_count + Int(has_resit)) {
     presented = results.filter(held => ((bits >> held.sitting) & 1) == 1)
     size = Set.of(presented.map(held => held.sitting)).size
     if size < fewest and fewest_gaps(wanted, presented) == gaps { fewest = size }

@@ -1,4 +1,7 @@
-import ./desk { Desk, end, escape, home, right, up, usual_grades }
+import random
+import ./desk { Desk, down, end, escape, home, right, up, usual_grades }
+import ./interview { Interview, ModelPlan, marked }
+import ./model
 
 // This is tall enough for the whole plan.
 fn planned(grades: Str, courses: [Str]) -> Desk {
@@ -253,4 +256,103 @@ test "x does nothing on a course or a heading" {
   var desk = planned(usual_grades, ["Nursing"])
   desk.toggle(each("Picked courses", "Nursing", "Civil"))
   expect desk.needs() == nursing_needs and desk.app.ruled_out.is_empty()
+}
+
+// The sittings that the selected course's page takes its grades from, as its row should give them.
+fn sittings_on_page(edit visit: Interview) -> Text {
+  visit.desk.press("\r")
+  page = visit.body()
+  visit.desk.press(escape)
+  names = (List.filled_by(model.sitting_count + 1, at => "Sitting {at + 1}") + ["Resit"]).filter(
+    name => page.any(line => line.ends_with(name))
+  )
+  if names.size == 1 { return names[0] }
+  "{names[..names.size - 1].join(", ")} and {names[names.size - 1]}"
+}
+
+fn expected_rows(edit visit: Interview, plan: ModelPlan) -> List<Text> {
+  var rows = (plan.grades else []).map(line => {
+    best =
+      visit.results.filter(held => held.subject == line.subject).min_by(held => Int(held.grade))
+    now = if best is some(held) { "now {held.grade.label}" } else { "new" }
+    "{visit.university.subjects[line.subject]} {now} needs {line.grade.label}"
+  })
+
+  rows.push("Picked courses")
+  standings = visit.standings()
+  for at in plan.picked {
+    visit.desk.select(visit.title(at))
+    sittings = if plan.opened.has(at) {
+      "presents {sittings_on_page(edit visit)}"
+    } else if standings[at] is :eligible {
+      "✓ eligible with {sittings_on_page(edit visit)}"
+    } else {
+      "{marked(standings[at])}"
+    }
+
+    rows.push("★ {visit.title(at)} {sittings}")
+  }
+
+  if not plan.opened.is_empty() {
+    others = plan.opened.filter(at => not plan.picked.has(at))
+    rows.push(
+      "{others.size} other {if others.size == 1 { "course" } else { "courses" }} would open"
+    )
+    rows.append(others.map(at => visit.title(at)))
+  }
+
+  if not plan.ruled_out.is_empty() { rows.push("Ruled out") }
+  rows + plan.ruled_out.map(subject => visit.university.subjects[subject])
+}
+
+test "every row is what the slow model says" {
+  set_time_limit(120s)
+  var drawn = ""
+  for seed in 0..120 {
+    var visit = Interview.new(u64(seed), "")
+    plan = visit.plan(u64(seed))
+    body = visit.body()
+    expect (body[0] == no_plan) == (plan.grades is none)
+    expect (body[0] == "No resit is needed.") == (plan.grades?.size == 0)
+    expect body[1..] == expected_rows(edit visit, plan)
+    drawn += body.join("\n")
+  }
+
+  // Every kind of line was met.
+  for words in [no_plan, "No resit", " new needs", "and Resit", "eligible with", "Ruled out"] {
+    expect drawn.split_text(words).size > 5
+  }
+}
+
+// All that Results, Courses and Retakes show, apart from the marks on the picks.
+fn other_screens(edit visit: Interview) -> Text {
+  var text = ""
+  for screen in ["Results", "Courses", "Retakes"] {
+    visit.desk.press("\t")
+    expect visit.desk.text().contains("[{screen}]")
+    text += visit.desk.text().replace("★ ", "").replace("unpick", "pick")
+  }
+
+  text
+}
+
+test "a plan changes nothing that counts today, and getting its grades or better opens its courses" {
+  set_time_limit(120s)
+  var rng = random.new(1), opened = 0
+  for seed in 0..80 {
+    var visit = Interview.new(u64(seed), ""), unplanned = Interview.new(u64(seed), "\to{end}\t\t")
+    plan = visit.plan(u64(seed))
+    expect other_screens(edit visit) == other_screens(edit unplanned)
+
+    visit.desk.go_to(:results)
+    for subject in model.all_subjects {
+      line = (plan.grades else []).first_where(line => line.subject == subject)
+      visit.desk.press(line.map(needed => "{rng.between(1, needed.grade.number)}") else down)
+    }
+
+    for at in plan.opened { expect visit.desk.app.standing(at) is :eligible }
+    opened += plan.opened.size
+  }
+
+  expect opened > 50
 }
