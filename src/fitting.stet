@@ -88,6 +88,19 @@ pub fn best_fit(course: Course, results: [ExamResult]) -> Fit {
   choose_sittings(course, best_first(results), [])
 }
 
+// Returns a fit with no more gaps than any that counts this sitting toward the course's limit. That
+// leaves fewer sittings to choose, so it's quicker than `best_fit`.
+pub fn best_fit_with(course: Course, results: [ExamResult], sitting: Size) -> Fit {
+  claim is_valid(course, results, result)
+  claim every other: Fit {
+    if is_valid(course, results, other) and other.sittings.has(sitting) {
+      gaps(result) <= gaps(other)
+    }
+  }
+
+  choose_sittings(course, best_first(results), [sitting])
+}
+
 // Returns the fit for a page, which has the fewest gaps, then the fewest sittings, and then the
 // best total of grades.
 pub fn fit_to_show(course: Course, results: [ExamResult], best: Fit) -> Fit {

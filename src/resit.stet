@@ -3,15 +3,20 @@
 //
 // Whether some subjects can do the job doesn't depend on how hard their grades are to get. So this
 // looks for the smallest sets of subjects that would do with A1s, and then lowers their grades.
-import ./fitting { ExamResult, best_fit }
+import ./fitting { ExamResult, best_fit_with }
 import ./grade { Grade }
 import ./standing { is_eligible }
 import ./university { Course, Requirement, Subject }
 
 pub const max_subjects = 9
 
-// `courses` has only those that are closed now. `sitting` is the new one.
-type Search { courses: List<Course>, results: List<ExamResult>, sitting: Size }
+type Search {
+  courses: List<Course>,  // only those that are closed now
+  results: List<ExamResult>,
+  sitting: Size,  // the new one
+  // Each subject at the lowest grade that it could have in any resit.
+  easiest: Map<Subject, ExamResult> = Map(),
+}
 
 // Returns the best resit, in the allowed subjects, that would open all of the courses. Its subjects
 // are in the university's order. It's empty if they're all open now.
@@ -22,14 +27,17 @@ pub fn best_resit(
   allowed: [Subject],
 ) -> List<ExamResult>? {
   closed = courses.filter(course => not is_eligible(course, results))
-  search = Search { courses: closed, results, sitting }
+  var search = Search { courses: closed, results, sitting }
+  useful = allowed.filter(subject => not search.accepting(subject).is_empty())
+  everything = search.top_grades(useful)
+  if not search.opens_all(everything) { return none }
+  for at, subject in useful { search.easiest[subject] = search.lowered(everything, at) }
 
-  // A subject that has few alternatives is decided first, since that rules out the most.
-  undecided = allowed
-    .filter(subject => not search.accepting(subject).is_empty())
-    .sorted_by(subject => {
-      search.accepting(subject).map(requirement => requirement.subjects.size).min() else 0
-    })
+  // A subject that has few alternatives is decided first, since that rules out the most. Then the
+  // easiest go first, so that a good resit is found early.
+  undecided = useful.sorted_by(subject => {
+    (search.narrowest_choice(subject), search.effort(search.easiest[subject]))
+  })
 
   var best: List<ExamResult>? = none
   for size in 0..=max_subjects {
@@ -56,9 +64,18 @@ fn Search.choose_subjects(
   }
 
   for at, next in undecided {
+    if best is some(found) and not @may_beat(found, chosen, undecided[at..]) { return }
     if not @opens_all(@top_grades(chosen + undecided[at..])) { return }
     @choose_subjects(chosen + [next], undecided[at + 1..], room - 1, edit best)
   }
+}
+
+// Returns false if even the easiest of the undecided subjects, at their lowest grades,
+// wouldn't make a better resit. No smaller resit would do, so it would need as many subjects.
+fn Search.may_beat(self, found: [ExamResult], chosen: [Subject], undecided: [Subject]) -> Bool {
+  added = undecided.map(subject => @easiest[subject]).sorted_by(line => @effort(line))
+  hoped = chosen.map(subject => @easiest[subject]) + added.first_items(found.size - chosen.size)
+  hoped.size == found.size and @cost(hoped.sorted_by(line => line.subject)) < @cost(found)
 }
 
 // Tries each way to lower the grades from position `at` on, and keeps the best resit.
@@ -106,6 +123,11 @@ fn Search.cost(self, resit: [ExamResult]) -> (Int, Int, List<Subject>, List<Int>
   )
 }
 
+// Putting a line with less effort in another's place always lowers a resit's cost.
+fn Search.effort(self, line: ExamResult) -> (Bool, Int, Subject) {
+  (@best_grade(line.subject) is none, @steps_to(line.subject, line.grade), line.subject)
+}
+
 fn Search.best_grade(self, subject: Subject) -> Grade? {
   @results.filter(held => held.subject == subject).min_by(held => held.grade.number)?.grade
 }
@@ -118,6 +140,11 @@ fn Search.accepting(self, subject: Subject) -> List<Requirement> {
   @courses.flat_map(course => course.requirements.filter(one => one.subjects.has(subject)))
 }
 
+// The fewest subjects that a requirement which accepts this one can choose from.
+fn Search.narrowest_choice(self, subject: Subject) -> Size {
+  @accepting(subject).map(one => one.subjects.size).min() else panic("some course accepts it")
+}
+
 // The only grades worth planning in this subject, with the lowest first.
 fn Search.grades_asked(self, subject: Subject) -> List<Grade> {
   requirements = @accepting(subject)
@@ -128,12 +155,13 @@ fn Search.top_grades(self, subjects: [Subject]) -> List<ExamResult> {
   subjects.map(subject => ExamResult { sitting: @sitting, subject, grade: :a1 })
 }
 
+// The courses are closed, so only a fit that uses the resit can open one.
 fn Search.gap_counts(self, resit: [ExamResult]) -> List<Size> {
   results = @results + resit
-  @courses.map(course => best_fit(course, results).gap_count())
+  @courses.map(course => best_fit_with(course, results, @sitting).gap_count())
 }
 
 fn Search.opens_all(self, resit: [ExamResult]) -> Bool {
   results = @results + resit
-  @courses.all(course => is_eligible(course, results))
+  @courses.all(course => best_fit_with(course, results, @sitting).gap_count() == 0)
 }

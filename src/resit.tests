@@ -1,5 +1,6 @@
 import random
 import ./model { all_subjects, biology, chemistry, course, credit, english, got, physics }
+import ./university { SittingLimit }
 
 const resit = model.sitting_count
 
@@ -106,4 +107,19 @@ test "a plan works, no grade in it could be lower, and no fewer subjects would d
       expect not wish.is_met_by(lines[..at] + [lower] + lines[at + 1..])
     }
   }
+}
+
+fn any_of(subjects: [Subject], count: Size, max_sittings: SittingLimit) -> Course {
+  course(max_sittings, List.filled(count, credit(subjects)))
+}
+
+const sixty: List<Subject> = List.filled_by(60, subject => Subject(subject))
+
+// There are billions of ways to choose them.
+test "it doesn't try every set of subjects that would do" {
+  results = sixty[30..].map(subject => got(subject % 6, subject, :b3))
+  expect best_resit([any_of(sixty, 9, 1)], [], 0, sixty)
+    == sixty[..9].map(subject => got(0, subject, :c6))
+  expect best_resit([any_of(sixty, 14, 2)], results, 6, sixty)
+    == [30, 31, 32, 33, 34, 36, 37, 38, 39].map(subject => got(6, subject, :c6))
 }
