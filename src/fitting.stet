@@ -264,7 +264,7 @@ fn assign(requirements: [Requirement], results: [ExamResult]) -> Fit {
   Fit { picks, sittings: sittings_of(picks) }
 }
 
-fn fills(held: ExamResult, requirement: Requirement) -> Bool {
+pub fn fills(held: ExamResult, requirement: Requirement) -> Bool {
   held.grade.meets(requirement.minimum) and requirement.subjects.has(held.subject)
 }
 

@@ -3,7 +3,7 @@
 //
 // Whether some subjects can do the job doesn't depend on how hard their grades are to get. So this
 // looks for the smallest sets of subjects that would do with A1s, and then lowers their grades.
-import ./fitting { ExamResult, best_fit_with }
+import ./fitting { ExamResult, best_fit_with, fills }
 import ./grade { Grade }
 import ./standing { is_eligible }
 import ./university { Course, Requirement, Subject }
@@ -36,7 +36,7 @@ pub fn best_resit(
   // A subject that has few alternatives is decided first, since that rules out the most. Then the
   // easiest go first, so that a good resit is found early.
   undecided = useful.sorted_by(subject => {
-    (search.narrowest_choice(subject), search.effort(search.easiest[subject]))
+    (search.narrowest_choice(subject), search.effort(subject, search.easiest[subject].grade))
   })
 
   var best: List<ExamResult>? = none
@@ -63,17 +63,41 @@ fn Search.choose_subjects(
     return @lower_grades(@top_grades(chosen.sorted()), 0, edit best)
   }
 
-  for at, next in undecided {
-    if best is some(found) and not @may_beat(found, chosen, undecided[at..]) { return }
-    if not @opens_all(@top_grades(chosen + undecided[at..])) { return }
-    @choose_subjects(chosen + [next], undecided[at + 1..], room - 1, edit best)
+  var left = copy undecided
+  while left.first() is some(next) {
+    if best is some(found) and not @may_beat(found, chosen, left) { return }
+    if not @opens_all(@top_grades(chosen + left[..])) { return }
+    @choose_subjects(chosen + [next], left[1..], room - 1, edit best)
+
+    // The resits that remain do without `next`, so they can't be best if it could replace a
+    // subject.
+    left = left[1..].filter(other => not @can_replace(next, other))
   }
+}
+
+// Returns true if any resit with `other`, and without `subject`, would be better the other way
+// round.
+fn Search.can_replace(self, subject: Subject, other: Subject) -> Bool {
+  @courses.all(course => can_stand_in(course, @results, subject, other))
+    and @grades_asked(other).all(grade => @effort(subject, grade) < @effort(other, grade))
+}
+
+// The course accepts `subject` wherever it accepts `other`, and can't be using it already, from an
+// old sitting.
+fn can_stand_in(course: Course, results: [ExamResult], subject: Subject, other: Subject) -> Bool {
+  places = course.requirements.filter(one => one.subjects.has(other))
+  may_be_used = course.max_sittings > 1 and results.any(held => {
+    held.subject == subject and course.requirements.any(one => fills(held, one))
+  })
+
+  places.is_empty() or (not may_be_used and places.all(one => one.subjects.has(subject)))
 }
 
 // Returns false if even the easiest of the undecided subjects, at their lowest grades,
 // wouldn't make a better resit. No smaller resit would do, so it would need as many subjects.
 fn Search.may_beat(self, found: [ExamResult], chosen: [Subject], undecided: [Subject]) -> Bool {
-  added = undecided.map(subject => @easiest[subject]).sorted_by(line => @effort(line))
+  added =
+    undecided.map(subject => @easiest[subject]).sorted_by(line => @effort(line.subject, line.grade))
   hoped = chosen.map(subject => @easiest[subject]) + added.first_items(found.size - chosen.size)
   hoped.size == found.size and @cost(hoped.sorted_by(line => line.subject)) < @cost(found)
 }
@@ -123,9 +147,9 @@ fn Search.cost(self, resit: [ExamResult]) -> (Int, Int, List<Subject>, List<Int>
   )
 }
 
-// Putting a line with less effort in another's place always lowers a resit's cost.
-fn Search.effort(self, line: ExamResult) -> (Bool, Int, Subject) {
-  (@best_grade(line.subject) is none, @steps_to(line.subject, line.grade), line.subject)
+// Putting a subject and grade with less effort in another's place always lowers a resit's cost.
+fn Search.effort(self, subject: Subject, grade: Grade) -> (Bool, Int, Subject) {
+  (@best_grade(subject) is none, @steps_to(subject, grade), subject)
 }
 
 fn Search.best_grade(self, subject: Subject) -> Grade? {

@@ -123,3 +123,13 @@ test "it doesn't try every set of subjects that would do" {
   expect best_resit([any_of(sixty, 14, 2)], results, 6, sixty)
     == [30, 31, 32, 33, 34, 36, 37, 38, 39].map(subject => got(6, subject, :c6))
 }
+
+test "it doesn't try every set of subjects that wouldn't do, where the courses share none" {
+  apart = sixty.chunks(20).map(group => any_of(group, 3, 2))
+  expect best_resit(apart, [], 0, sixty)?.size == 9
+  expect best_resit([any_of(sixty[..20], 4, 2)] + apart[1..], [], 0, sixty) is none
+}
+
+test "a subject that's already filling a requirement can't take a later one's place" {
+  expect planned([any_of(all_subjects, 2, 2)], [got(0, english, :a1)]) == [got(resit, physics, :c6)]
+}
