@@ -155,6 +155,8 @@ pub fn App.finish_naming(edit self) {
 pub fn App.start_again(edit self) { self = App.new(@advice.university) }
 
 pub fn App.switch_screen(edit self, step: Int) {
+  claim identical(@advice, old @advice)
+
   @run.clear()
   @opened_course = none
   @screen = Screen.all[(Int(@screen) + step).floor_mod(Screen.all.size)]
@@ -168,6 +170,8 @@ fn App.update_plan(edit self) {
 
 // Picks a course or unpicks it. A pick too many is refused.
 pub fn App.toggle_pick(edit self, course: Size) {
+  claim identical(@advice, old @advice)
+
   if @picked.find(course) is some(at) {
     _ = @picked.remove(at)
   } else if @picked.size < max_picks {
@@ -184,6 +188,8 @@ pub fn App.toggle_pick(edit self, course: Size) {
 
 // Rules a subject out of the plan, or allows it again.
 pub fn App.toggle_ruled_out(edit self, subject: Subject) {
+  claim identical(@advice, old @advice)
+
   if @ruled_out.find(subject) is some(at) {
     _ = @ruled_out.remove(at)
   } else {

@@ -3,20 +3,34 @@
 //
 // Whether some subjects can do the job doesn't depend on how hard their grades are to get. So this
 // looks for the smallest sets of subjects that would do with A1s, and then lowers their grades.
-import ./fitting { ExamResult, best_fit_with, fills }
+part proofs/resit
+
+import ./fitting { ExamResult, Fit, best_fit_with, fills, gaps, has_no_gap, is_valid, qualifies }
 import ./grade { Grade }
 import ./standing { is_eligible }
-import ./university { Course, Requirement, Subject }
+import ./university { Course, Requirement, Subject, accepts }
 
 pub const max_subjects = 9
 
+// It's at most nine subjects, all of them allowed, at this sitting.
+pub spec fn is_allowed(resit: [ExamResult], sitting: Size, allowed: [Subject]) -> Bool {
+  resit.size <= 9 and every line in resit { line.sitting == sitting and allowed.has(line.subject) }
+}
+
+pub spec fn are_all_open(courses: [Course], results: [ExamResult]) -> Bool {
+  every course in courses { qualifies(course, results) }
+}
+
+// Its courses are only those that are closed now, and its sitting is the new one.
 type Search {
-  courses: List<Course>,  // only those that are closed now
+  courses: List<Course>,
   results: List<ExamResult>,
-  sitting: Size,  // the new one
+  sitting: Size,
   // Each subject at the lowest grade that it could have in any resit.
   easiest: Map<Subject, ExamResult> = Map(),
 }
+  claim every course in @courses { not qualifies(course, @results) }
+  claim every held in @results { held.sitting != @sitting }
 
 // Returns the best resit, in the allowed subjects, that would open all of the courses. Its subjects
 // are in the university's order. It's empty if they're all open now.
@@ -26,26 +40,84 @@ pub fn best_resit(
   sitting: Size,
   allowed: [Subject],
 ) -> List<ExamResult>? {
-  closed = courses.filter(course => not is_eligible(course, results))
-  var search = Search { courses: closed, results, sitting }
-  useful = allowed.filter(subject => not search.accepting(subject).is_empty())
-  everything = search.top_grades(useful)
-  if not search.opens_all(everything) { return none }
-  for at, subject in useful { search.easiest[subject] = search.lowered(everything, at) }
-
-  // A subject that has few alternatives is decided first, since that rules out the most. Then the
-  // easiest go first, so that a good resit is found early.
-  undecided = useful.sorted_by(subject => {
-    (search.narrowest_choice(subject), search.effort(subject, search.easiest[subject].grade))
-  })
-
-  var best: List<ExamResult>? = none
-  for size in 0..=max_subjects {
-    search.choose_subjects([], undecided, size, edit best)
-    if best is not none { break }
+  proved require every held in results { held.sitting != sitting }
+  proved require allowed.all_distinct(subject => subject)
+  claim if result is some(resit) {
+    is_allowed(resit, sitting, allowed) and are_all_open(courses, results + resit)
   }
 
-  best
+  // If any resit would do, there's an answer, and it has no more subjects.
+  claim every other: List<ExamResult> {
+    if is_allowed(other, sitting, allowed) and are_all_open(courses, results + other) {
+      result is some(resit) and resit.size <= other.size
+    }
+  }
+
+  closed = courses.filter(course => not is_eligible(course, results))
+  var search = Search { courses: closed, results, sitting }
+  useful = search.useful_subjects(allowed)
+  everything = search.top_grades(useful)
+  prove every other: List<ExamResult> {
+    if is_allowed(other, sitting, allowed) and are_all_open(courses, results + other) {
+      would_do(search, useful)
+    }
+  } by {
+    top_grades_would_do(search, other, useful)
+  }
+
+  if not search.opens_all(everything) { return none }
+  search.easiest =
+    Map.of_pairs(List.filled_by(useful.size, at => (useful[at], search.lowered(everything, at))))
+
+  undecided = search.in_search_order(useful)
+  for size in 0..max_subjects + 1 {
+    invariant every other: List<ExamResult> {
+      if is_allowed(other, sitting, allowed) and are_all_open(courses, results + other) {
+        size <= other.size
+      }
+    }
+
+    prove every other: List<ExamResult> {
+      if is_allowed(other, sitting, allowed)
+          and are_all_open(courses, results + other)
+          and other.size <= size {
+        can_finish(search, [], undecided, size)
+      }
+    } by {
+      any_resit_is_in_reach(search, other, undecided, size)
+    }
+
+    var best: List<ExamResult>? = none
+    search.choose_subjects([], undecided, size, edit best)
+    if best is some(resit) {
+      proof more_results_close_nothing(courses, results, resit)
+      return resit
+    }
+  }
+
+  none
+}
+
+fn Search.useful_subjects(self, allowed: [Subject]) -> List<Subject> {
+  proved require allowed.all_distinct(subject => subject)
+  claim result.all_distinct(subject => subject), every subject in result { allowed.has(subject) }
+  claim every subject in allowed {
+    every course in @courses {
+      if accepts(course, subject) { result.has(subject) }
+    }
+  }
+
+  allowed.filter(subject => @courses.any(course => course.subjects().has(subject)))
+}
+
+// A subject that has few alternatives is decided first, since that rules out the most. Then the
+// easiest go first, so that a good resit is found early.
+fn Search.in_search_order(self, subjects: [Subject]) -> List<Subject> {
+  claim is_permutation(result, subjects)
+
+  subjects.sorted_by(
+    subject => (@narrowest_choice(subject), @effort(subject, @easiest[subject].grade))
+  )
 }
 
 // Tries each way to add at most `room` of the undecided subjects, and keeps the best resit.
@@ -56,28 +128,49 @@ fn Search.choose_subjects(
   room: Size,
   edit best: List<ExamResult>?,
 ) {
+  proved require are_apart(chosen, undecided)
+  claim best == old best or is_found(self, best, chosen + undecided, chosen.size + room)
+  claim if can_finish(self, chosen, undecided, room) { best is not none }
+
   // Each subject that's added fills at most one gap in a course.
   gap_counts = @gap_counts(@top_grades(chosen))
+  proof each_subject_fills_one_gap(self, chosen, undecided, room)
   if gap_counts.any(count => count > room) { return }
   if gap_counts.all(count => count == 0) {
-    return @lower_grades(@top_grades(chosen.sorted()), 0, edit best)
+    subjects = chosen.sorted()
+    proof more_subjects_would_do(self, chosen, subjects)
+    return @lower_grades(@top_grades(subjects), 0, edit best)
   }
 
   var left = copy undecided
   while left.first() is some(next) {
+    invariant are_apart(chosen, left) and every subject in left { undecided.has(subject) }
+    invariant best == old best or is_found(self, best, chosen + undecided, chosen.size + room)
+    invariant if can_finish(self, chosen, undecided, room) {
+      best is not none or can_finish(self, chosen, left, room)
+    }
+
+    proof all_of_them_would_do(self, chosen, left, room)
     if best is some(found) and not @may_beat(found, chosen, left) { return }
     if not @opens_all(@top_grades(chosen + left[..])) { return }
     @choose_subjects(chosen + [next], left[1..], room - 1, edit best)
 
-    // The resits that remain do without `next`, so they can't be best if it could replace a
-    // subject.
-    left = left[1..].filter(other => not @can_replace(next, other))
+    // The resits that remain do without `next`, so the best has no subject that it could replace.
+    rest = left[1..].filter(other => not @can_replace(next, other))
+    proof finishes_with_or_without(self, chosen, left, rest, room)
+    left = rest
   }
+
+  proof all_of_them_would_do(self, chosen, left, room)
+  proof more_subjects_would_do(self, chosen + left, chosen)
 }
 
-// Returns true if any resit with `other`, and without `subject`, would be better the other way
-// round.
+// Returns true if every resit with `other`, and without `subject`, is beaten by swapping them.
 fn Search.can_replace(self, subject: Subject, other: Subject) -> Bool {
+  claim if result {
+    every course in @courses { stands_in(course, @results, subject, other) }
+  }
+
   @courses.all(course => can_stand_in(course, @results, subject, other))
     and @grades_asked(other).all(grade => @effort(subject, grade) < @effort(other, grade))
 }
@@ -85,6 +178,8 @@ fn Search.can_replace(self, subject: Subject, other: Subject) -> Bool {
 // The course accepts `subject` wherever it accepts `other`, and can't be using it already, from an
 // old sitting.
 fn can_stand_in(course: Course, results: [ExamResult], subject: Subject, other: Subject) -> Bool {
+  claim if result { stands_in(course, results, subject, other) }
+
   places = course.requirements.filter(one => one.subjects.has(other))
   may_be_used = course.max_sittings > 1 and results.any(held => {
     held.subject == subject and course.requirements.any(one => fills(held, one))
@@ -93,8 +188,8 @@ fn can_stand_in(course: Course, results: [ExamResult], subject: Subject, other: 
   places.is_empty() or (not may_be_used and places.all(one => one.subjects.has(subject)))
 }
 
-// Returns false if even the easiest of the undecided subjects, at their lowest grades,
-// wouldn't make a better resit. No smaller resit would do, so it would need as many subjects.
+// Returns false if even the easiest of the undecided subjects, at their lowest grades, wouldn't
+// make a better resit. No smaller resit would do, so it would need as many subjects.
 fn Search.may_beat(self, found: [ExamResult], chosen: [Subject], undecided: [Subject]) -> Bool {
   added =
     undecided.map(subject => @easiest[subject]).sorted_by(line => @effort(line.subject, line.grade))
@@ -104,6 +199,10 @@ fn Search.may_beat(self, found: [ExamResult], chosen: [Subject], undecided: [Sub
 
 // Tries each way to lower the grades from position `at` on, and keeps the best resit.
 fn Search.lower_grades(self, resit: [ExamResult], at: Size, edit best: List<ExamResult>?) {
+  proved require is_at(resit, @sitting)
+  claim best == old best or is_found(self, best, resit.map(line => line.subject), resit.size)
+  claim if are_all_open(@courses, @results + resit) { best is not none }
+
   // No grade can go lower than it could if the others stayed as they are.
   lowest = List.filled_by(resit.size, line => {
     if line < at { resit[line] } else { @lowered(resit, line) }
@@ -116,7 +215,11 @@ fn Search.lower_grades(self, resit: [ExamResult], at: Size, edit best: List<Exam
   }
 
   // They can't all go that low at once, so some subject has to make up for another.
-  for grade in @grades_asked(resit[at].subject) {
+  grades = @grades_asked(resit[at].subject)
+  for tried, grade in grades {
+    invariant best == old best or is_found(self, best, resit.map(line => line.subject), resit.size)
+    invariant if grades[..tried].has(lowest[at].grade) { best is not none }
+
     if grade.meets(lowest[at].grade) {
       @lower_grades(regraded(resit, at, grade), at + 1, edit best)
     }
@@ -125,6 +228,11 @@ fn Search.lower_grades(self, resit: [ExamResult], at: Size, edit best: List<Exam
 
 // This line of the resit, at the lowest grade with which it would still open every course.
 fn Search.lowered(self, resit: [ExamResult], line: Size) -> ExamResult {
+  proved require is_at(resit, @sitting)
+  claim line < resit.size and result == ExamResult { ..resit[line], grade: result.grade }
+  claim @grades_asked(result.subject).has(result.grade)
+  claim are_all_open(@courses, @results + resit.with_item_at(line, result))
+
   grade = @grades_asked(resit[line].subject)
       .first_where(grade => @opens_all(regraded(resit, line, grade)))
     else panic("no subject needs more than the best grade that's asked of it")
@@ -132,6 +240,9 @@ fn Search.lowered(self, resit: [ExamResult], line: Size) -> ExamResult {
 }
 
 fn regraded(resit: [ExamResult], line: Size, grade: Grade) -> List<ExamResult> {
+  claim line < resit.size
+    and result == resit.with_item_at(line, ExamResult { ..resit[line], grade })
+
   var changed = copy resit
   changed[line].grade = grade
   changed
@@ -176,16 +287,33 @@ fn Search.grades_asked(self, subject: Subject) -> List<Grade> {
 }
 
 fn Search.top_grades(self, subjects: [Subject]) -> List<ExamResult> {
+  claim result == at_top(subjects, @sitting)
+
   subjects.map(subject => ExamResult { sitting: @sitting, subject, grade: :a1 })
 }
 
 // The courses are closed, so only a fit that uses the resit can open one.
 fn Search.gap_counts(self, resit: [ExamResult]) -> List<Size> {
+  proved require is_at(resit, @sitting)
+  claim result.size == @courses.size
+  claim every at, course in @courses {
+    (result[at] == 0) == qualifies(course, @results + resit) and every fit: Fit {
+      if is_valid(course, @results + resit, fit) and fit.sittings.has(@sitting) {
+        result[at] <= gaps(fit)
+      }
+    }
+  }
+
   results = @results + resit
+  proof only_the_resit_opens(self, resit)
   @courses.map(course => best_fit_with(course, results, @sitting).gap_count())
 }
 
 fn Search.opens_all(self, resit: [ExamResult]) -> Bool {
+  proved require is_at(resit, @sitting)
+  claim result == are_all_open(@courses, @results + resit)
+
   results = @results + resit
+  proof only_the_resit_opens(self, resit)
   @courses.all(course => best_fit_with(course, results, @sitting).gap_count() == 0)
 }
