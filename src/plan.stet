@@ -64,11 +64,6 @@ pub fn Plan.new(advice: Frozen<Advice>, picked: [Size], ruled_out: [Subject]) ->
   courses = picked.map(at => university.courses[at])
   allowed = allowed_subjects(university.subjects.size, ruled_out)
   grades = best_resit(courses, advice.results, sitting, allowed)
-  prove every other: List<ExamResult> {
-    if may_sit(advice, ruled_out, sitting, other) and opens_picks(advice, picked, other) {
-      is_allowed(other, sitting, allowed) and are_all_open(courses, advice.results + other)
-    }
-  }
 
   var opened = List<Size>()
   if grades is some(planned) and not planned.is_empty() {

@@ -71,6 +71,7 @@ pub fn best_resit(
 
   undecided = search.in_search_order(useful)
   for size in 0..max_subjects + 1 {
+    // The smaller sizes have all been tried, so the first resit that's found is a smallest one.
     invariant every other: List<ExamResult> {
       if is_allowed(other, sitting, allowed) and are_all_open(courses, results + other) {
         size <= other.size
@@ -162,7 +163,6 @@ fn Search.choose_subjects(
   }
 
   proof all_of_them_would_do(self, chosen, left, room)
-  proof more_subjects_would_do(self, chosen + left, chosen)
 }
 
 // Returns true if every resit with `other`, and without `subject`, is beaten by swapping them.

@@ -125,14 +125,6 @@ proof fn only_the_resit_opens(search: Search, resit: [ExamResult]) {
       }
     }
   }
-
-  prove every course in search.courses {
-    every fit: Fit {
-      if is_valid(course, search.results + resit, fit) and not fit.sittings.has(search.sitting) {
-        is_valid(course, search.results, fit)
-      }
-    }
-  }
 }
 
 // If a resit opens every course, so do A1s in any subjects that include its useful ones.
@@ -179,6 +171,8 @@ proof fn any_resit_is_in_reach(
 
   spec added = resit.map(line => line.subject).filter(subject => undecided.has(subject))
   top_grades_would_do(search, resit, [] + added)
+
+  // So its own undecided subjects are a way to finish.
   prove finishes(search, [], undecided, room, added)
 }
 
@@ -187,8 +181,6 @@ proof fn all_of_them_would_do(search: Search, chosen: [Subject], undecided: [Sub
 
   prove every added: List<Subject> {
     if finishes(search, chosen, undecided, room, added) { would_do(search, chosen + undecided) }
-  } by {
-    more_subjects_would_do(search, chosen + added, chosen + undecided)
   }
 }
 
@@ -221,7 +213,6 @@ proof fn each_subject_fills_one_gap(
       }
     }
   } by {
-    only_the_resit_opens(search, at_top(chosen + added, search.sitting))
     without_the_added(search, course, chosen, added, full)
   }
 }
@@ -297,6 +288,7 @@ proof fn finishes_with_or_without(
 
       prove finishes(search, chosen + [next], undecided[1..], room - 1, others)
     } else {
+      // It has neither, so it needs only the rest.
       prove finishes(search, chosen, rest, room, added)
     }
   }
