@@ -94,6 +94,16 @@ try:
     os.write(keyboard, b"\t\r")
     wait_for("needs C6")
 
+    # The faculty's last courses are its furthest from open.
+    os.write(keyboard, f"\x1b[Z{DOWN * 47}p{DOWN}p{DOWN}p\t\x0c".encode())
+    wait_for("[Retakes]")
+    started = time.monotonic()
+    os.write(keyboard, b"\t")
+    wait_for("would open")
+    print(f"plan: {time.monotonic() - started:.3f} s")
+    os.write(keyboard, b"\x1b[F\r\x0c")
+    wait_for("would be eligible")
+
     os.write(keyboard, b"qy")
     try:
         while os.read(keyboard, 1 << 16):

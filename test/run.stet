@@ -1,6 +1,6 @@
 // Types into the built program, PROGRAM, on a terminal of its own, and checks what it draws.
 //
-// Keep this to starting, a key or two and quitting. Test whole screens with a ui.Session.
+// Keep this to starting, a key or two, speed and quitting. Test whole screens with a ui.Session.
 import exec
 import io
 import net
@@ -16,6 +16,7 @@ fn wait_for(terminal: net.Conn, edit screen: tui.Pane, text: Str) {
   }
 }
 
+const down = "\x1b[B"
 const sample: [u8] = embed "../examples/confluence.txt"
 
 fn main() {
@@ -35,6 +36,18 @@ fn main() {
   wait_for(terminal, edit screen, "Confluence University")
   terminal.add("31467\t\t\r".bytes)
   wait_for(terminal, edit screen, "opens 10 with C6")
+
+  // The slowest plan that a search found has a credit in each subject, each in its own sitting.
+  terminal.add("\t\tny".bytes)
+  for subject in 0..26 { terminal.add("{down.repeat(subject)}6+".bytes) }
+
+  // It picks History and International Studies, Theatre Arts and Biology Education.
+  terminal.add("\to{down.repeat(6)}p{down.repeat(2)}p{down.repeat(2)}p".bytes)
+  wait_for(terminal, edit screen, "★ Biology Education")
+  started = Clock.monotonic()
+  terminal.add("\t\t".bytes)
+  wait_for(terminal, edit screen, "other courses would open")
+  if Clock.monotonic() - started > 1s { panic("the plan took more than a second") }
   terminal.add("qy".bytes)
 
   // Read to the end, since it can't end while the terminal's buffer is full.
