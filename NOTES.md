@@ -34,6 +34,7 @@ There are none.
 - A tie that remains goes to the plan with the lower grade in the first subject where they differ. So no planned grade is better than it must be, and the order of picking makes no difference.
 - Plan lists courses in the file's order. A pick that's eligible now keeps today's sittings and today's page, even if the resit would let it use fewer sittings.
 - From Plan, a closed course that the plan would open shows its page as it would be after the resit. That follows the plan, so unpicking a course on its page can turn it back into today's. Pages opened from other screens always show today's results.
+- On Plan and its pages, a real sitting that's named "Resit" is shown with its number, as in "Resit (Sitting 2)".
 - When `p` or `x` changes the plan, the cursor follows its course if that's still listed, and otherwise keeps its place in the list.
 - Within a faculty, courses are listed by standing, and then in the file's order.
 - Entering a grade moves the cursor down. The letters A to F do nothing there, so `B3` can be typed in full.

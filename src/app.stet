@@ -77,9 +77,15 @@ pub fn App.sitting_name(self, sitting: Size) -> Text {
   if name.is_empty() { "Sitting {sitting + 1}" } else { name }
 }
 
-// The plan's sitting may have the number of an empty one on the Results screen.
+// A sitting's name on a page or in the plan. The plan's own sitting may have the number of an empty
+// one on the Results screen.
 pub fn App.presented_name(self, sitting: Size) -> Text {
-  if @plan?.sitting == sitting { "Resit" } else { @sitting_name(sitting) }
+  plan = @plan else return @sitting_name(sitting)
+  if sitting == plan.sitting { return "Resit" }
+
+  // A real certificate mustn't be taken for the planned one.
+  name = @sitting_name(sitting)
+  if name.equals_no_case_ascii("Resit") { "{name} (Sitting {sitting + 1})" } else { name }
 }
 
 // The columns that the longest of the sittings' names takes on the screen.

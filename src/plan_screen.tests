@@ -136,6 +136,14 @@ test "sittings go by their names, and an empty one isn't taken for the resit" {
   expect desk.text().contains("presents WAEC 2026 and Resit")
 }
 
+test "a real sitting that's named Resit can be told from the planned one" {
+  var desk = planned("rResit\r{usual_grades}", ["Nursing"])
+  expect desk.text().contains("presents Resit (Sitting 1) and\nResit\n")
+  desk.select("Nursing")
+  desk.press("\r")
+  expect desk.text().contains("C6 Chemistry Resit\n(Sitting 1)\n✓ C6 Biology C6 Biology Resit\n")
+}
+
 test "the cursor follows a course that's picked or unpicked, or else keeps its place" {
   var desk = planned(usual_grades, ["Nursing"])
   desk.select("Biochemistry")
