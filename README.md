@@ -1,6 +1,6 @@
 # Courses Your Results Open
 
-A full-screen terminal program for an admissions adviser at a Nigerian university. Load the university's requirements and type one applicant's grades, from one or more sittings. It marks each course as eligible, one subject short or out of reach, shows which grade fills each requirement, from as few certificates as will do, and ranks the subjects worth retaking.
+A full-screen terminal program for an admissions adviser at a Nigerian university. Load the university's requirements and type one applicant's grades, from one or more sittings. It marks each course as eligible, one subject short or out of reach, shows which grade fills each requirement, from as few certificates as will do, and ranks the subjects worth retaking. For up to three courses that the applicant wants, it plans one resit that would open them all.
 
     stet build
     tmp/main examples/confluence.txt
@@ -8,15 +8,20 @@ A full-screen terminal program for an admissions adviser at a Nigerian universit
 That file is an invented university. To try it, type `31467`, which enters B3, A1, C4, C6 and D7 in the first five subjects. Then press Tab twice to see that a C6 in Biology would open 10 courses.
 
 ## Keys
-Tab and Shift-Tab go between the three screens, Up and Down move, and `q` quits. Nothing is saved.
+Tab and Shift-Tab go between the four screens, Up and Down move, and `q` quits. Nothing is saved.
 
 | Screen | Keys |
 |-|-|
 | Results | `1` to `9` enter A1 to F9, and `0` or Delete clears a grade. Backspace takes back the grades that you've just typed, one at a time, and clears the cell with the cursor if there are none. Left and Right choose a sitting. `+` adds one, `-` removes it and `r` renames it. `n` starts a new applicant. |
 | Courses | Enter or Right opens a faculty or a course, and Left goes back. `o` opens or closes every faculty. `f` hides the courses that are out of reach, and then those that are one short. |
 | Retakes | Enter or Right opens a subject into the courses that it would open, with the lowest grade that each needs. |
+| Plan | Enter or Right opens a course, as it would be after the resit if that would open it. `x` rules a planned subject out, or allows one again. Those that are ruled out are listed last. |
+
+`p` picks or unpicks a course, on its page or on its row in any list. A picked course is marked ★.
 
 A course is *one subject short* if a better grade in one subject would have made the applicant eligible. A retake is another sitting, so it can't open a course that has no room for one. The course's page says when that's so.
+
+A *plan* is up to nine subjects, each with a grade, that together at one new sitting would make every picked course eligible. Plan also gives the sittings to present for each pick, and the other courses that those grades would open. NOTES.md says how it chooses among plans.
 
 ## The requirements file
 
@@ -43,7 +48,7 @@ Subjects go before the first faculty, and are shown in that order. Case and inde
 The file has no closing line, so one that's been cut short still loads if what's left is valid. Its later courses are then missing, and its last one may ask for too little.
 
 ## What's proved
-These hold for any courses and any results, in the answers that the screens are drawn from (src/advice.stet).
+These hold for any courses and any results, in the answers that the screens are drawn from (src/advice.stet and src/plan.stet).
 
 Courses:
 - One subject never fills two requirements for the same course, even if it was sat twice.
@@ -59,6 +64,13 @@ Retakes:
 - The subjects that open more courses come first, and ties are broken as NOTES.md says.
 - A course's page is given just the retakes that would open that course, each with its lowest grade.
 
+Plans:
+- A plan has at most nine of the university's subjects, and none that's ruled out. Its grades, at one new sitting, open every picked course.
+- If any such resit would open them all, there's a plan, and no resit with fewer subjects would do.
+- The courses that it promises are just the closed ones that its grades would open. Those grades or better ones, at any one sitting, do open each of them.
+- The page of a course that it would open has no gap, and uses as few sittings as will do, within the course's limit. Any other course's page uses only the applicant's results.
+- Picking a course, ruling out a subject and changing screen leave the results, the standings and the retakes as they were (src/app.stet). That the screen's plan is worked out again after each is only tested.
+
 Changing the results:
 - A grade that's changed or cleared no longer counts, and the others are left alone.
 - Removing a sitting removes just its grades. The other sittings stay apart and keep their grades and names, and no course opens because of it.
@@ -71,7 +83,8 @@ The lists (src/app.stet):
 ## What's only tested
 The proofs start from the courses as they were read, and stop before anything is drawn. These tests cover both ends.
 - **Reading the file.** Invented files, with groups within groups, counts, `any subject`, limits, and mixed case and spacing, have to be read as the university that they were written from. Slips such as a misspelled name or a lost colon are put in each line in turn, and have to be reported there. A slip that leaves a valid file can't be noticed, such as C5 for C6 or a requirement that's left out.
-- **The screens.** An invented file is loaded and grades are typed in. Every row and total of the two lists, and their order, is then compared with a slow model that tries every assignment. So is every course's page, including its number of sittings and its reasons for a gap, and each row has to open its own page. These universities have five subjects and up to 12 courses. Other tests check that a page names every subject that its course is short of, and that long names aren't cut off at 80 columns or more.
+- **The screens.** An invented file is loaded and grades are typed in. Every row and total of the two lists, and their order, is then compared with a slow model that tries every assignment. So is every course's page, including its number of sittings, its total and its reasons for a gap, and each row has to open its own page. Courses are also picked and subjects ruled out, and every row and page of Plan is compared in the same way. These universities have five subjects and up to 12 courses. Other tests check that a page names every subject that its course is short of, and that long names aren't cut off at 80 columns or more.
 - **The keys.** Generated keys and clicks on the Results screen are compared with a plain list of certificates. So is Backspace, with every pair of those steps between it and a run of grades. The other keys, the dialogs, small screens, and starting and quitting are tested by examples.
-- **Which assignment is shown,** where several have the fewest gaps and sittings, is tested by examples.
-- **Panics and speed.** The proofs don't say that the program never panics, or how fast it is. With 150 courses and three sittings, a grade takes about 20 ms. test/large.py runs 2,000 courses and six sittings, where it takes about half a second. The fewest sittings are worked out only for the page that's open. That takes about a millisecond with six sittings, but can take seconds with 20, for a course that allows nine.
+- **Which assignment is shown,** where several have the fewest gaps and sittings. Its total is compared with the slow model's best.
+- **Which plan is shown,** where several have the fewest subjects, and that no grade in it is better than it must be. Plans for invented courses are compared with the slow model's.
+- **Panics and speed.** The proofs don't say that the program never panics, or how fast it is. With 150 courses and three sittings, a grade takes about 20 ms. test/large.py runs 2,000 courses and six sittings, where it takes about half a second. The fewest sittings and the best total are worked out only for the page that's open, and for the picks on Plan. That takes about a millisecond with six sittings, but can take seconds with 20, for a course that allows nine. A plan is worked out only while its screen is open. With the sample university that takes a few milliseconds, and the slowest that a search found takes 0.1 s, which test/run.stet holds to a second. It takes about 40 ms in test/large.py, but can take seconds if many different grades are asked of the same subjects, as with eight requirements for any subject, one at each grade.
