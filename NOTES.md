@@ -4,7 +4,7 @@
 There are none.
 
 ## Rules that must always hold
-1. One subject never fills two requirements for the same course, even if I sat it twice.
+1. One subject never fills two requirements for the same course, even if I sat it twice, or under two names.
 2. If there's any valid way to fit my subjects to a course, I'm told that I'm eligible.
 3. My results are combined from no more sittings than the course allows.
 4. A requirement is filled only by a grade that I really got, in a subject that it accepts, and that's good enough. A page that says "would be eligible" may also use planned grades, and shows them as from "Resit".
@@ -19,11 +19,17 @@ There are none.
 13. If I get the planned grades, or better, at one new sitting, every course that the plan promises does open.
 14. If any allowed resit would open all my picks, I'm given a plan, and none with fewer subjects would do.
 15. A planned grade never counts as one that I got. Picks and ruled-out subjects change no mark, total or retake.
+16. A grade opens the same courses whichever of its subject's names I type it under.
+17. A page names each of my grades just as I typed it.
+18. A file with no `also:` line gives the same answers as it did before there were other names.
 
 ## Other rules
 - A retake is another sitting. So it can't open a course that takes a single sitting, or one for which the applicant already needs every sitting that it allows. Such a course is still marked one subject short.
 - A subject that was never sat is ranked among the retakes, and marked as new.
 - A course has one list of requirements. One that's listed twice, under two names, counts as two, in the totals and for a retake.
+- Retakes, Plan, planned grades and a page's closing advice use only the university's name for a subject. "Now" is the best grade under any of its names, and steps count from that.
+- One sitting may have grades under several of a subject's names. They're all kept, and a course can use any one of them. The tally under Results counts each, as the certificate would list them.
+- A gap's reasons give one grade for a subject, which is its best. Of equal ones, that's the one in the earliest sitting, and then in the highest row. "Already used" gives the name of the grade that the page does use.
 - UTME scores, cut-off marks and quotas don't count.
 - A file needs no closing line, so one that's cut short loads if what's left is valid.
 - A page shows an assignment with the fewest gaps, and among those, one from the fewest sittings, even for a closed course. Among those, it shows one with the best total, counting A1 as 1 and F9 as 9.
@@ -43,6 +49,7 @@ There are none.
 - Long names wrap. Only the university's name and a sitting's heading on the Results screen are cut to one line, where 80 columns have room for about 45 characters.
 - Starting a new applicant asks first. So do `q` and removing a sitting, if grades would be lost. Ctrl-C quits at once, with exit code 130.
 - A requirement can't ask for F9, and a course has no default limit on sittings.
-- The name of a subject or a group can't begin with a count, such as `2 of`.
+- The name of a subject or a group can't begin with a count, such as `2 of`, and neither can an other name.
+- An `also:` line is split at its first `=`, as a `group:` line is. If a later subject or group repeats an other name, the mistake is on that later line.
 - Lines end with LF or CR LF. Any other line break inside a line, even a comment, is a mistake.
 - A file that can't be read or has a mistake gives exit code 1, and only the first mistake is reported.
