@@ -26,6 +26,26 @@ pub const science_grades = "31467"
 // C4, Agricultural Science C5 and Geography D7.
 pub const usual_grades = "378676\x1b[B\x1b[B45\x1b[B7"
 
+// Its rows on Results are English, Mathematics, General Mathematics, Financial Accounting,
+// Principles of Accounts, Accounts and Commerce.
+pub const management = """
+  university: Test University
+  subjects: English, Mathematics, Financial Accounting, Commerce
+  group: a business subject = Financial Accounting, Commerce
+  also: Financial Accounting = Principles of Accounts, Accounts
+  also: Mathematics = General Mathematics
+  faculty: Management
+  course: Accounting
+  sittings: 2
+  C6: English
+  C6: Mathematics
+  C6: Financial Accounting
+  course: Marketing
+  sittings: 1
+  C6: English
+  C4: a business subject
+  """
+
 const sample: [u8] = embed "../examples/confluence.txt"
 
 pub data Desk { app: App, session: ui.Session }

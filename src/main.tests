@@ -2,6 +2,7 @@
 import sockets { FakeSignals }
 import system { FakeDisk, FakeEnv, FakeLog, FakeStdin, FakeStdout }
 import unix { FakeTerminal }
+import ./desk { management }
 
 const sample: [u8] = embed "../examples/confluence.txt"
 
@@ -50,6 +51,22 @@ test "a mistake in the file is reported with its line, and no screen is shown" {
   Fs.files["courses.txt"] = copy "university: U\nsubjects: Music, music".bytes
   expect main() == 1 and Stdout.out.is_empty()
   expect Log.lines == ["courses: courses.txt, line 2: `music` is already a subject or a group"]
+}
+
+test "a mistake in an `also:` line stops the program" {
+  run_as_written()
+  line = each(
+    "Maths = General Mathematics",
+    "a business subject = Trade",
+    "Accounts = Book Keeping",
+    "Mathematics = commerce",
+    "Mathematics = Accounts",
+    "Mathematics =",
+  )
+  text = management.replace("Mathematics = General Mathematics", line)
+  Fs.files["courses.txt"] = copy text.bytes
+  expect main() == 1 and Stdout.out.is_empty()
+  expect Log.lines.size == 1 and Log.lines[0].starts_with("courses: courses.txt, line 5: ")
 }
 
 test "a file that's missing is reported" {

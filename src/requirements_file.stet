@@ -10,8 +10,10 @@ pub data Mistake { line: Int, message: Text }
 
 const any_subject = "any subject"
 
-// What a name in a requirement stands for, which is one subject or a group of them.
-type Term { name: Text, subjects: List<Subject> }
+type Kind = subject | group | other_name
+
+// What a name stands for, which is one subject or a group of them.
+type Term { name: Text, kind: Kind, subjects: List<Subject> }
 
 // A course whose lines are still being read.
 type Draft {
@@ -32,7 +34,7 @@ type Reader {
 
 pub fn parse(text: Str) -> University {
   var reader = Reader {
-    terms: Map.of_pairs([(any_subject, Term { name: any_subject, subjects: [] })]),
+    terms: Map.of_pairs([(any_subject, Term { name: any_subject, kind: :group, subjects: [] })]),
   }
 
   for index, line in text.trim_prefix("\u{feff}").lines() {
@@ -70,12 +72,14 @@ fn Reader.read_line(edit self, content: Str) {
     "university" => @name_university(value)
     "subjects" => @add_subjects(value)
     "group" => @add_group(value)
+    "also" => @add_other_names(value)
     "faculty" => @start_faculty(value)
     "course" => @start_course(value)
     "sittings" => @limit_sittings(value)
     else => {
       minimum = Grade.from_name(key.lower_ascii()) else fail @mistake(
-        "`{key}` isn't a grade, or one of university, subjects, group, faculty, course and sittings"
+        "`{key}` isn't a grade, or one of "
+          + "university, subjects, group, also, faculty, course and sittings"
       )
       @add_requirements(minimum, value)
     }
@@ -93,7 +97,7 @@ fn Reader.add_subjects(edit self, names: Str) {
 
   for name in names.split(',') {
     subject = @university.subjects.size
-    @define(unicode.trim(name), [subject])
+    @define(unicode.trim(name), :subject, [subject])
     @university.subjects.push(unicode.trim(name))
     edit everything = @terms.get(any_subject) else panic("it's defined from the start")
     everything.subjects.push(subject)
@@ -108,10 +112,29 @@ fn Reader.add_group(edit self, definition: Str) {
     fail @mistake("a group can't hold `{any_subject}`")
   }
 
-  @define(unicode.trim(name), subjects_in(terms))
+  @define(unicode.trim(name), :group, subjects_in(terms))
 }
 
-fn Reader.define(edit self, name: Str, subjects: [Subject]) {
+fn Reader.add_other_names(edit self, definition: Str) {
+  if not @university.faculties.is_empty() {
+    fail @mistake("other names go before the first faculty")
+  }
+
+  (left, some(names)) = definition.cut('=')
+    else fail @mistake("expected a line like `also: Mathematics = General Mathematics`")
+  terms = @look_up(left)
+  if terms.size > 1 or terms[0].kind is not :subject {
+    fail @mistake("`{unicode.trim(left)}` isn't one subject, so it can't have other names")
+  }
+
+  subject = terms[0].subjects[0]
+  for name in names.split(',') {
+    @define(unicode.trim(name), :other_name, [subject])
+    @university.other_names.get_or_insert(subject, []).push(unicode.trim(name))
+  }
+}
+
+fn Reader.define(edit self, name: Str, kind: Kind, subjects: [Subject]) {
   if name.is_empty() { fail @mistake("a name is missing") }
   if name.has(',') { fail @mistake("a name can't have a comma") }
   if split_count(name) is not none {
@@ -119,8 +142,17 @@ fn Reader.define(edit self, name: Str, subjects: [Subject]) {
   }
 
   key = unicode.name_key(name)
-  if @terms.has(key) { fail @mistake("`{name}` is already a subject or a group") }
-  @terms[key] = Term { name, subjects }
+  if @terms.get(key) is some(taken) {
+    meaning = if taken.kind is :other_name {
+      "another name for `{@university.subjects[taken.subjects[0]]}`"
+    } else {
+      "a subject or a group"
+    }
+
+    fail @mistake("`{name}` is already {meaning}")
+  }
+
+  @terms[key] = Term { name, kind, subjects }
 }
 
 fn Reader.look_up(self, names: Str) -> List<Term> {
@@ -130,6 +162,11 @@ fn Reader.look_up(self, names: Str) -> List<Term> {
     if name.is_empty() { fail @mistake("a name is missing") }
     term = @terms.get(unicode.name_key(name))
       else fail @mistake("`{name}` isn't a subject or a group that's listed above")
+    if term.kind is :other_name {
+      own = @university.subjects[term.subjects[0]]
+      fail @mistake("`{name}` is another name, so write the university's, which is `{own}`")
+    }
+
     terms.push(term)
   }
 

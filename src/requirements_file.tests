@@ -1,3 +1,4 @@
+import ./desk { management }
 import ./prospectus { Line, text_of }
 
 const heading = "university: U\nsubjects: English, Physics, History of Art\n"
@@ -135,6 +136,63 @@ test "a name means one thing" {
   expect mistake_in("{law}C6: English\nfaculty: law") == "7: `law` is already a faculty"
 }
 
+test "a subject's other names are kept in order, from one line or several" {
+  university = parse(management)
+  expect university.subjects == ["English", "Mathematics", "Financial Accounting", "Commerce"]
+  expect university.other_names
+    == Map.of_pairs([(1, ["General Mathematics"]), (2, ["Principles of Accounts", "Accounts"])])
+  expect parse(management.replace(", Accounts", "\nALSO: financial accounting=Accounts"))
+    == university
+}
+
+const line_5 = "also: Mathematics = General Mathematics"
+
+fn mistake_for(line: Str) -> Text { mistake_in(management.replace(line_5, line)) }
+
+test "only one subject that's listed above can be given other names" {
+  expect mistake_for("also: Maths = General Mathematics")
+    == "5: `Maths` isn't a subject or a group that's listed above"
+  left = each("a business subject", "any subject", "English, Commerce")
+  expect mistake_for("also: {left} = Trade")
+    == "5: `{left}` isn't one subject, so it can't have other names"
+  expect mistake_for("group: Sums = Mathematics\nalso: Sums = Algebra")
+    == "6: `Sums` isn't one subject, so it can't have other names"
+  expect mistake_for("also: Accounts = Book Keeping")
+    == "5: `Accounts` is another name, so write the university's, which is `Financial Accounting`"
+  expect mistake_for("also: = Algebra") == "5: a name is missing"
+  expect mistake_for("also: Mathematics").starts_with("5: expected a line like `also:")
+}
+
+test "an other name follows the rules for names, and means one thing" {
+  expect mistake_for("also: Mathematics ={each("", " Algebra,")}") == "5: a name is missing"
+  expect mistake_for("also: Mathematics = 2 of Us")
+    == "5: `2 of Us` would be read as a count, so it can't be a name"
+  taken = each("commerce", "Mathematics", "A business subject", "any subject")
+  expect mistake_for("also: Mathematics = {taken}")
+    == "5: `{taken}` is already a subject or a group"
+  expect mistake_for("also: Mathematics = Algebra, ALGEBRA")
+    == "5: `ALGEBRA` is already another name for `Mathematics`"
+  expect mistake_for(
+    each("also: Mathematics = Accounts", "subjects: Accounts", "group: Accounts = English")
+  ) == "5: `Accounts` is already another name for `Financial Accounting`"
+}
+
+test "groups and requirements have to use the university's name" {
+  message = "`Accounts` is another name, so write the university's, which is `Financial Accounting`"
+  expect mistake_in(management.replace("C6: Financial Accounting", "C6: Accounts"))
+    == "11: {message}"
+  expect mistake_for("group: Trade = Commerce, Accounts") == "5: {message}"
+}
+
+test "an other name isn't one more subject to choose" {
+  expect mistake_in("{management}\nC6: 5 of any subject") == "16: can't choose 5 of 4 subjects"
+}
+
+test "other names go before the first faculty" {
+  expect mistake_in("{management.replace("{line_5}\n", "")}\n{line_5}")
+    == "15: other names go before the first faculty"
+}
+
 test "a file has to have a university and courses" {
   expect mistake_in("") == "1: there's no `university:` line"
   expect mistake_in(heading) == "2: there are no courses"
@@ -142,7 +200,7 @@ test "a file has to have a university and courses" {
 }
 
 test "no text makes it panic" (before: Text, after: Text) {
-  key = each("subjects", "group", "faculty", "course", "sittings", "C6")
+  key = each("subjects", "group", "also", "faculty", "course", "sittings", "C6")
   _ = mistake_in("{each(heading, law)}{key}:{before}{each("", "=", " of ")}{after}")
 }
 

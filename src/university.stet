@@ -27,6 +27,8 @@ pub data Faculty { name: Text, courses: List<Size> = [] }
 pub data University {
   name: Text = "",
   subjects: List<Text> = [],
+  // What else certificates call a subject, in the file's order.
+  other_names: Map<Subject, List<Text>> = Map(),
   faculties: List<Faculty> = [],
   courses: List<Course> = [],
 }
