@@ -11,7 +11,7 @@ import ./retakes {
   new_sitting, rank,
 }
 import ./standing { Assessment, Standing, assess, has_best_fit, has_right_standing }
-import ./university { Course, Subject, University }
+import ./university { Course, NameNumber, Subject, University, own_name }
 
 // It's built whole and never edited, so the answers can't fall behind the results.
 pub type Advice {
@@ -48,26 +48,39 @@ pub fn Advice.new(university: Frozen<University>, results: [ExamResult]) -> Advi
   Advice { university, results, assessments, retakes, retake_sitting: new_sitting(results) }
 }
 
-// Replaces one line of a certificate, or removes it if `grade` is none.
-pub fn Advice.with_grade(self, sitting: Size, subject: Subject, grade: Grade?) -> Advice {
+// Replaces one line of a certificate, or removes it if `grade` is none. Each of a subject's
+// names has a line of its own.
+pub fn Advice.with_grade(
+  self,
+  sitting: Size,
+  subject: Subject,
+  grade: Grade?,
+  name: NameNumber = own_name,
+) -> Advice {
   claim result.university == @university
 
   // The grade that it replaces no longer counts, and no other changes.
   claim every held: ExamResult {
     result.results.has(held)
-      == if held.sitting == sitting and held.subject == subject {
+      == if held.sitting == sitting and held.subject == subject and held.name == name {
         grade == held.grade
       } else {
         @results.has(held)
       }
   }
 
-  var results = @results.filter(held => held.sitting != sitting or held.subject != subject)
-  if grade is some(given) { results.push(ExamResult { sitting, subject, grade: given }) }
+  var results = @results.filter(held => cell_of(held) != (sitting, subject, name))
+  if grade is some(given) {
+    results.push(ExamResult { sitting, subject, grade: given, name })
+  }
 
   // Ties between equal grades go by this order, and shouldn't depend on which was typed first.
-  results.sort_by(held => (held.sitting, held.subject))
+  results.sort_by(held => cell_of(held))
   Advice.new(@university, results)
+}
+
+fn cell_of(held: ExamResult) -> (Size, Subject, NameNumber) {
+  (held.sitting, held.subject, held.name)
 }
 
 // The later sittings move down to take its place.
@@ -105,14 +118,16 @@ pub fn Advice.without_sitting(self, removed: Size) -> Advice {
 
 spec fn is_renumbered(was: ExamResult, removed: Size, now: ExamResult) -> Bool {
   now.subject == was.subject
+    and now.name == was.name
     and now.grade == was.grade
     and was.sitting == if now.sitting < removed { now.sitting } else { now.sitting + 1 }
 }
 
-pub fn Advice.grade(self, sitting: Size, subject: Subject) -> Grade? {
-  @results.first_where(held => held.sitting == sitting and held.subject == subject)?.grade
+pub fn Advice.grade(self, sitting: Size, subject: Subject, name: NameNumber = own_name) -> Grade? {
+  @results.first_where(held => cell_of(held) == (sitting, subject, name))?.grade
 }
 
+// The best in any sitting, under any of the subject's names.
 pub fn Advice.best_result(self, subject: Subject) -> ExamResult? {
   @results.filter(held => held.subject == subject).min_by(held => held.grade.number)
 }

@@ -31,16 +31,16 @@ pub type PlanRow = heading(Text) | planned(Subject, Grade) | course(Size) | rule
 pub type Dialog = name_sitting | remove_sitting | new_applicant | quit
 
 // The results and the cursor's row, as they were before a grade was typed.
-pub data Checkpoint { results: Frozen<List<ExamResult>>, subject: Subject }
+pub data Checkpoint { results: Frozen<List<ExamResult>>, row: Size }
 
 pub data App {
   // The state is copied at every key, and this part can be large.
   advice: Frozen<Advice>,
   // There's always at least one sitting.
   sitting_names: List<Text> = [""],
-  // The cursor on the table of results.
+  // The cursor on the table of results, which has a row for each of the university's `names`.
   sitting: Size = 0,
-  subject: Subject = 0,
+  row: Size = 0,
   // The run of grades that Backspace can take back, with the latest last. Any other change to the
   // results, the cursor or the screen has to end it.
   run: List<Checkpoint> = [],
@@ -99,33 +99,38 @@ fn App.set_advice(edit self, take changed: Advice) {
   @retake_row = 0  // The ranking is new.
 }
 
-// Moves on to the next subject, so that a certificate can be typed straight down.
+fn App.set_grade(edit self, grade: Grade?) {
+  (subject, name) = @advice.university.names()[@row]
+  @set_advice(@advice.with_grade(@sitting, subject, grade, name))
+}
+
+// Moves on to the next row, so that a certificate can be typed straight down.
 pub fn App.enter_grade(edit self, grade: Grade) {
-  @run.push(Checkpoint { results: Frozen.of(@advice.results), subject: @subject })
-  @set_advice(@advice.with_grade(@sitting, @subject, grade))
-  if @subject + 1 < @advice.university.subjects.size { @subject += 1 }
+  @run.push(Checkpoint { results: Frozen.of(@advice.results), row: @row })
+  @set_grade(grade)
+  if @row + 1 < @advice.university.names().size { @row += 1 }
 }
 
 // Takes back the run's latest grade. If there's none, it clears the cell with the cursor.
 pub fn App.take_back_grade(edit self) {
   before = @run.pop() else return @clear_grade()
   @set_advice(Advice.new(@advice.university, before.results))
-  @subject = before.subject
+  @row = before.row
 }
 
 pub fn App.clear_grade(edit self) {
   @run.clear()
-  @set_advice(@advice.with_grade(@sitting, @subject, none))
+  @set_grade(none)
 }
 
 // The table calls this each time that it's drawn, so staying in place mustn't end the run.
-pub fn App.move_to(edit self, sitting: Size, subject: Subject) {
-  if (sitting, subject) != (@sitting, @subject) { @run.clear() }
-  (@sitting, @subject) = (sitting, subject)
+pub fn App.move_to(edit self, sitting: Size, row: Size) {
+  if (sitting, row) != (@sitting, @row) { @run.clear() }
+  (@sitting, @row) = (sitting, row)
 }
 
 pub fn App.move_to_sitting(edit self, sitting: Int) {
-  if 0 <= sitting < @sitting_names.size { @move_to(sitting, @subject) }
+  if 0 <= sitting < @sitting_names.size { @move_to(sitting, @row) }
 }
 
 pub fn App.add_sitting(edit self) {

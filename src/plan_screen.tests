@@ -1,5 +1,5 @@
 import random
-import ./desk { Desk, down, end, escape, home, right, up, usual_grades }
+import ./desk { Desk, down, end, escape, home, management, right, up, usual_grades }
 import ./interview { Interview, ModelPlan, marked }
 import ./model
 
@@ -264,6 +264,25 @@ test "x does nothing on a course or a heading" {
   var desk = planned(usual_grades, ["Nursing"])
   desk.toggle(each("Picked courses", "Nursing", "Civil"))
   expect desk.needs() == nursing_needs and desk.app.ruled_out.is_empty()
+}
+
+test "a plan has the university's names, and counts from the best grade under any name" {
+  var desk = Desk.with_file(management, "36{down}{down}7", (80, 24))
+  desk.pick("Marketing")
+  expect desk.needs() == ["English now B3 needs C6", "Financial Accounting now D7 needs C4"]
+  expect desk.text().contains("1 other course would open\nAccounting (Management)")
+  expect desk.open("Marketing").contains("C4 a business subject C4 Financial Accounting Resit")
+  desk.press(escape)
+  desk.toggle("Financial Accounting")
+  expect desk.needs() == ["English now B3 needs C6", "Commerce new needs C4"]
+}
+
+test "the steps to climb count from a grade under another name" {
+  // Commerce is a D7. Accounts is a step nearer to C4 or a step further.
+  (grade, need) = each((6, "Financial Accounting now C6 needs C4"), (8, "Commerce now D7 needs C4"))
+  var desk = Desk.with_file(management, "36{down}9{down}{grade}7", (80, 24))
+  desk.pick("Marketing")
+  expect desk.needs() == ["English now B3 needs C6", need]
 }
 
 // The sittings that the selected course's page takes its grades from, as its row should give them.

@@ -3,7 +3,6 @@ import extra/term_ui as ui
 import ./app { App }
 import ./grade { Grade }
 import ./styles
-import ./university { Subject }
 
 const subject_width = 30
 const min_sitting_width = 13
@@ -54,28 +53,28 @@ fn grade_table(edit app: App, width: Size) {
     columns.push(ui.TableColumn { title, width: :fixed(sitting_width) })
   }
 
-  subjects = app.advice.university.subjects
-  var clicked: (Size, Subject)? = none
-  row = ui.table_list("grades", columns, subjects.size, app.subject, (subject, column) => {
+  names = app.advice.university.names()
+  var clicked: (Size, Size)? = none
+  selected = ui.table_list("grades", columns, names.size, app.row, (row, column) => {
+    (subject, name) = names[row]
     if column == 0 {
-      ui.text(subjects[subject])
+      ui.text(app.advice.university.subject_name(subject, name))
     } else {
       sitting = first + column - 1
       ui.row(height: :fill, () => {
-        grade_cell(app, sitting, subject)
-        if ui.is_clicked() { clicked = (sitting, subject) }
+        grade_cell(app, sitting, row, app.advice.grade(sitting, subject, name))
+        if ui.is_clicked() { clicked = (sitting, row) }
       })
     }
   })
 
-  (sitting, subject) = clicked else (app.sitting, row)
-  app.move_to(sitting, subject)
+  (sitting, row) = clicked else (app.sitting, selected)
+  app.move_to(sitting, row)
 }
 
-fn grade_cell(app: App, sitting: Size, subject: Subject) {
-  grade = app.advice.grade(sitting, subject)
+fn grade_cell(app: App, sitting: Size, row: Size, grade: Grade?) {
   label = grade?.label else "··"
-  if subject == app.subject {
+  if row == app.row {
     ui.label(if sitting == app.sitting { "[{label}]" } else { " {label}" })
   } else {
     ui.label(

@@ -1,4 +1,4 @@
-import ./desk { Desk, backspace, click, down, end, left, right, up }
+import ./desk { Desk, backspace, click, down, end, left, management, right, up }
 import ./fitting { ExamResult }
 
 test "each digit enters a grade and moves down, and the totals follow" {
@@ -53,9 +53,9 @@ test "once a run has ended, Backspace clears the cell with the cursor" {
 
 test "the wheel, Home and Page Up end a run, as any move does" {
   var desk = Desk.new("31466{each("\x1b[<64;5;9M", "\x1b[H", "\x1b[5~")}")
-  row = desk.app.subject
+  row = desk.app.row
   desk.press(backspace)
-  expect row < 5 and desk.app.subject == row
+  expect row < 5 and desk.app.row == row
   expect desk.app.advice.results.size == 4 and desk.app.advice.grade(0, row) is none
 }
 
@@ -95,6 +95,56 @@ test "a click, or two, chooses the sitting that's drawn there when the columns h
   expect desk.app.advice.results == [ExamResult { sitting: 3 + column, subject: 2, grade: :a1 }]
 }
 
+test "each other name has a row, just below its subject" {
+  separator = each(", ", "\nalso: Financial Accounting = ")
+  var desk = Desk.with_file(management.replace(", Accounts", "{separator}Accounts"), "", (80, 24))
+  expect desk.text().contains("""
+    Subject Sitting 1
+    English [··]
+    Mathematics ··
+    General Mathematics ··
+    Financial Accounting ··
+    Principles of Accounts ··
+    Accounts ··
+    Commerce ··
+
+
+    """)
+}
+
+test "a grade under another name opens courses, and can be taken back" {
+  var desk = Desk.with_file(management, "3{down}6{down}4", (80, 24))
+  expect desk.text().contains("✓ 2 eligible")
+  expect desk.text().contains("Financial Accounting ··\nPrinciples of Accounts C4\nAccounts [··]")
+  desk.press(backspace)
+  expect desk.selected() == "Principles of Accounts [··]"
+  expect desk.text().contains("✓ 0 eligible ! 2 one subject short")
+}
+
+test "one sitting keeps a grade under each of a subject's names, and clears them one at a time" {
+  var desk = Desk.with_file(management, "36{down}728", (80, 24))
+  expect desk.text().contains("Financial Accounting D7\nPrinciples of Accounts B2\nAccounts E8")
+  expect desk.text().contains("✓ 2 eligible") and desk.text().contains("5 subjects, 3 credits")
+  desk.press("{up}{up}0")
+  expect desk.text().contains("Financial Accounting D7\nPrinciples of Accounts [··]\nAccounts E8")
+  expect desk.text().contains("✓ 0 eligible")
+}
+
+test "a subject that's held under two names still fills only one requirement" {
+  file = management.replace("C4: a business subject", "C4: 2 of a business subject")
+  var desk = Desk.with_file(file, "1{down}{down}111", (80, 24))
+  expect desk.text().contains("✓ 0 eligible ! 2 one subject short")
+  desk.press("1")
+  expect desk.text().contains("✓ 1 eligible") and desk.selected() == "Commerce [A1]"
+}
+
+test "a grade stays under its name when an earlier sitting is removed" {
+  var desk = Desk.with_file(management, "36+{down.repeat(5)}2{left}-y", (80, 24))
+  expect desk.text().contains("Financial Accounting ··\nPrinciples of Accounts ··\nAccounts B2")
+  desk.press("\to")
+  expect desk.text().contains("Marketing ! one subject short\nAccounting ✗ out of reach")
+}
+
 type Step =
   | enter(Grade)
   | backspace
@@ -119,8 +169,9 @@ data Certificate { name: Text = "", grades: List<Grade?> = [none, none, none] }
 
 // The adviser's table as a plain list of certificates, each of which keeps its own name and grades.
 // `run` has the cursor's row and its certificate's grades as they were before each grade of the
-// run.
+// run. If `has_other_name`, the second row is another name for the first row's subject.
 data Pile {
+  has_other_name: Bool,
   certificates: List<Certificate> = [Certificate {}],
   column: Size = 0,
   row: Size = 0,
@@ -224,7 +275,7 @@ fn Pile.change(edit self, step: Step, new_name: Str) -> Text {
     }
     :visit_screens => "\t{backspace}\t{backspace}\t{backspace}\t"
     :new_applicant => {
-      self = Pile {}
+      self = Pile { has_other_name: @has_other_name }
       "ny"
     }
   }
@@ -233,8 +284,11 @@ fn Pile.change(edit self, step: Step, new_name: Str) -> Text {
 fn Pile.results(self) -> List<ExamResult> {
   var results = List<ExamResult>()
   for sitting, certificate in @certificates {
-    for subject, grade in certificate.grades {
-      if grade is some(given) { results.push(ExamResult { sitting, subject, grade: given }) }
+    for row, grade in certificate.grades {
+      (subject, name) = if @has_other_name { [(0, 0), (0, 1), (1, 0)][row] } else { (row, 0) }
+      if grade is some(given) {
+        results.push(ExamResult { sitting, subject, grade: given, name })
+      }
     }
   }
 
@@ -274,16 +328,27 @@ const opening_steps: List<Step> = [
   :left,
 ]
 
-fn check_against_pile(steps: [Step]) {
+fn check_against_pile(steps: [Step], has_other_name: Bool) {
+  file = if has_other_name {
+    three_subjects.replace("Music, French", "French\nalso: Art = Music")
+  } else {
+    three_subjects
+  }
+
   // This is wide enough for every sitting.
   width = 40 + 15 * (3 + steps.count(step => step is :add))
-  var desk = Desk.with_file(three_subjects, "", (width, 14)), pile = Pile {}
+  var desk = Desk.with_file(file, "", (width, 14)), pile = Pile { has_other_name }
   for number, step in opening_steps + steps {
     desk.press(pile.apply(step, "Exam {number}"))
     expect desk.app.advice.results == pile.results()
 
     is_open = pile.certificates.any(certificate => {
-      certificate.grades.count(grade => grade is some(given) and given.number <= 6) >= 2
+      credits = certificate.grades.map(grade => grade is some(given) and given.number <= 6)
+      if has_other_name {
+        (credits[0] or credits[1]) and credits[2]
+      } else {
+        credits.count(is_credit => is_credit) >= 2
+      }
     })
 
     text = desk.text()
@@ -294,7 +359,7 @@ fn check_against_pile(steps: [Step]) {
 type Steps = List<Step> where it.size <= 20
 
 test "the table and its total agree with a plain list of certificates" (steps: Steps) {
-  check_against_pile(steps)
+  check_against_pile(steps, each(false, true))
 }
 
 const each_kind_of_step: List<Step> = [
@@ -323,5 +388,5 @@ const each_kind_of_step: List<Step> = [
 test "Backspace takes back just the grades of the run, whatever comes between" {
   run: List<Step> = [:up, :up, :enter(:c4), :enter(:d7)]
   between: List<Step> = [each(each_kind_of_step), each(each_kind_of_step)]
-  check_against_pile(run + between + List.filled(4, Step.backspace))
+  check_against_pile(run + between + List.filled(4, Step.backspace), each(false, true))
 }

@@ -1,4 +1,4 @@
-import ./desk { Desk, down, escape, left, right, science_grades }
+import ./desk { Desk, down, escape, left, management, right, science_grades }
 import ./grade { Grade }
 import ./interview { Interview, marked }
 import ./model
@@ -71,6 +71,13 @@ test "it says so if no retake would help" {
 test "the subject can still be read on a narrow screen" {
   var desk = Desk.new("{science_grades}\t\t", size: (50, 16))
   expect desk.selected() == "▸ Biology now D7 opens 10 with C6"
+}
+
+test "a retake has the university's name, and the best grade under any name" {
+  var desk = Desk.with_file(management, "36{down}{each("{down}7", "978")}\t\t", (80, 24))
+  expect desk.selected() == "▸ Financial Accounting now D7 opens 1 with C6"
+  expect desk.text().count("▸") == 1
+  expect desk.text().contains("✓ 0 eligible ! 2 one subject short")
 }
 
 // For each grade that some course needs, it counts the courses that would open with that grade.

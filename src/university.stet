@@ -5,6 +5,10 @@ import ./grade { Grade }
 pub type Subject = Size
 pub type SittingLimit = Int where it >= 1
 
+// Which of a subject's names is meant. The university's own is 0, and the others count from 1.
+pub type NameNumber = Size
+pub const own_name: NameNumber = 0
+
 // One subject out of `subjects`, at `minimum` or better. "Two of these" is two requirements.
 pub data Requirement { subjects: List<Subject>, minimum: Grade, wording: Text = "" }
 
@@ -31,6 +35,20 @@ pub data University {
   other_names: Map<Subject, List<Text>> = Map(),
   faculties: List<Faculty> = [],
   courses: List<Course> = [],
+}
+
+pub fn University.subject_name(self, subject: Subject, name: NameNumber) -> Text {
+  if name == own_name { @subjects[subject] } else { @other_names[subject][name - 1] }
+}
+
+// Every name that a grade can be typed under, with each subject's other names just after its own.
+pub fn University.names(self) -> List<(Subject, NameNumber)> {
+  var names = List<(Subject, NameNumber)>()
+  for subject in 0..@subjects.size {
+    for name in 0..=(@other_names.get(subject)?.size else 0) { names.push((subject, name)) }
+  }
+
+  names
 }
 
 // A course's name with its faculty's, since two faculties may each have a course of that name.

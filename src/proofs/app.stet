@@ -4,7 +4,7 @@ part of app
 // Nothing calls this. It's here to be proved, since a claim can't make calls that edit.
 pub fn type_and_take_back(edit app: App, grades: [Grade]) {
   claim app.advice.results == (old app).advice.results
-  claim app.sitting == (old app).sitting, app.subject == (old app).subject
+  claim app.sitting == (old app).sitting, app.row == (old app).row
   claim app.run == (old app).run
 
   [first, ..] = grades else return
