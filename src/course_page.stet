@@ -84,7 +84,12 @@ fn requirement_cell(requirement: Requirement, is_filled: Bool) {
 
 fn filled_cell(app: App, held: ExamResult) {
   grade = Run { text: "{held.grade.label} ", style: styles.grade_style(held.grade) }
-  ui.styled_text([grade, Run { text: app.advice.university.subjects[held.subject] }], width: :fill)
+  ui.styled_text([grade, Run { text: typed_name(app, held) }], width: :fill)
+}
+
+// The subject as this grade's certificate gives it.
+fn typed_name(app: App, held: ExamResult) -> Text {
+  app.advice.university.subject_name(held.subject, held.name)
 }
 
 fn gap_cell() {
@@ -93,21 +98,23 @@ fn gap_cell() {
 
 // Says why none of the applicant's subjects fills this requirement.
 fn gap_reasons(app: App, requirement: Requirement, fit: Fit) -> List<Text> {
-  var reasons = List<Text>(), in_use = List<Subject>()
+  used = fit.picks.filter_map(pick => pick)
+  var reasons = List<Text>(), in_use = List<Text>()
   for subject in requirement.subjects {
     best = app.advice.best_result(subject) else continue
-    named = "{best.grade.label} in {app.advice.university.subjects[subject]}"
+    named = "{best.grade.label} in {typed_name(app, best)}"
     if not best.grade.meets(requirement.minimum) {
       reasons.push("{named} is too low.")
-    } else if fit.picks.any(pick => pick?.subject == subject) {
-      in_use.push(subject)
+    } else if used.first_where(held => held.subject == subject) is some(held) {
+      // This may not be the best grade, and so may have another name.
+      in_use.push(typed_name(app, held))
     } else {
       // The fit has as few gaps as it can, so only the limit can have kept this result out.
       reasons.push("{named} is from {app.sitting_name(best.sitting)}, which is a sitting too many.")
     }
   }
 
-  if not in_use.is_empty() { reasons.push("Already used: {names(app, in_use, ", ")}.") }
+  if not in_use.is_empty() { reasons.push("Already used: {in_use.join(", ")}.") }
   if reasons.is_empty() { reasons.push("There's no result for it.") }
   reasons
 }
@@ -118,7 +125,7 @@ fn way_forward(app: App, course: Size, assessment: Assessment) -> Text {
 
   retakes = app.advice.retakes_for(course)
   if retakes.is_empty() {
-    return "It's short of {names(app, assessment.short_of, " or ")}. "
+    return "It's short of {any_of(app, assessment.short_of)}. "
       + "Retaking one subject won't open it, since that would be a sitting too many."
   }
 
@@ -130,10 +137,10 @@ fn way_forward(app: App, course: Size, assessment: Assessment) -> Text {
   blocked = assessment.short_of.filter(subject => not retakes.any(choice => choice.0 == subject))
   if blocked.is_empty() { return offer }
 
-  "{offer}\nIt's also short of {names(app, blocked, " or ")}, "
+  "{offer}\nIt's also short of {any_of(app, blocked)}, "
     + "but a retake of that would be a sitting too many."
 }
 
-fn names(app: App, subjects: [Subject], separator: Str) -> Text {
-  subjects.map(subject => app.advice.university.subjects[subject]).join(separator)
+fn any_of(app: App, subjects: [Subject]) -> Text {
+  subjects.map(subject => app.advice.university.subjects[subject]).join(" or ")
 }

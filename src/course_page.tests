@@ -1,5 +1,5 @@
 import ./advice { Advice }
-import ./desk { Desk, down, end, escape, left, science_grades }
+import ./desk { Desk, down, end, escape, left, management, science_grades }
 import ./interview { Interview, marked }
 import ./model { World }
 import ./university { Faculty, University }
@@ -144,6 +144,55 @@ test "it scrolls on a short screen" {
   expect not desk.text().contains("would be enough")
   desk.press(end)
   expect desk.text().contains("would be enough")
+}
+
+fn page_in(file: Str, grades: Str, course: Str) -> Text {
+  var desk = Desk.with_file(file, "{grades}\to", (80, 24))
+  desk.select(course)
+  desk.press("\r")
+  desk.text()
+}
+
+test "a grade is shown with the name that it was typed under" {
+  grades = "3{down}6{down}4"
+  expect page_in(management, grades, "Accounting").contains("""
+    ✓ C6 English B3 English Sitting 1
+    ✓ C6 Mathematics C6 General Mathematics Sitting 1
+    ✓ C6 Financial Accounting C4 Principles of Accounts Sitting 1
+    """)
+  expect page_in(management, grades, "Marketing")
+    .contains("✓ C4 a business subject C4 Principles of Accounts Sitting 1")
+}
+
+test "a gap gives the name that was typed, and the advice gives the university's" {
+  page = page_in(management, "36{down}{down}7", "Accounting")
+  expect page.contains("\nD7 in Principles of Accounts is too low.\n")
+  expect page.contains("\nOne retake would open it: C6 in Financial Accounting.\n")
+}
+
+test "a grade under another name counts toward the limit on sittings" {
+  grades = "36+{down.repeat(5)}2"
+  accounting = page_in(management, grades, "Accounting")
+  expect accounting.contains("✓ eligible\nSittings: 2 allowed, 2 used")
+  expect accounting.contains("✓ C6 Financial Accounting B2 Accounts Sitting 2")
+  expect page_in(management, grades, "Marketing").contains("(Management) ! one subject short")
+
+  marketing = page_in(management, grades.replace("36", "16"), "Marketing")
+  expect marketing.contains("B2 in Accounts is from Sitting 2, which is a sitting too many.")
+  expect marketing.contains("It's short of English or Financial Accounting or Commerce.")
+}
+
+test "a subject that's already used is named as the grade that's used, and not as its best" {
+  file = "{management}\nC4: a business subject"
+  page = page_in(file, "3{down.repeat(3)}4+{down.repeat(5)}1", "Marketing")
+  expect page.contains("C4 Principles of Accounts Sitting 1")
+  expect page.contains("\nAlready used: Principles of Accounts.\n")
+}
+
+test "of a sitting's grades under two names, it shows the better, or else the higher row" {
+  (grades, shown) = each(("43", "B3 Accounts"), ("33", "B3 Principles of Accounts"))
+  expect page_in(management, "3{down.repeat(3)}{grades}", "Marketing")
+    .contains("C4 a business subject {shown} Sitting 1")
 }
 
 // A requirement's row as it was read off the page, with the lines that explain a gap.
