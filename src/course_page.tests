@@ -1,6 +1,6 @@
 import ./advice { Advice }
 import ./desk { Desk, down, end, escape, left, management, science_grades }
-import ./interview { Interview, marked }
+import ./interview { Interview, marked, names_of }
 import ./model { World }
 import ./university { Faculty, University }
 
@@ -199,7 +199,7 @@ test "of a sitting's grades under two names, it shows the better, or else the hi
 data PageRow { requirement: Requirement, pick: ExamResult?, reasons: List<Text> = [] }
 
 fn named(visit: Interview, held: ExamResult, separator: Str) -> Text {
-  "{held.grade.label}{separator}{visit.university.subjects[held.subject]}"
+  "{held.grade.label}{separator}{names_of(visit.university, held.subject)[held.name]}"
 }
 
 // Expects a row for each requirement, in order, that shows a gap or one of the applicant's results.
@@ -238,10 +238,10 @@ fn true_reasons(
     tries = visit.results.filter(held => held.subject == subject)
     good = tries.filter(held => Int(held.grade) <= Int(gap.minimum))
     if good.is_empty() {
-      best = tries.min_by(held => Int(held.grade)) else continue
+      best = tries.min_by(held => (Int(held.grade), held.sitting, held.name)) else continue
       reasons.push("{named(visit, best, " in ")} is too low.")
-    } else if used.any(held => held.subject == subject) {
-      in_use.push(visit.university.subjects[subject])
+    } else if used.first_where(held => held.subject == subject) is some(held) {
+      in_use.push(names_of(visit.university, subject)[held.name])
     } else if sittings.size == course.max_sittings
         and good.all(held => not sittings.has(held.sitting)) {
       for held in good {
@@ -343,7 +343,7 @@ test "each row opens its own course's page, and all that the page says is true" 
   // Every kind of line was met.
   for words in [
     "3 used", "too low", "which is a sitting", "Already used", "no result", "One retake",
-    "short of", "No one",
+    "short of", "No one", "C6 Old ", " in Old ", "used: Old ",
   ] {
     expect drawn.split_text(words).size > 5
   }

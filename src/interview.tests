@@ -3,6 +3,7 @@
 import random
 import ./desk { Desk, down, home }
 import ./fitting { ExamResult }
+import ./grade { Grade }
 import ./model
 import ./prospectus
 import ./standing { Standing }
@@ -17,23 +18,50 @@ const size = (180, 44)
 pub fn Interview.new(seed: u64, keys: Str) -> Interview {
   invented = prospectus.invent(seed)
   var rng = random.new(~seed)
-  results = model.any_results(edit rng)
+  results = under_any_names(invented.university, model.any_results(edit rng), edit rng)
+  grades = List.filled_by(model.sitting_count, sitting => {
+    typed(invented.university, results.filter(held => held.sitting == sitting)) + "+"
+  })
+
   Interview {
-    desk: Desk.with_file(prospectus.text_of(invented.lines), typed(results) + keys, size),
+    desk: Desk.with_file(prospectus.text_of(invented.lines), grades.join("") + keys, size),
     university: invented.university,
     results,
   }
 }
 
-fn typed(results: [ExamResult]) -> Text {
+// The university's name for a subject, and then its others.
+pub fn names_of(university: University, subject: Subject) -> List<Text> {
+  [university.subjects[subject]] + (university.other_names.get(subject) else [])
+}
+
+// Puts each result under one of its subject's names, and sometimes another grade under a second.
+fn under_any_names(
+  university: University,
+  results: [ExamResult],
+  edit rng: random.Rng,
+) -> List<ExamResult> {
+  var named = List<ExamResult>()
+  for held in results {
+    count = names_of(university, held.subject).size
+    (name, second) = (rng.below(count), rng.below(count))
+    named.push(ExamResult { ..held, name })
+    if second != name and rng.below(2) == 0 {
+      named.push(ExamResult { ..held, name: second, grade: Grade.all[rng.below(9)] })
+    }
+  }
+
+  named
+}
+
+// The keys that type one certificate, from the top row.
+pub fn typed(university: University, certificate: [ExamResult]) -> Text {
   var keys = ""
-  for sitting in 0..model.sitting_count {
-    for subject in model.all_subjects {
-      held = results.first_where(held => held.sitting == sitting and held.subject == subject)
+  for subject in model.all_subjects {
+    for name in 0..names_of(university, subject).size {
+      held = certificate.first_where(held => held.subject == subject and held.name == name)
       keys += if held is some(line) { "{line.grade.number}" } else { down }
     }
-
-    keys += "+"
   }
 
   keys

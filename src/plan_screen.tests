@@ -1,6 +1,7 @@
 import random
 import ./desk { Desk, down, end, escape, home, management, right, up, usual_grades }
-import ./interview { Interview, ModelPlan, marked }
+import ./fitting { ExamResult }
+import ./interview { Interview, ModelPlan, marked, names_of, typed }
 import ./model
 
 // This is tall enough for the whole plan.
@@ -372,11 +373,13 @@ test "a plan changes nothing that counts today, and getting its grades or better
     expect other_screens(edit visit) == other_screens(edit unplanned)
 
     visit.desk.go_to(:results)
-    for subject in model.all_subjects {
-      line = (plan.grades else []).first_where(line => line.subject == subject)
-      visit.desk.press(line.map(needed => "{rng.between(1, needed.grade.number)}") else down)
-    }
+    got = (plan.grades else []).map(line => ExamResult {
+      ..line,
+      grade: Grade.all[rng.below(line.grade.number)],
+      name: rng.below(names_of(visit.university, line.subject).size),
+    })
 
+    visit.desk.press(typed(visit.university, got))
     for at in plan.opened { expect visit.desk.app.standing(at) is :eligible }
     opened += plan.opened.size
   }

@@ -32,6 +32,7 @@ pub fn invent(seed: u64) -> Prospectus {
   writer.write("university", "Ọ̀yọ́ Polytechnic")
   writer.add_subjects()
   for _ in 0..writer.rng.between(1, 3) { writer.add_faculty() }
+  writer.add_other_names()
   Prospectus { lines: writer.lines, university: writer.university }
 }
 
@@ -47,6 +48,26 @@ fn Writer.add_subjects(edit self) {
     @write("subjects", on_one_line.join(@padded(",")))
     @add_groups()
   }
+}
+
+// The lines go above the first faculty, in any order of subjects, and a subject may have several.
+fn Writer.add_other_names(edit self) {
+  first = @lines.find_where(line => line.key == "faculty") else panic("there's always a faculty")
+  faculties = @lines.split_off(first)
+  while @rng.below(3) > 0 {
+    subject = @rng.below(@university.subjects.size)
+    own = @university.subjects[subject]
+    var added = List<Text>()
+    for _ in 0..@rng.between(1, 2) {
+      edit others = @university.other_names.get_or_insert(subject, [])
+      added.push("Old {own} {others.size + 1}")
+      others.extend(added.last_items(1))
+    }
+
+    @write("also", @any_case(own) + @padded("=") + added.join(@padded(",")))
+  }
+
+  @lines.append(faculties)
 }
 
 // A group may hold earlier groups, and may be defined anywhere, even in the middle of a course.

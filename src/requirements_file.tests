@@ -145,6 +145,13 @@ test "a subject's other names are kept in order, from one line or several" {
     == university
 }
 
+test "more subjects may follow an `also:` line" {
+  expect parse(management.replace("faculty:", "subjects: Music\nalso: Music = Song\nfaculty:"))
+      .names()
+      .last_items(3)
+    == [(3, 0), (4, 0), (4, 1)]
+}
+
 const line_5 = "also: Mathematics = General Mathematics"
 
 fn mistake_for(line: Str) -> Text { mistake_in(management.replace(line_5, line)) }
@@ -220,8 +227,13 @@ test "a file is read as the university that it was written from" (seed: u64) {
 fn slips_in(line: Line) -> List<Text> {
   (key, some(value)) = line.text.cut(':') else panic("a line with a key has a colon")
   var slips: List<Text> = ["{key} {value}", "{key}x:{value}", "{key}:"]
-  if line.key == "sittings" or Grade.from_name(line.key) is not none {
+  if line.key == "sittings" or line.key == "also" or Grade.from_name(line.key) is not none {
     slips.push("{key}:x{value}")
+  }
+
+  if line.key == "also" {
+    slips.push("{line.text.trim()},")
+    slips.push(line.text.replace("=", " "))
   }
 
   if line.key == "group" or Grade.from_name(line.key) is not none {

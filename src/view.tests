@@ -1,4 +1,4 @@
-import ./desk { Desk, down, science_grades }
+import ./desk { Desk, down, management, science_grades }
 import ./grade { Grade }
 
 // This picks the first course.
@@ -12,6 +12,17 @@ test "no keys or clicks cause a panic, or leave a grade without a sitting" (choi
     _ = desk.render()
     expect desk.app.sitting < desk.app.sitting_names.size
     expect desk.app.advice.results.all(held => held.sitting < desk.app.sitting_names.size)
+  }
+}
+
+test "no keys or clicks cause a panic where subjects have other names" (choices: List<u8>) {
+  keys = each("", "\to{down}\r", "\t\t", to_plan)
+  var desk = Desk.with_file(management, "3{down}6{down}78{keys}", (80, 24))
+  for choice in choices.first_items(60) {
+    events = desk.session.active_events()
+    desk.session.send_event(events[choice % events.size])
+    _ = desk.render()
+    expect desk.app.row < 7
   }
 }
 
@@ -63,4 +74,11 @@ test "no name or grade is cut off on a screen of 80 columns or more" {
   text = desk.text()
   expect not text.contains("…")
   for word in words.words() { expect text.contains(word) }
+}
+
+test "a long other name isn't cut off on Results or on a page" {
+  file = management.replace("Principles of Accounts", long_name(each(24, 64, 104), "Ledgers"))
+  keys = "36{down}{down}{each(6, 7)}" + each("", "\to{down}\r")
+  var desk = Desk.with_file(file, keys, (each(80, 160), 40))
+  expect desk.text().contains("Ledgers") and not desk.text().contains("…")
 }
