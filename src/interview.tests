@@ -44,7 +44,7 @@ fn under_any_names(
   var named = List<ExamResult>()
   for held in results {
     count = names_of(university, held.subject).size
-    (name, second) = (rng.below(count), rng.below(count))
+    (name, second) = (u32(rng.below(count)), u32(rng.below(count)))
     named.push(ExamResult { ..held, name })
     if second != name and rng.below(2) == 0 {
       named.push(ExamResult { ..held, name: second, grade: Grade.all[rng.below(9)] })

@@ -287,7 +287,7 @@ fn Pile.results(self) -> List<ExamResult> {
     for row, grade in certificate.grades {
       (subject, name) = if @has_other_name { [(0, 0), (0, 1), (1, 0)][row] } else { (row, 0) }
       if grade is some(given) {
-        results.push(ExamResult { sitting, subject, grade: given, name })
+        results.push(ExamResult { sitting, subject, grade: given, name: u32(name) })
       }
     }
   }

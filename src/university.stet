@@ -6,7 +6,8 @@ pub type Subject = Size
 pub type SittingLimit = Int where it >= 1
 
 // Which of a subject's names is meant. The university's own is 0, and the others count from 1.
-pub type NameNumber = Size
+// It's 32 bits so that it makes a result no larger, since the searches copy many of them.
+pub type NameNumber = u32
 pub const own_name: NameNumber = 0
 
 // One subject out of `subjects`, at `minimum` or better. "Two of these" is two requirements.
@@ -45,7 +46,9 @@ pub fn University.subject_name(self, subject: Subject, name: NameNumber) -> Text
 pub fn University.names(self) -> List<(Subject, NameNumber)> {
   var names = List<(Subject, NameNumber)>()
   for subject in 0..@subjects.size {
-    for name in 0..=(@other_names.get(subject)?.size else 0) { names.push((subject, name)) }
+    for name in 0..=(@other_names.get(subject)?.size else 0) {
+      names.push((subject, NameNumber(name)))
+    }
   }
 
   names
