@@ -15,6 +15,8 @@ import time
 
 COURSES, SITTINGS, LIMIT = map(int, sys.argv[1:]) if sys.argv[1:] else (2000, 6, 2)
 SUBJECTS = range(60)
+# The rows of Results. Every third subject has two other names.
+ROWS = [(subject, name) for subject in SUBJECTS for name in range(1 if subject % 3 else 3)]
 DOWN = "\x1b[B"
 rng = random.Random(1)
 
@@ -57,6 +59,9 @@ sittings = [
 ]
 with open("courses.txt", "w") as file:
     print(f"university: Large\nsubjects: {names(SUBJECTS)}", file=file)
+    for subject, name in ROWS:
+        if name:
+            print(f"also: Subject {subject} = Name {name} of {subject}", file=file)
     for number, (limit, requirements) in enumerate(courses):
         if number % 50 == 0:
             print(f"faculty: Faculty {number}", file=file)
@@ -72,14 +77,15 @@ try:
     wait_for("0 subjects")
     for number, grades in enumerate(sittings):
         started = time.monotonic()
-        keys = "".join(str(grades.get(subject, DOWN)) for subject in SUBJECTS)
+        typed = {(subject, 0 if subject % 3 else number % 3): grades[subject] for subject in grades}
+        keys = "".join(str(typed.get(row, DOWN)) for row in ROWS)
         os.write(keyboard, (keys + "+r").encode())
         wait_for(f"Name sitting {number + 2}")
         os.write(keyboard, b"\r")
         print(f"sitting {number + 1}: {(time.monotonic() - started) / len(grades):.3f} s a grade")
 
     # These would open every course, but they're all taken back.
-    os.write(keyboard, b"1" * len(SUBJECTS) + b"\x7f" * len(SUBJECTS))
+    os.write(keyboard, b"1" * len(ROWS) + b"\x7f" * len(ROWS))
 
     eligible = sum(is_eligible(*course, sittings) for course in courses)
     assert 0 < eligible < COURSES
