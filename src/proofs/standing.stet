@@ -55,7 +55,8 @@ proof fn top_grade_stands_for_any(
     }
   } by {
     if results.any(held => held.sitting == added.sitting) {
-      can_replace(course, results, added, full, ExamResult { ..added, grade: :a1 }, improved)
+      spec top = ExamResult { sitting: added.sitting, subject, grade: :a1 }
+      can_replace(course, results, added, full, top, improved)
     } else if improved.first_where(held => held.subject == subject and held.grade is :a1)
         is some(top) {
       can_replace(course, results, added, full, top, improved)
