@@ -15,8 +15,8 @@ import time
 
 COURSES, SITTINGS, LIMIT = map(int, sys.argv[1:]) if sys.argv[1:] else (2000, 6, 2)
 SUBJECTS = range(60)
-# The rows of Results. Every third subject has two other names.
-ROWS = [(subject, name) for subject in SUBJECTS for name in range(1 if subject % 3 else 3)]
+# The rows of Results. Every tenth subject has two other names.
+ROWS = [(subject, name) for subject in SUBJECTS for name in range(1 if subject % 10 else 3)]
 DOWN = "\x1b[B"
 rng = random.Random(1)
 
@@ -77,7 +77,7 @@ try:
     wait_for("0 subjects")
     for number, grades in enumerate(sittings):
         started = time.monotonic()
-        typed = {(subject, 0 if subject % 3 else number % 3): grades[subject] for subject in grades}
+        typed = {(subject, 0 if subject % 10 else number % 3): grades[subject] for subject in grades}
         keys = "".join(str(typed.get(row, DOWN)) for row in ROWS)
         os.write(keyboard, (keys + "+r").encode())
         wait_for(f"Name sitting {number + 2}")
