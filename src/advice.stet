@@ -10,7 +10,7 @@ import ./retakes {
   Opening, Retake, can_open, has_each_useful_subject, is_opening, is_ranked, is_right_retake,
   new_sitting, rank,
 }
-import ./standing { Assessment, Standing, assess, has_best_fit, has_right_standing }
+import ./standing { Assessment, Standing, assess, has_best_fit, has_right_standing, is_short_of }
 import ./university { Course, NameNumber, Subject, University, own_name }
 
 // It's built whole and never edited, so the answers can't fall behind the results.
@@ -35,6 +35,35 @@ pub type Advice {
     @university.courses, @results, @retake_sitting, @university.subjects.size, @retakes,
   )
   claim is_ranked(@results, @retakes)
+
+// A grade opens the same courses whichever of its subject's names it's typed under.
+pub proof fn names_make_no_difference(one: Advice, another: Advice, course: Size) {
+  require one.university == another.university, course < one.university.courses.size
+  require has_under_any_name(one.results, another.results)
+  require has_under_any_name(another.results, one.results)
+  claim one.assessments[course].standing == another.assessments[course].standing
+
+  spec wanted = one.university.courses[course]
+  renaming_loses_nothing(wanted, one.results, another.results)
+  renaming_loses_nothing(wanted, another.results, one.results)
+  prove every subject: Subject {
+    is_short_of(wanted, one.results, subject) == is_short_of(wanted, another.results, subject)
+  } by {
+    renaming_leaves_it_short(wanted, one.results, another.results, subject)
+    renaming_leaves_it_short(wanted, another.results, one.results, subject)
+  }
+}
+
+// `results` has each of the `lines`, though perhaps under another of its subject's names.
+spec fn has_under_any_name(results: [ExamResult], lines: [ExamResult]) -> Bool {
+  every line in lines {
+    any held in results { is_renamed(line, held) }
+  }
+}
+
+spec fn is_renamed(was: ExamResult, now: ExamResult) -> Bool {
+  now.sitting == was.sitting and now.subject == was.subject and now.grade == was.grade
+}
 
 spec fn is_right(course: Course, results: [ExamResult], assessment: Assessment) -> Bool {
   has_right_standing(course, results, assessment) and has_best_fit(course, results, assessment)
