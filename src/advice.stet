@@ -50,6 +50,8 @@ pub proof fn names_make_no_difference(one: Advice, another: Advice, course: Size
     is_short_of(wanted, one.results, subject) == is_short_of(wanted, another.results, subject)
   } by {
     renaming_leaves_it_short(wanted, one.results, another.results, subject)
+
+    // The same argument goes the other way.
     renaming_leaves_it_short(wanted, another.results, one.results, subject)
   }
 }

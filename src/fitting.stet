@@ -254,6 +254,8 @@ fn assign(requirements: [Requirement], results: [ExamResult]) -> Fit {
   } by {
     spec theirs = other.picks.map(pick => pick?.subject)
     prove matching.is_matching(options, theirs)
+
+    // Their subjects leave just the gaps that their picks do.
     same_gaps(theirs, other.picks)
   }
 
