@@ -77,8 +77,8 @@ try:
     wait_for("0 subjects")
     for number, grades in enumerate(sittings):
         started = time.monotonic()
-        typed = {(subject, 0 if subject % 10 else number % 3): grades[subject] for subject in grades}
-        keys = "".join(str(typed.get(row, DOWN)) for row in ROWS)
+        typed = [(subject, 0 if subject % 10 else number % 3) for subject in grades]
+        keys = "".join(str(grades[row[0]]) if row in typed else DOWN for row in ROWS)
         os.write(keyboard, (keys + "+r").encode())
         wait_for(f"Name sitting {number + 2}")
         os.write(keyboard, b"\r")
