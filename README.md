@@ -30,6 +30,7 @@ A *plan* is up to nine subjects, each with a grade, that together at one new sit
     subjects: English Language, Mathematics, Physics, Chemistry
     subjects: Biology, Geography, Economics
     group: a science = Physics, Chemistry, Biology
+    also: Mathematics = General Mathematics, Elementary Mathematics
 
     faculty: Science
 
@@ -43,7 +44,9 @@ A *plan* is up to nine subjects, each with a grade, that together at one new sit
 
 A requirement gives the lowest grade that will do, and then the subjects or groups that it accepts. It asks for one of them, or for more with `2 of`. Each requirement takes a different subject, so this course needs six. `sittings` is the most that may be combined.
 
-Subjects go before the first faculty, and are shown in that order. Case and indentation don't matter. A mistake, such as a misspelled subject or a course that nobody could qualify for, stops the program with its line number.
+An `also:` line gives a subject the other names that certificates use for it. On the left is one subject that's listed above, and on the right are one or more new names. A subject may have several of these lines. Each name gets a row on Results, just below its subject, and a grade there is accepted wherever the subject is. A course's page shows each grade with the name that it was typed under. Retakes, Plan and a page's closing advice use the university's name, and so must the file's groups and requirements. An other name can't repeat a subject, a group or another such name.
+
+Subjects and their other names go before the first faculty, and are shown in that order. Case and indentation don't matter. A mistake, such as a misspelled subject or a course that nobody could qualify for, stops the program with its line number.
 
 The file has no closing line, so one that's been cut short still loads if what's left is valid. Its later courses are then missing, and its last one may ask for too little.
 
@@ -51,9 +54,10 @@ The file has no closing line, so one that's been cut short still loads if what's
 These hold for any courses and any results, in the answers that the screens are drawn from (src/advice.stet and src/plan.stet).
 
 Courses:
-- One subject never fills two requirements for the same course, even if it was sat twice.
+- One subject never fills two requirements for the same course, even if it was sat twice, or under two names.
+- Results that differ only in which of their subjects' names they're under give every course the same standing.
 - A course is marked eligible exactly when some valid assignment of subjects exists.
-- The grades that fill a course come from no more sittings than it allows. Each is one of the applicant's results, in a subject that the requirement accepts, and is good enough. The sittings that are counted as used are just those that they come from.
+- The grades that fill a course come from no more sittings than it allows. Each is one of the applicant's results, under the name that it was entered with, in a subject that the requirement accepts, and is good enough. The sittings that are counted as used are just those that they come from.
 - A closed course has as few gaps as any valid assignment would leave.
 - No valid assignment fills as many requirements from fewer sittings than a course's page uses, whether the course is open or closed.
 - A closed course is one subject short exactly when one more result, at some grade and in some sitting, would open it. The subjects that it's short of are just those in which one would. Any other closed course is out of reach.
@@ -72,8 +76,8 @@ Plans:
 - Picking a course, ruling out a subject and changing screen leave the results, the standings and the retakes as they were (src/app.stet). That the screen's plan is worked out again after each is only tested.
 
 Changing the results:
-- A grade that's changed or cleared no longer counts, and the others are left alone.
-- Removing a sitting removes just its grades. The other sittings stay apart and keep their grades and names, and no course opens because of it.
+- A grade that's changed or cleared no longer counts, and the others are left alone, including those under its subject's other names. Which subject and name a row of Results stands for is only tested.
+- Removing a sitting removes just its grades. The other sittings stay apart and keep their names and their grades, each under the name that it had, and no course opens because of it.
 - Typing any grades and then taking as many back leaves the results and the cursor exactly as they were (src/proofs/app.stet). Which keys end a run of grades is only tested.
 
 The lists (src/app.stet):
@@ -82,8 +86,8 @@ The lists (src/app.stet):
 
 ## What's only tested
 The proofs start from the courses as they were read, and stop before anything is drawn. These tests cover both ends.
-- **Reading the file.** Invented files, with groups within groups, counts, `any subject`, limits, and mixed case and spacing, have to be read as the university that they were written from. Slips such as a misspelled name or a lost colon are put in each line in turn, and have to be reported there. A slip that leaves a valid file can't be noticed, such as C5 for C6 or a requirement that's left out.
-- **The screens.** An invented file is loaded and grades are typed in. Every row and total of the two lists, and their order, is then compared with a slow model that tries every assignment. So is every course's page, including its number of sittings, its total and its reasons for a gap, and each row has to open its own page. Courses are also picked and subjects ruled out, and every row and page of Plan is compared in the same way. These universities have five subjects and up to 12 courses. Other tests check that a page names every subject that its course is short of, and that long names aren't cut off at 80 columns or more.
+- **Reading the file.** Invented files, with groups within groups, other names, counts, `any subject`, limits, and mixed case and spacing, have to be read as the university that they were written from. Slips such as a misspelled name or a lost colon are put in each line in turn, and have to be reported there. A slip that leaves a valid file can't be noticed, such as C5 for C6 or a requirement that's left out.
+- **The screens.** An invented file is loaded and grades are typed in, under any of their subjects' names. Every row and total of the two lists, and their order, is then compared with a slow model that tries every assignment. So is every course's page, including its number of sittings, its total, the name that it gives each grade and its reasons for a gap, and each row has to open its own page. Courses are also picked and subjects ruled out, and every row and page of Plan is compared in the same way. These universities have five subjects, often with other names, and up to 12 courses. Other tests check that a page names every subject that its course is short of, and that long names aren't cut off at 80 columns or more.
 - **The keys.** Generated keys and clicks on the Results screen are compared with a plain list of certificates. So is Backspace, with every pair of those steps between it and a run of grades. The other keys, the dialogs, small screens, and starting and quitting are tested by examples.
 - **Which assignment is shown,** where several have the fewest gaps and sittings. Its total is compared with the slow model's best.
 - **Which plan is shown,** where several have the fewest subjects, and that no grade in it is better than it must be. Plans for invented courses are compared with the slow model's.
