@@ -51,38 +51,41 @@ Subjects and their other names go before the first faculty, and are shown in tha
 The file has no closing line, so one that's been cut short still loads if what's left is valid. Its later courses are then missing, and its last one may ask for too little.
 
 ## What's proved
-These hold for any courses and any results, in the answers that the screens are drawn from (src/advice.stet and src/plan.stet).
+These hold for any courses and any results. They're about the answers that the program works out (src/advice.stet and src/plan.stet). Reading the file, passing on each key, and putting the answers into words on the screen are only tested.
+
+A course is *open* if the applicant is eligible, and otherwise *closed*. An *assignment* says which grade fills each of its requirements, and a *gap* is a requirement that's left unfilled.
 
 Courses:
 - One subject never fills two requirements for the same course, even if it was sat twice, or under two names.
-- Results that differ only in which of their subjects' names they're under give every course the same standing.
-- A course is marked eligible exactly when some valid assignment of subjects exists.
-- The grades that fill a course come from no more sittings than it allows. Each is one of the applicant's results, under the name that it was entered with, in a subject that the requirement accepts, and is good enough. The sittings that are counted as used are just those that they come from.
+- A requirement is filled only by a grade that the applicant got, that's good enough, and that's in a subject it accepts. The grade keeps the name that it was entered under.
+- The grades that fill a course come from no more sittings than it allows. A sitting is counted as used only if one of them comes from it.
+- A course is marked eligible exactly when some valid assignment, which is one that keeps those three rules, leaves no gap.
+- A course gets the same mark whichever of a subject's names a grade is entered under.
 - A closed course has as few gaps as any valid assignment would leave.
-- No valid assignment fills as many requirements from fewer sittings than a course's page uses, whether the course is open or closed.
-- A closed course is one subject short exactly when one more result, at some grade and in some sitting, would open it. The subjects that it's short of are just those in which one would. Any other closed course is out of reach.
+- A course's page uses no more sittings than it needs to fill as many requirements as it does, whether the course is open or closed.
+- A closed course is one subject short exactly when one more result, at some grade and in some sitting, would open it. It's said to be short of every subject in which such a result would, and no other. Any other closed course is out of reach.
 
 Retakes:
 - Each course that's listed under a retake is closed now. The grade that's shown, or a better one, opens it from a new sitting, and no lower grade does.
-- Each of the university's subjects whose retake could open a course is listed once, and no other. It has every such course once, with the lowest grades first.
+- Every subject whose retake could open a course is listed once, and no other subject is. Under it, each course that it could open is listed once, with those that need the lowest grade first.
 - The subjects that open more courses come first, and ties are broken as NOTES.md says.
 - A course's page is given just the retakes that would open that course, each with its lowest grade.
 
 Plans:
 - A plan has at most nine of the university's subjects, and none that's ruled out. Its grades, at one new sitting, open every picked course.
-- If any such resit would open them all, there's a plan, and no resit with fewer subjects would do.
-- The courses that it promises are just the closed ones that its grades would open. Those grades or better ones, at any one sitting, do open each of them.
+- If any resit within those limits would open them all, there's a plan, and none within those limits has fewer subjects.
+- A plan promises every closed course that its grades would open, and no other. Getting those grades or better ones, all at one sitting, does open each of them.
 - The page of a course that it would open has no gap, and uses as few sittings as will do, within the course's limit. Any other course's page uses only the applicant's results.
-- Picking a course, ruling out a subject and changing screen leave the results, the standings and the retakes as they were (src/app.stet). That the screen's plan is worked out again after each is only tested.
+- Picking a course, ruling out a subject and changing screen leave the results, the courses' marks and the retakes as they were (src/app.stet). It's only tested that the plan on the screen is then brought up to date.
 
 Changing the results:
 - A grade that's changed or cleared no longer counts, and the others are left alone, including those under its subject's other names. Which subject and name a row of Results stands for is only tested.
-- Removing a sitting removes just its grades. The other sittings stay apart and keep their names and their grades, each under the name that it had, and no course opens because of it.
+- Removing a sitting removes just its grades. The other sittings stay apart, with their names and grades unchanged, and no course opens because of it.
 - Typing any grades and then taking as many back leaves the results and the cursor exactly as they were (src/proofs/app.stet). Which keys end a run of grades is only tested.
 
 The lists (src/app.stet):
-- The list of courses has a row for a course exactly when it passes the filter and its faculty is open, and for a faculty exactly when one of its courses passes.
-- The list of retakes has a row for each ranked subject and for each course of an open one, and no others.
+- Courses lists every faculty with a course that passes the filter, and those courses under each faculty that's been opened. It lists nothing else.
+- Retakes lists every subject that's worth retaking, and the courses under each subject that's been opened. It lists nothing else.
 
 ## What's only tested
 The proofs start from the courses as they were read, and stop before anything is drawn. These tests cover both ends.
@@ -91,4 +94,4 @@ The proofs start from the courses as they were read, and stop before anything is
 - **The keys.** Generated keys and clicks on the Results screen are compared with a plain list of certificates. So is Backspace, with every pair of those steps between it and a run of grades. The other keys, the dialogs, small screens, and starting and quitting are tested by examples.
 - **Which assignment is shown,** where several have the fewest gaps and sittings. Its total is compared with the slow model's best.
 - **Which plan is shown,** where several have the fewest subjects, and that no grade in it is better than it must be. Plans for invented courses are compared with the slow model's.
-- **Panics and speed.** The proofs don't say that the program never panics, or how fast it is. With 150 courses and three sittings, a grade takes about 20 ms. test/large.py runs 2,000 courses and six sittings, where it takes about half a second. The fewest sittings and the best total are worked out only for the page that's open, and for the picks on Plan. That takes about a millisecond with six sittings, but can take seconds with 20, for a course that allows nine. A plan is worked out only while its screen is open. With the sample university that takes a few milliseconds, and the slowest that a search found takes 0.1 s, which test/run.stet holds to a second. It takes about 40 ms in test/large.py, but can take seconds if many different grades are asked of the same subjects, as with eight requirements for any subject, one at each grade.
+- **Panics and speed.** The proofs don't say that the program never panics, or how fast it is. With 150 courses and three sittings, a grade takes about 20 ms. test/large.py runs 2,000 courses and six sittings, where it takes about half a second. The fewest sittings and the best total are worked out only for the page that's open, and for the picks on Plan. That takes about a millisecond with six sittings, but can take seconds with 20, for a course that allows nine. A plan is worked out only while its screen is open. With the sample university that takes a few milliseconds, and the slowest that a search found takes 0.1 s, which test/run.stet holds to a second. It takes about 40 ms in test/large.py, but can take half a minute or more if the picks ask for many different grades in the same subjects. No key is answered until it's done. REVIEWS.md has examples.
