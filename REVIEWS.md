@@ -60,3 +60,43 @@ README.md or NOTES.md names each of these gaps. I tried them, and they could hur
    The grades, with `v` for Down, are `43vv77v86vvvvvvvvv8vvvv43+86vvv9v5v78vvvvvvv57v8+38vv77vvvvvv7vvvv98v7vv4`. A page can be slow too, but that takes far more sittings than anyone has: 8 s with 20 of them.
 2. **A file that's cut short can call an applicant eligible, with no warning.** Take the file in the ticket on other names, and drop its last line, `C4: a business subject`. A C6 in English alone then makes Marketing eligible. The owner has accepted this before.
 3. **One sitting can hold a subject under several names, with no warning.** In that ticket's file, type `1111111`. The tally says "7 subjects, 7 credits", though the university has four subjects. An adviser who counts credits from it is misled. And a grade typed in the wrong name's row still counts after the right row is filled in.
+
+## 2027-01-09, a second review, of 1f78117
+The code is the same as above, so those two bugs are still open. I found two more small ones. I found no wrong plan, no panic and no lost grade.
+
+I looked where the first review didn't, again on the built program, through a terminal:
+- The sample university, with 400 random applicants and courses chosen by mouse. The totals, each chosen course's mark, and 489 plans of up to four subjects all matched a brute-force model. Up to three subjects were ruled out in turn.
+- 24,000 keys, clicks, drags and turns of the wheel on Results, with wrapped names, scrolling and resizing. After each one, the cursor and every grade in sight matched a plain model.
+- What other terminals send for keys and clicks, sequences that arrive in pieces, and floods of them while the program is busy.
+- Signals, Ctrl-Z and `fg`, a closed terminal, pipes, and wrong arguments. The terminal's modes were put back after each signal, even one during a plan.
+- Names that look alike, Yoruba tone marks, and sitting names that are repeated, pasted or very long.
+- Speed with ordinary courses. Of 3,000 sets of three picks, with up to 76 subjects, no plan took over 0.2 s. With 21,000 courses and two sittings, a grade took 0.2 s.
+
+### Bugs
+**1. A subject that's listed twice isn't reported if the space inside its name differs, and the marks are then wrong.** Here `~` stands for a no-break space, as text pasted from a web page can have.
+
+    university: U
+    subjects: English, Further Mathematics
+    subjects: Further~Mathematics
+    faculty: F
+    course: Statistics
+    sittings: 1
+    C6: English
+    C6: Further~Mathematics
+
+- Input: load that file, and type `31`.
+- Right answer: a mistake on line 3, as there is with a plain space. NOTES.md says that a mistake in the file is reported, and never quietly changes who's eligible.
+- What it did: Results has two rows that both read "Further Mathematics". With an A1 in the first, Statistics is one subject short, and its page says "There's no result for it." With a grade in both rows, that one subject fills `C6: 2 of any subject`.
+- Two spaces, a tab or a zero-width space do the same. A zero-width space also lets a faculty have two courses that both read "Economics", with different marks.
+- The program's own message leads there. Without line 3, it says "`Further Mathematics` isn't a subject or a group that's listed above", though it looks as if it is.
+
+**2. Backspace does nothing on Results, on a terminal whose Backspace key sends Ctrl-H.**
+- Input: the sample, on a terminal with `stty erase ^H`. Type `31`, Backspace (the byte 8) and `4`.
+- Right answer: B3 in English Language and C4 in Mathematics. README.md says that Backspace takes back the grade that was just typed.
+- What it did: the A1 stayed in Mathematics, and the C4 went to Physics. The same key does erase in the box that names a sitting.
+
+### For the owner to decide
+1. **Two sittings can have one name, and then nothing says which certificate to present.** In the sample, type `66777`, name that sitting "WAEC", add another with `66667`, and name it "WAEC" too. Pick Nursing. Plan says "presents WAEC and Resit", and the page says "WAEC" on four rows. Only the second certificate would do. Naming Sitting 2 "Sitting 1" is allowed too. No rule covers this, though "Resit" has one.
+2. **A slow plan also holds up an adviser who isn't asking for it.** Plan lies between Retakes and Results, and is worked out afresh at each visit. With the first review's slowest picks, two Tabs from Retakes to Results took 19 s, just after that same plan had been shown.
+3. **On a slow link, Delete can enter a grade.** If its first byte arrives 80 ms before the rest, the `3` in the rest is typed as B3. A gap of 40 ms does no harm.
+4. **NOTES.md says that a retake can't open a course that takes a single sitting, but it can if the retake is all that the course needs.** With `sittings: 1`, just `C6: English`, and a D7 held, Retakes says "opens 1 with C6". That answer looks right, so it's the note that says too much.
