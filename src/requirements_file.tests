@@ -1,4 +1,4 @@
-import ./desk { management }
+import ./desk { Desk, down, management }
 import ./prospectus { Line, text_of }
 
 const heading = "university: U\nsubjects: English, Physics, History of Art\n"
@@ -134,6 +134,38 @@ test "a name means one thing" {
   expect mistake_in("{law}C6: English\ncourse: LAW")
     == "7: `LAW` is already a course in this faculty"
   expect mistake_in("{law}C6: English\nfaculty: law") == "7: `law` is already a faculty"
+}
+
+// Each `~` stands for an odd space.
+const statistics = """
+  university: U
+  subjects: English, Further Mathematics
+  faculty: F
+  course: Statistics
+  sittings: 1
+  C6: English
+  C6: Further~Mathematics
+  """
+
+const odd_spaces: List<Text> = ["\u{a0}", "  ", "\t", " \u{200b}"]
+
+test "a subject that's listed again with other spacing is a mistake" {
+  file = statistics.replace("faculty:", "subjects: Further~Mathematics\nfaculty:")
+  expect mistake_in(file.replace("~", each(odd_spaces)))
+    == "3: `Further Mathematics` is already a subject or a group"
+}
+
+test "a requirement finds its subjects, however it's spaced" {
+  counted = statistics.replace("English\nC6: Further~Mathematics", "2~of any~subject")
+  file = each(statistics, counted).replace("~", each(odd_spaces))
+  var desk = Desk.with_file(file, "31\to{down}\r", (80, 24))
+  expect desk.text().contains("Statistics (F) ✓ eligible")
+  expect desk.text().contains("A1 Further Mathematics")
+}
+
+test "a soft hyphen doesn't make a second course of one name" {
+  file = "{statistics}\ncourse: Stat\u{ad}istics\nsittings: 1\nC6: English".replace("~", " ")
+  expect mistake_in(file) == "8: `Statistics` is already a course in this faculty"
 }
 
 test "a subject's other names are kept in order, from one line or several" {
