@@ -1,3 +1,4 @@
+import random
 import ./desk { Desk, down, management }
 import ./prospectus { Line, text_of }
 
@@ -103,6 +104,7 @@ test "a requirement isn't lost behind a line break that only an editor would sho
   expect mistake_in("{law}C6: English\n{above}{line_break}C6: Physics")
     == "7: there's an unusual line break inside this line"
   expect parse("{law}{line_break}C6: English{line_break}\n") == parse("{law}C6: English")
+  expect parse("{law}\u{200b}{line_break}C6: English") == parse("{law}C6: English")
 }
 
 test "a course has to be complete, and possible" {
@@ -253,6 +255,62 @@ test "a group holds the subjects of its groups, however deep, and counts each of
 test "a file is read as the university that it was written from" (seed: u64) {
   invented = prospectus.invent(seed)
   expect parse(text_of(invented.lines)) == invented.university
+}
+
+// The tab, the blank of Braille, and all that Unicode calls a space.
+const spaces = "\t \u{a0}\u{1680}\u{2000}\u{2001}\u{2002}\u{2003}\u{2004}\u{2005}\u{2006}\u{2007}"
+  + "\u{2008}\u{2009}\u{200a}\u{202f}\u{205f}\u{2800}\u{3000}"
+
+// There's one or more of each family: hyphens, joiners, fillers, directions, variants and tags.
+const invisibles = "\u{ad}\u{34f}\u{600}\u{61c}\u{180e}\u{200b}\u{200c}\u{200d}\u{200e}\u{202e}"
+  + "\u{2060}\u{2063}\u{2066}\u{3164}\u{fe0f}\u{feff}\u{fff9}\u{1d173}\u{e0041}\u{e0100}"
+
+fn run_of(choices: Str, size: Size, edit rng: random.Rng) -> Text {
+  chars = choices.char_list()
+  List.filled_by(size, _ => "{chars[rng.below(chars.size)]}").join("")
+}
+
+// Turns each space into a run of any spaces, and puts invisible characters anywhere.
+fn respaced(text: Str, seed: u64) -> Text {
+  var rng = random.new(seed), changed = ""
+  for char in text.chars {
+    for _ in 0..if char == ' ' { rng.between(1, 3) } else { 1 } {
+      if rng.below(4) == 0 { changed += run_of(invisibles, rng.between(1, 2), edit rng) }
+      changed += if char == ' ' { run_of(spaces, 1, edit rng) } else { "{char}" }
+    }
+  }
+
+  changed
+}
+
+test "spacing and invisible characters make no difference to what a file says" (seed: u64) {
+  invented = prospectus.invent(seed)
+  expect parse(respaced(text_of(invented.lines), seed)) == invented.university
+}
+
+test "spacing and invisible characters never make one name into two" (seed: u64) {
+  lines = prospectus.invent(seed).lines
+  for at, line in lines {
+    if not ["subjects", "group", "also", "faculty", "course"].has(line.key) { continue }
+
+    // A course or a faculty is made whole, so that the repeat is the only mistake.
+    rest = match line.key {
+      "course" => "\nsittings: 1\nC6: any subject"
+      "faculty" => "\ncourse: Law\nsittings: 1\nC6: any subject"
+      else => ""
+    }
+
+    above = text_of(lines[..at + 1]) + rest
+    mistake = mistake_in("{above}\n{respaced(line.text, seed)}{rest}")
+    expect mistake.starts_with("{above.count("\n") + 2}: ") and mistake.contains("` is already ")
+  }
+}
+
+test "names that differ in anything that shows are different" {
+  // The second has a Cyrillic А.
+  other = each("FineArt", "Fine \u{410}rt", "Fine-Art", "Fine A\u{300}rt")
+  university = parse("subjects: Fine Art, {other}\n{law}C6: English")
+  expect university.subjects.first_items(2) == ["Fine Art", "{other}"]
 }
 
 // Each is this line with one slip in it.
