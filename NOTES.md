@@ -22,6 +22,7 @@ There are none.
 16. A grade opens the same courses whichever of its subject's names I type it under.
 17. A page names each of my grades just as I typed it.
 18. A file with no `also:` line gives the same answers as it did before there were other names.
+19. Spacing and invisible characters in the file never make one name into two.
 
 ## Other rules
 - A retake is another sitting. So it can't open a course that takes a single sitting, or one for which the applicant already needs every sitting that it allows. Such a course is still marked one subject short.
@@ -51,5 +52,6 @@ There are none.
 - A requirement can't ask for F9, and a course has no default limit on sittings.
 - The name of a subject or a group can't begin with a count, such as `2 of`, and neither can an other name.
 - An `also:` line is split at its first `=`, as a `group:` line is. If a later subject or group repeats an other name, the mistake is on that later line.
+- The characters that show nothing are those that Unicode calls default ignorable or format characters. They're dropped from the file's names, so a zero-width space alone doesn't part two words. A control character is shown as `?`, and counts.
 - Lines end with LF or CR LF. Any other line break inside a line, even a comment, is a mistake.
 - A file that can't be read or has a mistake gives exit code 1, and only the first mistake is reported.

@@ -46,7 +46,9 @@ A requirement gives the lowest grade that will do, and then the subjects or grou
 
 An `also:` line gives a subject the other names that certificates use for it. On the left is one subject that's listed above, and on the right are one or more new names. A subject may have several of these lines. Each name gets a row on Results, just below its subject, and a grade there is accepted wherever the subject is. A course's page shows each grade with the name that it was typed under. Retakes, Plan and a page's closing advice use the university's name, and so must the file's groups and requirements. An other name can't repeat a subject, a group or another such name.
 
-Subjects and their other names go before the first faculty, and are shown in that order. Case and indentation don't matter. A mistake, such as a misspelled subject or a course that nobody could qualify for, stops the program with its line number.
+Subjects and their other names go before the first faculty, and are shown in that order. A mistake, such as a misspelled subject or a course that nobody could qualify for, stops the program with its line number.
+
+Case and indentation don't matter. Any run of tabs or spaces, of any kind, counts as one ordinary space and is shown as one. Characters that show nothing, such as a zero-width space or a soft hyphen, make no difference. But look-alike letters from different alphabets are different, so a name with a Cyrillic А isn't noticed as a repeat of one with a Latin A.
 
 The file has no closing line, so one that's been cut short still loads if what's left is valid. Its later courses are then missing, and its last one may ask for too little.
 
@@ -89,7 +91,7 @@ The lists (src/app.stet):
 
 ## What's only tested
 The proofs start from the courses as they were read, and stop before anything is drawn. These tests cover both ends.
-- **Reading the file.** Invented files, with groups within groups, other names, counts, `any subject`, limits, and mixed case and spacing, have to be read as the university that they were written from. Slips such as a misspelled name or a lost colon are put in each line in turn, and have to be reported there. A slip that leaves a valid file can't be noticed, such as C5 for C6 or a requirement that's left out.
+- **Reading the file.** Invented files, with groups within groups, other names, counts, `any subject`, limits, and mixed case and spacing, have to be read as the university that they were written from. That also goes for odd spaces and invisible characters anywhere in them, and a name that's repeated with those has to be reported. Slips such as a misspelled name or a lost colon are put in each line in turn, and have to be reported there. A slip that leaves a valid file can't be noticed, such as C5 for C6 or a requirement that's left out.
 - **The screens.** An invented file is loaded and grades are typed in, under any of their subjects' names. Every row and total of the two lists, and their order, is then compared with a slow model that tries every assignment. So is every course's page, including its number of sittings, its total, the name that it gives each grade and its reasons for a gap, and each row has to open its own page. Courses are also picked and subjects ruled out, and every row and page of Plan is compared in the same way. These universities have five subjects, often with other names, and up to 12 courses. Other tests check that a page names every subject that its course is short of, and that long names aren't cut off at 80 columns or more.
 - **The keys.** Generated keys and clicks on the Results screen are compared with a plain list of certificates. So is Backspace, with every pair of those steps between it and a run of grades. The other keys, the dialogs, small screens, and starting and quitting are tested by examples.
 - **Which assignment is shown,** where several have the fewest gaps and sittings. Its total is compared with the slow model's best.

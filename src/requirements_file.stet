@@ -4,6 +4,7 @@
 import unicode
 import ./grade { Grade }
 import ./matching
+import ./spelling
 import ./university { Course, Faculty, Requirement, SittingLimit, Subject, University }
 
 pub data Mistake { line: Int, message: Text }
@@ -25,7 +26,7 @@ type Draft {
 
 type Reader {
   university: University = University {},
-  terms: Map<Text, Term>,  // by `unicode.name_key`
+  terms: Map<Text, Term>,  // by `spelling.key`
   line: Int = 0,
   faculty_line: Int = 0,
   course_keys: Set<Text> = Set(),  // in the current faculty
@@ -37,13 +38,13 @@ pub fn parse(text: Str) -> University {
     terms: Map.of_pairs([(any_subject, Term { name: any_subject, kind: :group, subjects: [] })]),
   }
 
-  for index, line in text.trim_prefix("\u{feff}").lines() {
+  for index, line in text.lines() {
     reader.line = index + 1
-    content = unicode.trim(line)
-    if has_line_break(content) {
+    if has_line_break(unicode.trim(spelling.visible(line))) {
       fail reader.mistake("there's an unusual line break inside this line")
     }
 
+    content = spelling.tidy(line)
     if not content.is_empty() and not content.starts_with("#") { reader.read_line(content) }
   }
 
@@ -141,7 +142,7 @@ fn Reader.define(edit self, name: Str, kind: Kind, subjects: [Subject]) {
     fail @mistake("`{name}` would be read as a count, so it can't be a name")
   }
 
-  key = unicode.name_key(name)
+  key = spelling.key(name)
   if @terms.get(key) is some(taken) {
     meaning = if taken.kind is :other_name {
       "another name for `{@university.subjects[taken.subjects[0]]}`"
@@ -160,7 +161,7 @@ fn Reader.look_up(self, names: Str) -> List<Term> {
   for typed in names.split(',') {
     name = unicode.trim(typed)
     if name.is_empty() { fail @mistake("a name is missing") }
-    term = @terms.get(unicode.name_key(name))
+    term = @terms.get(spelling.key(name))
       else fail @mistake("`{name}` isn't a subject or a group that's listed above")
     if term.kind is :other_name {
       own = @university.subjects[term.subjects[0]]
@@ -179,8 +180,8 @@ fn subjects_in(terms: [Term]) -> List<Subject> {
 
 fn Reader.start_faculty(edit self, name: Str) {
   @end_faculty()
-  key = unicode.name_key(name)
-  if @university.faculties.any(faculty => unicode.name_key(faculty.name) == key) {
+  key = spelling.key(name)
+  if @university.faculties.any(faculty => spelling.key(faculty.name) == key) {
     fail @mistake("`{name}` is already a faculty")
   }
 
@@ -199,7 +200,7 @@ fn Reader.end_faculty(edit self) {
 fn Reader.start_course(edit self, name: Str) {
   @end_course()
   if @university.faculties.is_empty() { fail @mistake("a course needs a `faculty:` line above it") }
-  if not @course_keys.add(unicode.name_key(name)) {
+  if not @course_keys.add(spelling.key(name)) {
     fail @mistake("`{name}` is already a course in this faculty")
   }
 
