@@ -11,6 +11,7 @@ pub const right = "\x1b[C"
 pub const left = "\x1b[D"
 pub const escape = "\x1b"
 pub const backspace = "\x7f"
+pub const ctrl_h = "\x08"  // Some terminals send this for Backspace.
 pub const home = "\x1b[H"
 pub const end = "\x1b[F"
 

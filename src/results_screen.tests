@@ -1,4 +1,4 @@
-import ./desk { Desk, backspace, click, down, end, left, management, right, up }
+import ./desk { Desk, backspace, click, ctrl_h, down, end, left, management, right, up }
 import ./fitting { ExamResult }
 
 test "each digit enters a grade and moves down, and the totals follow" {
@@ -49,6 +49,13 @@ test "once a run has ended, Backspace clears the cell with the cursor" {
   desk.press("6+{backspace}")
   expect desk.app.advice.results == Desk.new("31466").app.advice.results
   expect desk.selected() == "English Language B3 [··]"
+}
+
+test "Ctrl-H takes back a grade, and clears a cell, as Backspace does" {
+  var desk = Desk.new("31{ctrl_h}4", size: (80, 40))  // This needs no scroll bar.
+  expect desk.text().contains("English Language B3\nMathematics C4\nPhysics [··]")
+  desk.press("{up}{ctrl_h}")
+  expect desk.text().contains("English Language B3\nMathematics [··]\nPhysics ··")
 }
 
 test "the wheel, Home and Page Up end a run, as any move does" {
