@@ -1,4 +1,4 @@
-import ./desk { Desk, down, management, science_grades }
+import ./desk { Desk, backspace, ctrl_h, down, management, science_grades }
 import ./grade { Grade }
 
 // This picks the first course.
@@ -23,6 +23,21 @@ test "no keys or clicks cause a panic where subjects have other names" (choices:
     desk.session.send_event(events[choice % events.size])
     _ = desk.render()
     expect desk.app.row < 7
+  }
+}
+
+test "Ctrl-H does just what Backspace does, after any keys or clicks" (choices: List<u8>) {
+  keys = science_grades + each("", "rWAEC", "\to", to_plan)
+  var desk = Desk.new(keys), other = Desk.new(keys)
+  for choice in choices.first_items(20) {
+    desk.press(backspace)
+    other.press(ctrl_h)
+    expect desk.app == other.app
+
+    events = desk.session.active_events()
+    desk.session.send_event(events[choice % events.size])
+    other.session.send_event(events[choice % events.size])
+    expect desk.text() == other.text()
   }
 }
 
