@@ -12,7 +12,7 @@ Tab and Shift-Tab go between the four screens, Up and Down move, and `q` quits. 
 
 | Screen | Keys |
 |-|-|
-| Results | `1` to `9` enter A1 to F9, and `0` or Delete clears a grade. Backspace takes back the grades that you've just typed, one at a time, and clears the cell with the cursor if there are none. Left and Right choose a sitting. `+` adds one, `-` removes it and `r` renames it. `n` starts a new applicant. |
+| Results | `1` to `9` enter A1 to F9, and `0` or Delete clears a grade. Backspace, or Ctrl-H, takes back the grades that you've just typed, one at a time, and clears the cell with the cursor if there are none. Left and Right choose a sitting. `+` adds one, `-` removes it and `r` renames it. `n` starts a new applicant. |
 | Courses | Enter or Right opens a faculty or a course, and Left goes back. `o` opens or closes every faculty. `f` hides the courses that are out of reach, and then those that are one short. |
 | Retakes | Enter or Right opens a subject into the courses that it would open, with the lowest grade that each needs. |
 | Plan | Enter or Right opens a course, as it would be after the resit if that would open it. `x` rules a planned subject out, or allows one again. Those that are ruled out are listed last. |
@@ -93,7 +93,7 @@ The lists (src/app.stet):
 The proofs start from the courses as they were read, and stop before anything is drawn. These tests cover both ends.
 - **Reading the file.** Invented files, with groups within groups, other names, counts, `any subject`, limits, and mixed case and spacing, have to be read as the university that they were written from. That also goes for odd spaces and invisible characters anywhere in them, and a name that's repeated with those has to be reported. Slips such as a misspelled name or a lost colon are put in each line in turn, and have to be reported there. A slip that leaves a valid file can't be noticed, such as C5 for C6 or a requirement that's left out.
 - **The screens.** An invented file is loaded and grades are typed in, under any of their subjects' names. Every row and total of the two lists, and their order, is then compared with a slow model that tries every assignment. So is every course's page, including its number of sittings, its total, the name that it gives each grade and its reasons for a gap, and each row has to open its own page. Courses are also picked and subjects ruled out, and every row and page of Plan is compared in the same way. These universities have five subjects, often with other names, and up to 12 courses. Other tests check that a page names every subject that its course is short of, and that long names aren't cut off at 80 columns or more.
-- **The keys.** Generated keys and clicks on the Results screen are compared with a plain list of certificates. So is Backspace, with every pair of those steps between it and a run of grades. The other keys, the dialogs, small screens, and starting and quitting are tested by examples.
+- **The keys.** Generated keys and clicks on the Results screen are compared with a plain list of certificates. So is Backspace, with every pair of those steps between it and a run of grades. Ctrl-H is compared with Backspace, after generated keys and clicks. The other keys, the dialogs, small screens, and starting and quitting are tested by examples.
 - **Which assignment is shown,** where several have the fewest gaps and sittings. Its total is compared with the slow model's best.
 - **Which plan is shown,** where several have the fewest subjects, and that no grade in it is better than it must be. Plans for invented courses are compared with the slow model's.
 - **Panics and speed.** The proofs don't say that the program never panics, or how fast it is. With 150 courses and three sittings, a grade takes about 20 ms. test/large.py runs 2,000 courses and six sittings, where it takes about half a second. The fewest sittings and the best total are worked out only for the page that's open, and for the picks on Plan. That takes about a millisecond with six sittings, but can take seconds with 20, for a course that allows nine. A plan is worked out only while its screen is open. With the sample university that takes a few milliseconds, and the slowest that a search found takes 0.1 s, which test/run.stet holds to a second. It takes about 40 ms in test/large.py, but can take half a minute or more if the picks ask for many different grades in the same subjects. No key is answered until it's done. REVIEWS.md has examples.

@@ -17,7 +17,8 @@ pub fn show(edit app: App) {
     if ui.is_pressed(:char(Char(grade.label[1]))) { app.enter_grade(grade) }
   }
 
-  if ui.is_pressed(:backspace) { app.take_back_grade() }
+  // Some terminals send Backspace as Ctrl-H.
+  if ui.is_pressed(:backspace) or ui.is_pressed(:char('h'), mods: :ctrl) { app.take_back_grade() }
   if ui.is_pressed(:char('0'), help: "clear") or ui.is_pressed(:delete) { app.clear_grade() }
   if ui.is_pressed(:left) { app.move_to_sitting(app.sitting - 1) }
   if ui.is_pressed(:right) { app.move_to_sitting(app.sitting + 1) }
