@@ -47,6 +47,16 @@ pub const management = """
   C4: a business subject
   """
 
+pub const law = """
+  university: U
+  subjects: English, Mathematics
+  faculty: F
+  course: Law
+  sittings: 1
+  C6: English
+  C6: Mathematics
+  """
+
 const sample: [u8] = embed "../examples/confluence.txt"
 
 pub data Desk { app: App, session: ui.Session }

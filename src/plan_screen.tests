@@ -1,5 +1,5 @@
 import random
-import ./desk { Desk, down, end, escape, home, management, right, up, usual_grades }
+import ./desk { Desk, down, end, escape, home, law, management, right, up, usual_grades }
 import ./fitting { ExamResult }
 import ./interview { Interview, ModelPlan, marked, names_of, typed }
 import ./model
@@ -248,6 +248,18 @@ test "x rules a subject out of the plan, and allows it again" {
     """)
   desk.toggle("Physics")
   expect desk.needs() == first
+}
+
+test "from Plan, a gap's reason doesn't call a real sitting just Resit" {
+  var desk = Desk.with_file(law, "3+{down}4rResit\r", (100, 24))
+  desk.pick("Law")
+  desk.go_to(:plan)
+  desk.toggle("English")
+  desk.press(home)
+  expect desk.open("Law")
+    .contains("C4 in Mathematics is from Resit (Sitting 2), which is a sitting too many.")
+  desk.go_to(:courses)
+  expect desk.open("Law").contains("C4 in Mathematics is from Resit, which is a sitting too many.")
 }
 
 test "a subject stays ruled out, and can be allowed, until there's a new applicant" {
