@@ -3,3 +3,5 @@ stet 55 sha384:26ddffcae810c9e652173bd82c143449b901fbec22662ef3d37be99e9c436ea6b
 // All that this program may access. If its code needs more, stet check says what to add.
 limits src/main.stet
   may read $1
+  // A sitting's bare name may not say which certificate it is. Pages and Plan use `presented_name`.
+  only src/results_screen, src/dialogs may use src/app.App.sitting_name
