@@ -110,7 +110,8 @@ fn gap_reasons(app: App, requirement: Requirement, fit: Fit) -> List<Text> {
       in_use.push(typed_name(app, held))
     } else {
       // The fit has as few gaps as it can, so only the limit can have kept this result out.
-      reasons.push("{named} is from {app.sitting_name(best.sitting)}, which is a sitting too many.")
+      sitting = app.presented_name(best.sitting)
+      reasons.push("{named} is from {sitting}, which is a sitting too many.")
     }
   }
 
