@@ -1,5 +1,5 @@
 import ./advice { Advice }
-import ./desk { Desk, down, end, escape, left, management, science_grades }
+import ./desk { Desk, down, end, escape, law, left, management, science_grades }
 import ./interview { Interview, marked, names_of }
 import ./model { World }
 import ./university { Faculty, University }
@@ -93,6 +93,17 @@ test "sittings whose names differ only at the end can be told apart" {
   expect desk.text().contains("B2 Biology WAEC May/June 2026")
   desk.go_to(:results)
   expect desk.text().contains("Subject WAEC May/June 2025 WAEC May/June 2026")
+}
+
+test "sittings that share a name are numbered on a page, but not on Results" {
+  var desk = Desk.with_file(law, "3rWAEC\r+{down}4rWAEC\r\to{down}\r", (100, 24))
+  expect desk.text().contains("""
+    ✓ C6 English B3 English WAEC (Sitting 1)
+    ✗ C6 Mathematics nothing
+    C4 in Mathematics is from WAEC (Sitting 2), which is a sitting too many.
+    """)
+  desk.go_to(:results)
+  expect desk.text().contains("\nSubject WAEC WAEC\n")
 }
 
 test "a gap says which grades are too low, and which are already used" {

@@ -1,5 +1,5 @@
 import random
-import ./desk { Desk, down, end, escape, home, law, management, right, up, usual_grades }
+import ./desk { Desk, down, end, escape, home, law, left, management, right, up, usual_grades }
 import ./fitting { ExamResult }
 import ./interview { Interview, ModelPlan, marked, names_of, typed }
 import ./model
@@ -218,6 +218,32 @@ test "a page follows the plan when its course is unpicked and picked again" {
   expect desk.text() == page
   desk.press(escape)
   expect desk.selected().starts_with("★ Nursing")
+}
+
+// Only the second of these certificates would do for Nursing.
+const two_waecs = "66777rWAEC\r+66667rWAEC\r"
+const rename = "r\x15"
+
+test "a name that two sittings share is shown with its sitting's number" {
+  var desk = planned(two_waecs, ["Nursing"])
+  expect desk.needs() == ["Biology now D7 needs C6"]
+  expect desk.text().contains("presents WAEC (Sitting 2) and Resit")
+  expect desk.open("Nursing").count("WAEC (Sitting 2)\n") == 4
+}
+
+test "the number comes and goes as sittings are renamed or removed" {
+  (keys, presented) = each(
+    ("{rename}waec\r", "waec (Sitting 2)"),
+    ("{left}{rename}NECO\r", "WAEC"),
+    ("{left}-y", "WAEC"),
+    ("{left}{rename}\r{right}{rename}Sitting 1\r", "Sitting 1 (Sitting 2)"),
+  )
+
+  var desk = planned(two_waecs, ["Nursing"])
+  desk.session.resize((100, 50))
+  desk.press("\t{keys}")
+  desk.go_to(:plan)
+  expect desk.text().contains("presents {presented} and Resit")
 }
 
 fn Desk.toggle(edit self, subject: Str) {
