@@ -23,6 +23,7 @@ There are none.
 17. A page names each of my grades just as I typed it.
 18. A file with no `also:` line gives the same answers as it did before there were other names.
 19. Spacing and invisible characters in the file never make one name into two.
+20. I can always tell which certificate a page or a plan means.
 
 ## Other rules
 - A retake is another sitting. So it can't open a course that takes a single sitting, or one for which the applicant already needs every sitting that it allows. Such a course is still marked one subject short.
@@ -41,7 +42,8 @@ There are none.
 - A tie that remains goes to the plan with the lower grade in the first subject where they differ. So no planned grade is better than it must be, and the order of picking makes no difference.
 - Plan lists courses in the file's order. A pick that's eligible now keeps today's sittings and today's page, even if the resit would let it use fewer sittings.
 - From Plan, a closed course that the plan would open shows its page as it would be after the resit. That follows the plan, so unpicking a course on its page can turn it back into today's. Pages opened from other screens always show today's results.
-- On Plan and its pages, a real sitting that's named "Resit" is shown with its number, as in "Resit (Sitting 2)".
+- On Plan and every page, including a gap's reasons, a typed name gets its sitting's number if another sitting has that name too, as in "WAEC (Sitting 2)". Names are compared as the file's are. An unnamed sitting counts as having its usual name, and never gets a second number. Results and its questions show the name alone.
+- On Plan and its pages, a real sitting that's named "Resit" gets its number too. So does, on any page, one whose name reads like another's with its number, as in "WAEC (Sitting 2) (Sitting 3)". A name with nothing visible in it leaves its sitting unnamed.
 - When `p` or `x` changes the plan, the cursor follows its course if that's still listed, and otherwise keeps its place in the list.
 - Within a faculty, courses are listed by standing, and then in the file's order.
 - Entering a grade moves the cursor down. The letters A to F do nothing there, so `B3` can be typed in full.

@@ -17,7 +17,7 @@ Tab and Shift-Tab go between the four screens, Up and Down move, and `q` quits. 
 | Retakes | Enter or Right opens a subject into the courses that it would open, with the lowest grade that each needs. |
 | Plan | Enter or Right opens a course, as it would be after the resit if that would open it. `x` rules a planned subject out, or allows one again. Those that are ruled out are listed last. |
 
-`p` picks or unpicks a course, on its page or on its row in any list. A picked course is marked ★.
+`p` picks or unpicks a course, on its page or on its row in any list. A picked course is marked ★. If two sittings have one name, Plan and the pages add their numbers, as in "WAEC (Sitting 2)".
 
 A course is *one subject short* if a better grade in one subject would have made the applicant eligible. A retake is another sitting, so it can't open a course that has no room for one. The course's page says when that's so.
 
@@ -93,6 +93,7 @@ The lists (src/app.stet):
 The proofs start from the courses as they were read, and stop before anything is drawn. These tests cover both ends.
 - **Reading the file.** Invented files, with groups within groups, other names, counts, `any subject`, limits, and mixed case and spacing, have to be read as the university that they were written from. That also goes for odd spaces and invisible characters anywhere in them, and a name that's repeated with those has to be reported. Slips such as a misspelled name or a lost colon are put in each line in turn, and have to be reported there. A slip that leaves a valid file can't be noticed, such as C5 for C6 or a requirement that's left out.
 - **The screens.** An invented file is loaded and grades are typed in, under any of their subjects' names. Every row and total of the two lists, and their order, is then compared with a slow model that tries every assignment. So is every course's page, including its number of sittings, its total, the name that it gives each grade and its reasons for a gap, and each row has to open its own page. Courses are also picked and subjects ruled out, and every row and page of Plan is compared in the same way. These universities have five subjects, often with other names, and up to 12 courses. Other tests check that a page names every subject that its course is short of, and that long names aren't cut off at 80 columns or more.
+- **The sittings' names.** Three sittings are given every mix of some awkward names. Plan and the pages have to number just those that NOTES.md says, and no two may look alike.
 - **The keys.** Generated keys and clicks on the Results screen are compared with a plain list of certificates. So is Backspace, with every pair of those steps between it and a run of grades. Ctrl-H is compared with Backspace, after generated keys and clicks. The other keys, the dialogs, small screens, and starting and quitting are tested by examples.
 - **Which assignment is shown,** where several have the fewest gaps and sittings. Its total is compared with the slow model's best.
 - **Which plan is shown,** where several have the fewest subjects, and that no grade in it is better than it must be. Plans for invented courses are compared with the slow model's.

@@ -5,3 +5,4 @@ limits src/main.stet
   may read $1
   // A sitting's bare name may not say which certificate it is. Pages and Plan use `presented_name`.
   only src/results_screen, src/dialogs may use src/app.App.sitting_name
+  only src/app may use src/sitting_names.heading

@@ -7,6 +7,8 @@ import ./fitting { ExamResult }
 import ./grade { Grade }
 import ./plan { Plan }
 import ./retakes { Opening }
+import ./sitting_names
+import ./spelling
 import ./standing { Standing }
 import ./university { Subject, University }
 
@@ -73,25 +75,17 @@ pub fn App.new(university: Frozen<University>) -> App {
 }
 
 pub fn App.sitting_name(self, sitting: Size) -> Text {
-  name = @sitting_names[sitting]
-  if name.is_empty() { "Sitting {sitting + 1}" } else { name }
+  sitting_names.heading(@sitting_names, sitting)
 }
 
-// A sitting's name on a page or in the plan. The plan's own sitting may have the number of an empty
-// one on the Results screen.
+// The names of the applicant's own sittings, on a page or in the plan.
+pub fn App.presented_names(self) -> List<Text> {
+  sitting_names.distinct(@sitting_names, is_beside_resit: @screen is :plan)
+}
+
+// One of those, or the plan's own, which may have the number of an empty sitting on Results.
 pub fn App.presented_name(self, sitting: Size) -> Text {
-  plan = @plan else return @sitting_name(sitting)
-  if sitting == plan.sitting { return "Resit" }
-
-  // A real certificate mustn't be taken for the planned one.
-  name = @sitting_name(sitting)
-  if name.equals_no_case_ascii("Resit") { "{name} (Sitting {sitting + 1})" } else { name }
-}
-
-// The columns that the longest of the sittings' names takes on the screen.
-pub fn App.sitting_name_width(self) -> Int {
-  widths = List.filled_by(@sitting_names.size, at => unicode.display_width(@sitting_name(at)))
-  widths.max() else panic("there's always a sitting")
+  if @plan?.sitting == sitting { sitting_names.resit } else { @presented_names()[sitting] }
 }
 
 fn App.set_advice(edit self, take changed: Advice) {
@@ -159,7 +153,8 @@ pub fn App.start_naming(edit self) {
 }
 
 pub fn App.finish_naming(edit self) {
-  @sitting_names[@sitting] = unicode.trim(@typed_name)
+  is_blank = spelling.tidy(@typed_name).is_empty()
+  @sitting_names[@sitting] = if is_blank { "" } else { unicode.trim(@typed_name) }
   @dialog = none
 }
 

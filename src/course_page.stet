@@ -4,6 +4,7 @@ import extra/tui { Run }
 import ./app { App }
 import ./fitting { ExamResult, Fit }
 import ./picking
+import ./sitting_names
 import ./standing { Assessment }
 import ./styles
 import ./university { Course, Requirement, Subject }
@@ -49,7 +50,7 @@ fn sittings_used(course: Course, fit: Fit) -> Text {
 
 fn requirement_table(app: App, course: Course, fit: Fit) {
   sitting_width: ui.Length =
-    :fixed(app.sitting_name_width().clamp(min_sitting_width, max_sitting_width))
+    :fixed(sitting_names.width(app.presented_names()).clamp(min_sitting_width, max_sitting_width))
   ui.column(() => {
     ui.row(gap: 2, style: styles.bold, () => {
       ui.label("Requirement", width: :fill)

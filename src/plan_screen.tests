@@ -142,7 +142,7 @@ test "a real sitting that's named Resit can be told from the planned one" {
   expect desk.text().contains("presents Resit (Sitting 1) and\nResit\n")
   desk.select("Nursing")
   desk.press("\r")
-  expect desk.text().contains("C6 Chemistry Resit\n(Sitting 1)\n✓ C6 Biology C6 Biology Resit\n")
+  expect desk.text().contains("C6 Chemistry Resit (Sitting 1)\n✓ C6 Biology C6 Biology Resit\n")
 }
 
 test "the cursor follows a course that's picked or unpicked, or else keeps its place" {
@@ -227,7 +227,7 @@ const rename = "r\x15"
 test "a name that two sittings share is shown with its sitting's number" {
   var desk = planned(two_waecs, ["Nursing"])
   expect desk.needs() == ["Biology now D7 needs C6"]
-  expect desk.text().contains("presents WAEC (Sitting 2) and Resit")
+  expect desk.text().contains("presents WAEC (Sitting 2) and\nResit\n")
   expect desk.open("Nursing").count("WAEC (Sitting 2)\n") == 4
 }
 

@@ -2,6 +2,7 @@
 import extra/term_ui as ui
 import ./app { App }
 import ./grade { Grade }
+import ./sitting_names
 import ./styles
 
 const subject_width = 30
@@ -36,7 +37,8 @@ pub fn show(edit app: App) {
 fn grade_table(edit app: App, width: Size) {
   name_width = min(subject_width, width / 2)
   room = width - name_width - 2
-  sitting_width = max(min(app.sitting_name_width(), room - 2), min_sitting_width)
+  headings = List.filled_by(app.sitting_names.size, at => app.sitting_name(at))
+  sitting_width = max(min(sitting_names.width(headings), room - 2), min_sitting_width)
   shown = min(max(room / (sitting_width + 2), 1), app.sitting_names.size)
 
   // The columns move only when they have to, so a sitting that's clicked stays under the mouse.
@@ -46,11 +48,10 @@ fn grade_table(edit app: App, width: Size) {
   )
   app.first_shown = first
 
-  titles = List.filled_by(shown, column => app.sitting_name(first + column))
   var columns: List<ui.TableColumn> = [
     ui.TableColumn { title: "Subject", width: :fixed(name_width) },
   ]
-  for title in titles {
+  for title in headings[first..first + shown] {
     columns.push(ui.TableColumn { title, width: :fixed(sitting_width) })
   }
 

@@ -32,7 +32,7 @@ const names: List<Name> = [
 
 fn with_open_picked(typed: [Text]) -> Desk {
   keys = "1r{typed[0]}\r+{down}2r{typed[1]}\r+{down}{down}3r{typed[2]}\r"
-  var desk = Desk.with_file(file, keys, (240, 18))
+  var desk = Desk.with_file(file, keys, (340, 24))  // Nothing scrolls, and no plan wraps.
   desk.pick("Open")
   desk
 }
