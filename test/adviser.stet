@@ -5,6 +5,7 @@ import settings
 import tasks
 import extra/tui
 
+pub const up = "\x1b[A"
 pub const down = "\x1b[B"
 pub const back_tab = "\x1b[Z"
 pub const sample: [u8] = embed "../examples/confluence.txt"
