@@ -6,3 +6,5 @@ limits src/main.stet
   // A sitting's bare name may not say which certificate it is. Pages and Plan use `presented_name`.
   only src/results_screen, src/dialogs may use src/app.App.sitting_name
   only src/app may use src/sitting_names.heading
+  // A plan can take minutes, so no key may wait for one to be made.
+  only src/planner may use src/plan.Plan.new

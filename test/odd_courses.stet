@@ -4,7 +4,8 @@ import ./adviser { Adviser, down, sample }
 pub const working = "Working out the plan…"
 pub const easy_plan = "Resit 1 subject at one new sitting. Mathematics new needs C6 Picked courses"
 
-// With no grades, Nine's plan takes about a minute, and Eight's takes several seconds.
+// With no grades, Nine's plan takes about a minute, and Eight's takes several seconds. Wide's is
+// found at once, but with many sittings it takes seconds to choose those to present.
 fn requirements() -> Text {
   text = sample.utf8_lossy()
   subjects = text.lines().filter(line => line.starts_with("subjects:")).join("\n")
@@ -23,6 +24,9 @@ fn requirements() -> Text {
     course: Eight
     sittings: 1
     {eight.join("\n")}
+    course: Wide
+    sittings: 9
+    E8: 20 of any subject
     """
 }
 
