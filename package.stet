@@ -7,4 +7,4 @@ limits src/main.stet
   only src/results_screen, src/dialogs may use src/app.App.sitting_name
   only src/app may use src/sitting_names.heading
   // A plan can take minutes, so no key may wait for one to be made.
-  only src/planner may use src/plan.Plan.new
+  only src/planner may use src/plan.Plan.new, src/plan.Answer.new

@@ -5,7 +5,7 @@ import unicode
 import ./advice { Advice }
 import ./fitting { ExamResult }
 import ./grade { Grade }
-import ./plan { Plan }
+import ./plan { Answer, Plan, Request }
 import ./retakes { Opening }
 import ./sitting_names
 import ./spelling
@@ -60,10 +60,11 @@ pub data App {
   is_pick_refused: Bool = false,
   // The subjects that the applicant won't sit, in the university's order.
   ruled_out: List<Subject> = [],
-  // There's one only while its screen is open, where the results can't change. So it can't fall
-  // behind them, and typing a grade never waits for it.
-  plan: Frozen<Plan>? = none,
+  // This may be out of date, so read it by `answer` or `plan`.
+  latest_answer: Frozen<Answer>? = none,
   plan_row: Size = 0,
+  // A course that was just picked or unpicked, for the cursor to find in the plan that's awaited.
+  followed: Size? = none,
   // This covers the screen that it was opened from.
   opened_course: Size? = none,
   dialog: Dialog? = none,
@@ -85,7 +86,7 @@ pub fn App.presented_names(self) -> List<Text> {
 
 // One of those, or the plan's own, which may have the number of an empty sitting on Results.
 pub fn App.presented_name(self, sitting: Size) -> Text {
-  if @plan?.sitting == sitting { sitting_names.resit } else { @presented_names()[sitting] }
+  if @plan()?.sitting == sitting { sitting_names.resit } else { @presented_names()[sitting] }
 }
 
 fn App.set_advice(edit self, take changed: Advice) {
@@ -167,11 +168,41 @@ pub fn App.switch_screen(edit self, step: Int) {
   @opened_course = none
   @screen = Screen.all[(Int(@screen) + step).floor_mod(Screen.all.size)]
   @plan_row = 0
-  @update_plan()
+  @followed = none
 }
 
-fn App.update_plan(edit self) {
-  @plan = if @screen is :plan { Frozen.of(Plan.new(@advice, @picked, @ruled_out)) } else { none }
+fn App.request(self) -> Request {
+  Request { advice: @advice, picked: @picked, ruled_out: @ruled_out }
+}
+
+// There's one only on Plan and its pages, once it has been worked out.
+pub fn App.answer(self) -> Frozen<Answer>? {
+  answer = try @latest_answer
+  if @screen is :plan and answer.request == @request() { answer } else { none }
+}
+
+pub fn App.plan(self) -> Frozen<Plan>? {
+  // Whenever a plan arrives, it's shown only for the present results, picks and ruled-out subjects.
+  claim if result is some(plan) {
+    @screen is :plan and plan == Plan.new(@advice, @picked, @ruled_out)
+  }
+
+  (try @answer()).plan
+}
+
+// What the planner has to work out, if anything.
+pub fn App.awaited(self) -> Request? {
+  if @screen is :plan and @answer() is none { @request() } else { none }
+}
+
+pub fn App.receive(edit self, answer: Frozen<Answer>) {
+  claim identical(@advice, old @advice)
+
+  if @awaited() != answer.request { return }
+  @latest_answer = answer
+  if @followed.take() is some(course) {
+    @plan_row = @plan_rows().find(:course(course)) else @plan_row
+  }
 }
 
 // Picks a course or unpicks it. A pick too many is refused.
@@ -188,8 +219,7 @@ pub fn App.toggle_pick(edit self, course: Size) {
     return
   }
 
-  @update_plan()
-  @plan_row = @plan_rows().find(:course(course)) else @plan_row
+  @followed = if @awaited() is none { none } else { course }
 }
 
 // Rules a subject out of the plan, or allows it again.
@@ -202,8 +232,6 @@ pub fn App.toggle_ruled_out(edit self, subject: Subject) {
     @ruled_out.push(subject)
     @ruled_out.sort()
   }
-
-  @update_plan()
 }
 
 pub fn App.standing(self, course: Size) -> Standing { @advice.assessments[course].standing }
@@ -329,7 +357,7 @@ pub fn App.set_retake_open(edit self, rank: Size, is_open: Bool) {
 
 // The plan's subjects, the picks, the other courses that it would open, and what's ruled out.
 pub fn App.plan_rows(self) -> List<PlanRow> {
-  plan = @plan else return []
+  plan = @plan() else return []
   var rows = (plan.grades else []).map(line => PlanRow.planned(line.subject, line.grade))
   if not @picked.is_empty() { rows.push(:heading("Picked courses")) }
   rows.append(@picked.map(course => PlanRow.course(course)))

@@ -4,6 +4,7 @@ import extra/tui { Run }
 import ./app { App }
 import ./fitting { ExamResult, Fit }
 import ./picking
+import ./plan_screen
 import ./sitting_names
 import ./standing { Assessment }
 import ./styles
@@ -13,15 +14,34 @@ const min_sitting_width = 12
 const max_sitting_width = 20  // A longer name wraps, to leave room for the other columns.
 
 pub fn show(edit app: App, at: Size) {
+  if app.screen is :plan and app.plan() is none {
+    ui.row(gap: 2, () => title(app, at))
+    plan_screen.show_notice(app)
+  } else {
+    show_fit(app, at)
+  }
+
+  if ui.is_pressed(:escape, help: "back") or ui.is_pressed(:left) or ui.is_pressed(:enter) {
+    app.opened_course = none
+  }
+
+  picking.handle_key(edit app, at)
+}
+
+fn title(app: App, at: Size) {
+  ui.text(app.advice.university.course_title(at), style: styles.bold, width: :fill)
+  if app.picked.has(at) { ui.label("{styles.picked_mark} picked") }
+}
+
+fn show_fit(app: App, at: Size) {
   course = app.advice.university.courses[at]
   assessment = app.advice.assessments[at]
 
   // There's no plan under a page that was opened from another screen.
-  is_after_resit = app.plan is some(plan) and plan.opened.has(at)
-  fit = if app.plan is some(plan) { plan.shown_fit(at) } else { app.advice.shown_fit(at) }
+  is_after_resit = app.plan() is some(plan) and plan.opened.has(at)
+  fit = if app.plan() is some(plan) { plan.shown_fit(at) } else { app.advice.shown_fit(at) }
   ui.row(gap: 2, () => {
-    ui.text(app.advice.university.course_title(at), style: styles.bold, width: :fill)
-    if app.picked.has(at) { ui.label("{styles.picked_mark} picked") }
+    title(app, at)
     if is_after_resit {
       ui.label("would be eligible", style: styles.planned)
     } else {
@@ -36,12 +56,6 @@ pub fn show(edit app: App, at: Size) {
       ui.text(way_forward(app, at, assessment))
     }
   }))
-
-  if ui.is_pressed(:escape, help: "back") or ui.is_pressed(:left) or ui.is_pressed(:enter) {
-    app.opened_course = none
-  }
-
-  picking.handle_key(edit app, at)
 }
 
 fn sittings_used(course: Course, fit: Fit) -> Text {

@@ -2,6 +2,7 @@
 import extra/term_ui as ui
 import extra/tui { Frame }
 import ./app { App, Screen }
+import ./plan { Answer }
 import ./requirements_file
 import ./view
 
@@ -59,7 +60,8 @@ pub const law = """
 
 const sample: [u8] = embed "../examples/confluence.txt"
 
-pub data Desk { app: App, session: ui.Session }
+// It stands in for the planner. Each plan is there at once, or never while `is_slow` is set.
+pub data Desk { app: App, session: ui.Session, is_slow: Bool = false }
 
 pub fn Desk.new(keys: Str, size: (Int, Int) = (80, 24)) -> Desk {
   Desk.with_file(sample.utf8_lossy(), keys, size)
@@ -74,7 +76,14 @@ pub fn Desk.with_file(requirements: Str, keys: Str, size: (Int, Int)) -> Desk {
 
 pub fn Desk.render(edit self) -> Frame {
   edit state = @app
-  @session.render((edit provider) => with ui.View = edit provider { view.show(edit state) })
+  is_slow = @is_slow
+  @session.render((edit provider) => with ui.View = edit provider {
+    if not is_slow and state.awaited() is some(request) {
+      state.receive(Frozen.of(Answer.new(request)))
+    }
+
+    view.show(edit state)
+  })
 }
 
 pub fn Desk.press(edit self, keys: Str) {

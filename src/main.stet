@@ -9,6 +9,7 @@ import terminal
 import extra/term_ui as ui
 import ./requirements_file
 import ./app { App }
+import ./planner
 import ./view
 
 // Shows which of a university's courses an applicant's results open.
@@ -25,6 +26,7 @@ const time_to_stop = 5s
 fn run_on_screen(edit app: App) -> ui.Ending {
   (ending, received) = terminal.full_screen(time_to_stop, screen => with ScreenIo = screen.io() {
     ui.run(edit app, (edit draft, edit provider) => with ui.View = edit provider {
+      planner.keep_up(edit draft)
       view.show(edit draft)
     })
   })

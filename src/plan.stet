@@ -109,6 +109,32 @@ spec fn is_for_page(course: Course, results: [ExamResult], fit: Fit) -> Bool {
   has_fewest_gaps(course, results, fit) and has_fewest_sittings(course, results, fit)
 }
 
+// All that a plan depends on.
+pub data Request { advice: Frozen<Advice>, picked: List<Size>, ruled_out: List<Subject> }
+
+// A plan can take minutes, so it stays with its request, which may be out of date by then.
+pub type Answer {
+  pub readonly request: Request,
+  pub readonly plan: Frozen<Plan>?,  // none if the search was stopped, as by a panic
+  // The sittings to present for each pick that's open, or would be. These can take seconds too.
+  pub readonly sittings: Map<Size, List<Size>> = Map(),
+}
+  claim if @plan is some(plan) {
+    plan == Plan.new(@request.advice, @request.picked, @request.ruled_out)
+  }
+
+pub fn Answer.new(request: Request) -> Answer {
+  plan = Plan.new(request.advice, request.picked, request.ruled_out)
+  open = request.picked.filter(at => {
+    plan.opened.has(at) or request.advice.assessments[at].standing is :eligible
+  })
+
+  sittings = Map.of(open, at => (at, plan.shown_fit(at).sittings.sorted()))
+  Answer { request, plan: Frozen.of(plan), sittings }
+}
+
+pub fn Answer.stopped(request: Request) -> Answer { Answer { request, plan: none } }
+
 // Getting the planned grades or better, at any one sitting, opens each course that's promised.
 pub proof fn a_plan_keeps_its_promise(plan: Plan, at: Size, later: [ExamResult], sitting: Size) {
   require plan.opened.has(at)

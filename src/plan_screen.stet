@@ -11,7 +11,7 @@ import ./university { Subject }
 const detail_width: ui.Length = :percent(45)
 
 pub fn show(edit app: App) {
-  plan = app.plan else panic("its screen always has a plan")
+  plan = app.plan() else return show_notice(app)
   ui.text(summary(app, plan))
   rows = app.plan_rows()
   if rows.is_empty() { return ui.spacer() }
@@ -26,6 +26,13 @@ pub fn show(edit app: App) {
   })
 
   handle_keys(edit app, rows[app.plan_row])
+}
+
+// This stands in for the plan, and for a page that depends on it.
+pub fn show_notice(app: App) {
+  is_awaited = app.answer() is none
+  ui.text(if is_awaited { "Working out the plan…" } else { "The plan couldn't be worked out." })
+  ui.spacer()
 }
 
 fn summary(app: App, plan: Plan) -> Text {
@@ -74,21 +81,18 @@ fn course_row(app: App, plan: Plan, course: Size) {
 // The sittings to present for a picked course, or its standing if it stays closed.
 fn prospect(app: App, plan: Plan, course: Size) {
   if plan.opened.has(course) {
-    return ui.text(
-      "presents {sittings(app, plan, course)}",
-      style: styles.planned,
-      width: detail_width,
-    )
+    return ui.text("presents {sittings(app, course)}", style: styles.planned, width: detail_width)
   }
 
   standing = app.standing(course)
-  with_sittings = if standing is :eligible { " with {sittings(app, plan, course)}" } else { "" }
+  with_sittings = if standing is :eligible { " with {sittings(app, course)}" } else { "" }
   ui.styled_text([styles.marked(standing, "{standing.label}{with_sittings}")], width: detail_width)
 }
 
 // As in "Sitting 1, Sitting 3 and Resit".
-fn sittings(app: App, plan: Plan, course: Size) -> Text {
-  var names = plan.shown_fit(course).sittings.sorted().map(sitting => app.presented_name(sitting))
+fn sittings(app: App, course: Size) -> Text {
+  answer = app.answer() else panic("the plan came from it")
+  var names = answer.sittings[course].map(sitting => app.presented_name(sitting))
   last = names.pop() else panic("every course has a requirement")
   if names.is_empty() { last } else { "{names.join(", ")} and {last}" }
 }

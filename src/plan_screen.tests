@@ -3,6 +3,7 @@ import ./desk { Desk, down, end, escape, home, law, left, management, right, up,
 import ./fitting { ExamResult }
 import ./interview { Interview, ModelPlan, marked, names_of, typed }
 import ./model
+import ./plan { Answer, Request }
 
 // This is tall enough for the whole plan.
 fn planned(grades: Str, courses: [Str]) -> Desk {
@@ -303,6 +304,78 @@ test "x does nothing on a course or a heading" {
   var desk = planned(usual_grades, ["Nursing"])
   desk.toggle(each("Picked courses", "Nursing", "Civil"))
   expect desk.needs() == nursing_needs and desk.app.ruled_out.is_empty()
+}
+
+const working = "─\nWorking out the plan…\n\n"
+
+test "until a slow plan is ready, Plan shows no earlier one, and its list takes no keys" {
+  var desk = planned(usual_grades, ["Nursing"])
+  desk.is_slow = true
+  desk.press(each("x", "\t1\x1b[Z", "{end}p"))
+  expect desk.text().contains(working) and not desk.text().contains("Nursing")
+  before = desk.app
+  desk.press("x{down}p\r")
+  expect desk.app == before
+  desk.is_slow = false
+  expect desk.text().contains("Picked courses") and not desk.text().contains(working)
+}
+
+test "a page from Plan waits for a slow plan too, and the cursor then finds its course" {
+  var desk = planned(usual_grades, ["Nursing"])
+  _ = desk.open("Biochemistry")
+  desk.is_slow = true
+  desk.press("p")
+  expect desk.text().contains("Biochemistry (Science) ★ picked\nWorking out the plan…\n\n")
+  desk.press(escape)
+  expect desk.text().contains(working)
+  desk.is_slow = false
+  expect desk.selected().starts_with("★ Biochemistry")
+}
+
+test "a plan that's done needn't be worked out again, until something changes" {
+  var desk = planned(usual_grades, ["Nursing"])
+  desk.is_slow = true
+  desk.press("\t\t\t\t")
+  expect desk.needs() == nursing_needs
+}
+
+test "if the search is stopped, Plan says so, and the grades are kept" {
+  var desk = Desk.new(usual_grades)
+  desk.pick("Nursing")
+  desk.is_slow = true
+  desk.go_to(:plan)
+  desk.app.receive(Frozen.of(Answer.stopped(desk.app.awaited() else panic("it's on Plan"))))
+  expect desk.text().contains("The plan couldn't be worked out.")
+  desk.press("\t")
+  expect desk.text().contains("9 subjects")
+}
+
+type Changes = List<(u8, u8?)> where it.size <= 12
+
+// Each step changes a grade, a pick or what's ruled out, and may then deliver any earlier answer.
+test "however late or out of order answers come, a plan is for what's there now" (steps: Changes) {
+  var desk = planned(usual_grades, ["Nursing"]), requests = List<Request>()
+  desk.is_slow = true
+  for (change, delivered) in steps {
+    match change % 4 {
+      0 => desk.press("\t{home}{down}{change / 4 % 2 + 6}\x1b[Z")
+      1 => desk.app.toggle_pick(change / 4 % 2)
+      2 => desk.app.toggle_ruled_out(change / 4 % 2 + 3)
+      else => desk.press("\t\t\t\t")
+    }
+
+    if desk.app.awaited() is some(request) { requests.push(request) }
+    if delivered is some(choice) and not requests.is_empty() {
+      desk.app.receive(Frozen.of(Answer.new(requests[choice % requests.size])))
+    }
+
+    var fresh = Desk {
+      app: App { ..desk.app, latest_answer: none, followed: none },
+      session: desk.session,
+    }
+
+    expect desk.text().contains(working) or desk.text() == fresh.text()
+  }
 }
 
 test "a plan has the university's names, and counts from the best grade under any name" {
