@@ -24,6 +24,7 @@ There are none.
 18. A file with no `also:` line gives the same answers as it did before there were other names.
 19. Spacing and invisible characters in the file never make one name into two.
 20. I can always tell which certificate a page or a plan means.
+21. A plan on the screen is always for my present results, picks and ruled-out subjects.
 
 ## Other rules
 - A retake is another sitting. So it can't open a course that takes a single sitting, or one for which the applicant already needs every sitting that it allows. Such a course is still marked one subject short.
@@ -40,6 +41,10 @@ There are none.
 - A plan is at most nine subjects, none of them ruled out, each with a grade, that together at one new sitting would make every picked course eligible. The resit counts toward each course's limit on sittings, and each course may pair it with different old ones. Grades already held in a ruled-out subject still count.
 - Plans are chosen by the fewest subjects, then the fewest that were never sat, then the fewest steps to climb in all, and then the earliest subjects in the university's order. Steps count from the best grade held, or from F9 in a subject that was never sat. A subject with only an F9 has been sat.
 - A tie that remains goes to the plan with the lower grade in the first subject where they differ. So no planned grade is better than it must be, and the order of picking makes no difference.
+- Within a second, Plan shows the plan or "Working out the plan…", and while it says that, each key is answered within a second. It then has no list, so the list's keys do nothing. A page from Plan says the same under its title, and can still be left, picked or unpicked.
+- The screen waits up to 0.4 s for a plan, so keys that are typed ahead act on a quick one. It waits less just after a slow plan, and not at all for that same one again.
+- Leaving Plan drops a plan that isn't done. The last one that was done is shown again at once, if nothing that it depends on has changed.
+- If the search for a plan panics, Plan says "The plan couldn't be worked out.", and the grades are kept.
 - Plan lists courses in the file's order. A pick that's eligible now keeps today's sittings and today's page, even if the resit would let it use fewer sittings.
 - From Plan, a closed course that the plan would open shows its page as it would be after the resit. That follows the plan, so unpicking a course on its page can turn it back into today's. Pages opened from other screens always show today's results.
 - On Plan and every page, including a gap's reasons, a typed name gets its sitting's number if another sitting has that name too, as in "WAEC (Sitting 2)". Names are compared as the file's are. An unnamed sitting counts as having its usual name, and never gets a second number. Results and its questions show the name alone.

@@ -21,7 +21,7 @@ Tab and Shift-Tab go between the four screens, Up and Down move, and `q` quits. 
 
 A course is *one subject short* if a better grade in one subject would have made the applicant eligible. A retake is another sitting, so it can't open a course that has no room for one. The course's page says when that's so.
 
-A *plan* is up to nine subjects, each with a grade, that together at one new sitting would make every picked course eligible. Plan also gives the sittings to present for each pick, and the other courses that those grades would open. NOTES.md says how it chooses among plans.
+A *plan* is up to nine subjects, each with a grade, that together at one new sitting would make every picked course eligible. Plan also gives the sittings to present for each pick, and the other courses that those grades would open. NOTES.md says how it chooses among plans. If one takes long, Plan says "Working out the plan…" until it appears. Meanwhile you can change screen, type grades or quit.
 
 ## The requirements file
 
@@ -78,7 +78,8 @@ Plans:
 - If any resit within those limits would open them all, there's a plan, and none within those limits has fewer subjects.
 - A plan promises every closed course that its grades would open, and no other. Getting those grades or better ones, all at one sitting, does open each of them.
 - The page of a course that it would open has no gap, and uses as few sittings as will do, within the course's limit. Any other course's page uses only the applicant's results.
-- Picking a course, ruling out a subject and changing screen leave the results, the courses' marks and the retakes as they were (src/app.stet). It's only tested that the plan on the screen is then brought up to date.
+- Picking a course, ruling out a subject and changing screen leave the results, the courses' marks and the retakes as they were (src/app.stet).
+- A plan that the screens are given is for the present results, picks and ruled-out subjects, however late it arrives (src/app.stet). It's only tested that one does arrive.
 
 Changing the results:
 - A grade that's changed or cleared no longer counts, and the others are left alone, including those under its subject's other names. Which subject and name a row of Results stands for is only tested.
@@ -97,4 +98,5 @@ The proofs start from the courses as they were read, and stop before anything is
 - **The keys.** Generated keys and clicks on the Results screen are compared with a plain list of certificates. So is Backspace, with every pair of those steps between it and a run of grades. Ctrl-H is compared with Backspace, after generated keys and clicks. The other keys, the dialogs, small screens, and starting and quitting are tested by examples.
 - **Which assignment is shown,** where several have the fewest gaps and sittings. Its total is compared with the slow model's best.
 - **Which plan is shown,** where several have the fewest subjects, and that no grade in it is better than it must be. Plans for invented courses are compared with the slow model's.
-- **Panics and speed.** The proofs don't say that the program never panics, or how fast it is. With 150 courses and three sittings, a grade takes about 20 ms. test/large.py runs 2,000 courses and six sittings, where it takes about half a second. The fewest sittings and the best total are worked out only for the page that's open, and for the picks on Plan. That takes about a millisecond with six sittings, but can take seconds with 20, for a course that allows nine. A plan is worked out only while its screen is open. With the sample university that takes a few milliseconds, and the slowest that a search found takes 0.1 s, which test/run.stet holds to a second. It takes about 40 ms in test/large.py, but can take half a minute or more if the picks ask for many different grades in the same subjects. No key is answered until it's done. REVIEWS.md has examples.
+- **Slow plans.** The planner runs in simulated time, while the adviser changes picks and screens. test/slow_plan.stet times the built program's keys, singly and in bursts, during a plan that takes about a minute. To wait that plan out, run `stet build` and then, in an empty folder, `stet run` on slow/long_plan.stet with the built program's path in PROGRAM.
+- **Panics and speed.** The proofs don't say that the program never panics, or how fast it is. With 150 courses and three sittings, a grade takes about 20 ms. test/large.py runs 2,000 courses and six sittings, where it takes about half a second. The fewest sittings and the best total are worked out only for the page that's open, and for the picks on Plan. That takes about a millisecond with six sittings, but can take seconds with 20, for a course that allows nine, and on that course's page each key then waits as long. A plan is worked out only while its screen is open, and beside it. With the sample university that takes a few milliseconds, and the slowest that a search found takes 0.1 s, which test/run.stet holds to a second. It takes about 40 ms in test/large.py, but can take a minute or more if the picks ask for many different grades in the same subjects. REVIEWS.md has examples.

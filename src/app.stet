@@ -5,7 +5,7 @@ import unicode
 import ./advice { Advice }
 import ./fitting { ExamResult }
 import ./grade { Grade }
-import ./plan { Answer, Plan, Request }
+import ./plan { Answer, Plan, Request, is_made_for }
 import ./retakes { Opening }
 import ./sitting_names
 import ./spelling
@@ -171,20 +171,24 @@ pub fn App.switch_screen(edit self, step: Int) {
   @followed = none
 }
 
-fn App.request(self) -> Request {
-  Request { advice: @advice, picked: @picked, ruled_out: @ruled_out }
-}
-
 // There's one only on Plan and its pages, once it has been worked out.
 pub fn App.answer(self) -> Frozen<Answer>? {
   answer = try @latest_answer
-  if @screen is :plan and answer.request == @request() { answer } else { none }
+  asked = answer.request
+
+  // The rest of the advice follows from the results, and is too large to compare at every frame.
+  is_current = asked.advice.results == @advice.results
+    and asked.picked == @picked
+    and asked.ruled_out == @ruled_out
+  if @screen is :plan and is_current { answer } else { none }
 }
 
 pub fn App.plan(self) -> Frozen<Plan>? {
   // Whenever a plan arrives, it's shown only for the present results, picks and ruled-out subjects.
   claim if result is some(plan) {
-    @screen is :plan and plan == Plan.new(@advice, @picked, @ruled_out)
+    @screen is :plan
+      and plan.advice.results == @advice.results
+      and is_made_for(plan, @picked, @ruled_out)
   }
 
   (try @answer()).plan
@@ -192,7 +196,8 @@ pub fn App.plan(self) -> Frozen<Plan>? {
 
 // What the planner has to work out, if anything.
 pub fn App.awaited(self) -> Request? {
-  if @screen is :plan and @answer() is none { @request() } else { none }
+  if @screen is not :plan or @answer() is not none { return none }
+  Request { advice: @advice, picked: @picked, ruled_out: @ruled_out }
 }
 
 pub fn App.receive(edit self, answer: Frozen<Answer>) {

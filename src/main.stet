@@ -5,6 +5,7 @@ import cli
 import io
 import screen_io { ScreenIo }
 import system
+import tasks
 import terminal
 import extra/term_ui as ui
 import ./requirements_file
@@ -22,13 +23,23 @@ Options is cli.Cli { requirements as "REQUIREMENTS" }
 // How long the program has to finish after a signal such as SIGTERM.
 const time_to_stop = 5s
 
+fn run_with_planner(edit app: App) -> ui.Ending {
+  options = ui.Options { redraw_on: planner.answered }
+  with planner.Tray = planner.Job.new() {
+    tasks.cancel_when(
+      () => ui.run(edit app, options, (edit draft, edit provider) => with ui.View = edit provider {
+        planner.keep_up(edit draft)
+        view.show(edit draft)
+      }),
+      () => planner.serve(planner.work_on_another_core),
+    )
+  }
+}
+
 // Takes over the terminal, runs the view until it ends, and then puts the terminal back.
 fn run_on_screen(edit app: App) -> ui.Ending {
   (ending, received) = terminal.full_screen(time_to_stop, screen => with ScreenIo = screen.io() {
-    ui.run(edit app, (edit draft, edit provider) => with ui.View = edit provider {
-      planner.keep_up(edit draft)
-      view.show(edit draft)
-    })
+    run_with_planner(edit app)
   })
 
   // If a signal stopped the program, it exits by that signal once main has returned.

@@ -28,6 +28,13 @@ test "q quits, and the terminal is put back" {
   expect Stdout.out.contains("Confluence")
 }
 
+test "keys that are typed ahead act on a quick plan, with no notice before it" {
+  run_as_written()
+  Stdin.after(1s, "66777\to\x1b[Bp\t\t{each("x", "\t\t\t\tx")}")
+  Stdin.after(2s, "qy")
+  expect main() == 0 and Stdout.out.contains("Ruled") and not Stdout.out.contains("Working")
+}
+
 test "Ctrl-C isn't a success" {
   run_as_written()
   Stdin.after(1s, "\x03")

@@ -120,8 +120,12 @@ pub type Answer {
   pub readonly sittings: Map<Size, List<Size>> = Map(),
 }
   claim if @plan is some(plan) {
-    plan == Plan.new(@request.advice, @request.picked, @request.ruled_out)
+    plan.advice == @request.advice and is_made_for(plan, @request.picked, @request.ruled_out)
   }
+
+pub spec fn is_made_for(plan: Plan, picked: [Size], ruled_out: [Subject]) -> Bool {
+  if Plan.new(plan.advice, picked, ruled_out) returns made { plan == made }
+}
 
 pub fn Answer.new(request: Request) -> Answer {
   plan = Plan.new(request.advice, request.picked, request.ruled_out)

@@ -28,7 +28,7 @@ fn a_plan_that_is_left_does_not_hold_up_the_next() {
   adviser.press("\t\t{back_tab}{back_tab}p{up}p\t\t", easy_plan, limit: 1s)
 }
 
-// The grades make Wide eligible, so it's listed first.
+// The grades make Easy and Wide eligible, so they're listed first.
 fn choosing_among_many_sittings_holds_nothing_up() {
   var rng = random.new(1), grades = ""
   for _ in 0..20 {
@@ -37,7 +37,7 @@ fn choosing_among_many_sittings_holds_nothing_up() {
     grades += keys.join("") + "+"
   }
 
-  var adviser = with_pick("Wide", 1, grades)
+  var adviser = with_pick("Wide", 2, grades)
   adviser.press("\t\t", "[Plan]", limit: 1s)
   adviser.press("", "eligible with", limit: 120s)
   adviser.press("{down}\t", "[Results]", limit: 1s)
