@@ -27,7 +27,7 @@ There are none.
 21. A plan on the screen is always for my present results, picks and ruled-out subjects.
 
 ## Other rules
-- A retake is another sitting. So it can't open a course that takes a single sitting, or one for which the applicant already needs every sitting that it allows. Such a course is still marked one subject short.
+- A retake is another sitting. So it can't open a course for which the applicant already needs every sitting that it allows. Such a course is still marked one subject short. A retake opens a course that takes a single sitting only if that one subject is all that the course needs.
 - A subject that was never sat is ranked among the retakes, and marked as new.
 - A course has one list of requirements. One that's listed twice, under two names, counts as two, in the totals and for a retake.
 - Retakes, Plan, planned grades and a page's closing advice use only the university's name for a subject. "Now" is the best grade under any of its names, and steps count from that.

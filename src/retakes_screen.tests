@@ -1,4 +1,4 @@
-import ./desk { Desk, down, escape, left, management, right, science_grades }
+import ./desk { Desk, down, escape, left, law, management, right, science_grades }
 import ./grade { Grade }
 import ./interview { Interview, marked }
 import ./model
@@ -61,6 +61,11 @@ test "it says how many courses have no room for a retake" {
   // Electrical Engineering and Pharmacy take one sitting.
   var desk = Desk.new("{science_grades}\t\t")
   expect desk.text().contains("For 2 courses that are one subject short, a retake is a sitting too")
+}
+
+test "a retake opens a one-sitting course if it's all that the course needs" {
+  var desk = Desk.with_file(law.replace("\nC6: Mathematics", ""), "7\t\t", (80, 24))
+  expect desk.text().contains("English now D7 opens 1 with C6")
 }
 
 test "it says so if no retake would help" {
