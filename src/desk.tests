@@ -58,7 +58,7 @@ pub const law = """
   C6: Mathematics
   """
 
-const sample: [u8] = embed "../examples/confluence.txt"
+pub const sample: [u8] = embed "../examples/confluence.txt"
 
 // It stands in for the planner. Each plan is there at once, or never while `is_slow` is set.
 pub data Desk { app: App, session: ui.Session, is_slow: Bool = false }

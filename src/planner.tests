@@ -1,6 +1,8 @@
-// These run the planner beside a desk. Time is simulated, and a search sleeps in place of working.
+// These run the planner beside an app, with no screen. Time is simulated, and a search sleeps in
+// place of working.
 import sim
-import ./desk { Desk, usual_grades }
+import ./desk { sample }
+import ./requirements_file
 
 with Tray = Job.new()
 
@@ -10,8 +12,13 @@ fn search(request: Request) -> Frozen<Answer>? {
   Frozen.of(Answer.new(request))
 }
 
+fn new_app() -> App {
+  university = requirements_file.parse(sample.utf8_lossy()) catch e { panic("{e.message}") }
+  App.new(Frozen.of(university))
+}
+
 fn beside_planner(adviser: fn(edit App)) {
-  var app = Desk.new(usual_grades).app
+  var app = new_app()
   tasks.cancel_when(() => adviser(edit app), () => serve(search))
 }
 
@@ -108,6 +115,6 @@ test "whenever the adviser acts, the plan that's wanted in the end arrives" (pau
 
 test "a panic in the search is an answer, and doesn't end the program" {
   sim.allow_panics(1)
-  request = Request { advice: Desk.new("").app.advice, picked: [999], ruled_out: [] }
+  request = Request { advice: new_app().advice, picked: [999], ruled_out: [] }
   expect work_on_another_core(request) is some(answer) and answer.plan is none
 }
