@@ -95,6 +95,23 @@ test "sittings whose names differ only at the end can be told apart" {
   expect desk.text().contains("Subject WAEC May/June 2025 WAEC May/June 2026")
 }
 
+test "a sitting's long name wraps in its column" {
+  keys = "34rWAEC May/June 2026 (private candidate)\r\to{down}\r"
+  var desk = Desk.with_file(law, keys, (80, 24))
+  expect desk.text().contains("""
+    ✓ C6 English B3 English WAEC May/June 2026
+    (private candidate)
+    ✓ C6 Mathematics C4 Mathematics WAEC May/June 2026
+    (private candidate)
+    """)
+}
+
+test "a control character is shown as ?, and an other name may have an = in it" {
+  file = law.replace("faculty:", "also: Mathematics = Maths = Sums\nfaculty:")
+  page = page_in(file.replace("Law", "La\u{7}w"), "3{down}4", "La?w")
+  expect page.contains("\nLa?w (F) ✓ eligible\n") and page.contains("C4 Maths = Sums")
+}
+
 test "sittings that share a name are numbered on a page, but not on Results" {
   var desk = Desk.with_file(law, "3rWAEC\r+{down}4rWAEC\r\to{down}\r", (100, 24))
   expect desk.text().contains("""

@@ -36,6 +36,32 @@ test "f narrows the list in steps" {
   expect desk.text().contains("Law ✗ out of reach")
 }
 
+// The faculties in the list, each with the mark that says whether it's open.
+fn Desk.faculties(edit self) -> List<Text> {
+  text = @text()
+  text.lines()
+    .filter(line => line.starts_with("▸") or line.starts_with("▾"))
+    .map(line => "{line.cut_text(" ✓").0}")
+}
+
+test "the filter stays when a grade changes" {
+  var desk = Desk.new("{science_grades}\tff")
+  expect desk.text().contains("There are none.")
+  desk.go_to(:results)
+  desk.press("{up}6\t")
+  expect desk.text().contains("Showing only the eligible courses.")
+  expect desk.faculties()
+    == ["▸ Agriculture", "▸ Education", "▸ Engineering", "▸ Health Sciences", "▸ Science"]
+}
+
+test "o opens the rest if only some faculties are open, even those that the filter hides" {
+  var desk = Desk.new("{science_grades}\tf\ro", size: (80, 60))
+  expect desk.faculties().size == 8 and not desk.text().contains("▸")
+  expect not desk.faculties().has("▾ Law") and not desk.faculties().has("▾ Social Sciences")
+  desk.press("ff")
+  expect desk.faculties().has("▾ Law") and desk.faculties().has("▾ Social Sciences")
+}
+
 test "Tab and Shift-Tab go between the screens" {
   expect Desk.new("\t\x1b[Z").app.screen == :results
 }

@@ -34,3 +34,9 @@ test "quitting asks first if there are grades" {
   expect not Desk.new("1q").session.has_quit() and not Desk.new("1qn").session.has_quit()
   expect Desk.new("1qy").session.has_quit()
 }
+
+test "Escape closes the question about quitting, and the grades are kept" {
+  var desk = Desk.new("3q{escape}")
+  expect not desk.session.has_quit() and not desk.text().contains("Quit?")
+  expect desk.text().contains("English Language B3")
+}

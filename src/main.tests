@@ -2,7 +2,7 @@
 import sockets { FakeSignals }
 import system { FakeDisk, FakeEnv, FakeLog, FakeStdin, FakeStdout }
 import unix { FakeTerminal }
-import ./desk { management }
+import ./desk { law, management }
 
 const sample: [u8] = embed "../examples/confluence.txt"
 
@@ -38,6 +38,13 @@ test "keys that are typed ahead act on a quick plan, with no notice before it" {
 test "Ctrl-C isn't a success" {
   run_as_written()
   Stdin.after(1s, "\x03")
+  expect main() == 130
+}
+
+test "Ctrl-C quits at once while a box is open" {
+  run_as_written()
+  Stdin.after(1s, "3{each("q", "n", "-", "r")}")
+  Stdin.after(2s, "\x03")
   expect main() == 130
 }
 
@@ -80,4 +87,17 @@ test "a file that's missing is reported" {
   run_as_written()
   Fs.files.clear()
   expect main() == 1 and Log.lines.any(line => line.contains("no such file"))
+}
+
+test "a file that isn't UTF-8 is reported" {
+  run_as_written()
+  (before, some(after)) = law.cut_text("Law") else panic("that's its course")
+  Fs.files["courses.txt"] = concat([before.bytes, "Caf".bytes, [u8(0xe9)], after.bytes])
+  expect main() == 1 and Log.lines.any(line => line.contains("it isn't UTF-8 text"))
+}
+
+test "with no file or with two, it points to --help" {
+  run_as_written()
+  Env.arguments = List.filled(each(0, 2), "courses.txt")
+  expect main() == 2 and Log.lines.any(line => line.contains("--help"))
 }

@@ -300,6 +300,17 @@ test "a subject stays ruled out, and can be allowed, until there's a new applica
   expect desk.app.ruled_out.is_empty()
 }
 
+test "coming back to Plan shows its list and not a page, with the cursor on the first row" {
+  var desk = Desk.with_file(law, "", (80, 24))
+  desk.pick("Law")
+  desk.go_to(:plan)
+  expect desk.open("Law").contains("would be eligible")
+  desk.press("\x1b[Z\t")
+  expect desk.text().contains("0 other courses would open")
+  desk.press("x")
+  expect desk.text().contains(no_plan) and desk.text().contains("Ruled out\nEnglish\n")
+}
+
 test "x does nothing on a course or a heading" {
   var desk = planned(usual_grades, ["Nursing"])
   desk.toggle(each("Picked courses", "Nursing", "Civil"))

@@ -1,4 +1,4 @@
-import ./desk { Desk, down, escape, left, law, management, right, science_grades }
+import ./desk { Desk, down, escape, left, law, management, right, science_grades, up }
 import ./grade { Grade }
 import ./interview { Interview, marked }
 import ./model
@@ -28,6 +28,25 @@ test "a subject opens into its courses, and a course into its page" {
   desk.press(escape)
   desk.press(left)
   expect desk.selected().starts_with("▸ Biology")
+}
+
+test "a subject stays open when a grade changes its rank, and the cursor goes back to the top" {
+  var desk = Desk.new("{science_grades}\t\t{down}\r", size: (80, 40))  // This needs no scroll bar.
+  expect desk.selected() == "▾ Agricultural Science new opens 6 with C6"
+  desk.go_to(:results)
+  desk.press("{up}6")
+  desk.go_to(:retakes)
+  text = desk.text()
+  subjects = text.lines().filter(line => line.starts_with("▸") or line.starts_with("▾"))
+  expect subjects[4].starts_with("▾ Agricultural Science ") and text.count("▾") == 1
+  expect text.contains("""
+    {subjects[4]}
+    Animal Science (Agriculture) needs C6
+    Guidance and Counselling (Education) needs C6
+    Microbiology (Science) needs C6
+    ▸
+    """)
+  expect desk.selected().starts_with("▸ Economics ") and desk.selected() == subjects[0]
 }
 
 test "two faculties' courses that have one name can be told apart" {
