@@ -1,5 +1,5 @@
 // Waits out the slowest plan, which takes too long for the gate. README.md says how to run this.
-import /test/adviser { back_tab, up }
+import /test/adviser { shift_tab, up }
 import /test/odd_courses { easy_plan, waiting_for_nine, with_pick }
 
 const nine_needs: List<Text> = [
@@ -17,7 +17,7 @@ const nine_needs: List<Text> = [
 fn main() {
   var patient = waiting_for_nine()
   var hasty = with_pick("Nine", 2)
-  hasty.press("\t\t{back_tab}{back_tab}p{up}p\t\t", easy_plan, limit: 1s)
+  hasty.press("\t\t{shift_tab}{shift_tab}p{up}p\t\t", easy_plan, limit: 1s)
   patient.press("", nine_needs.join(" "), limit: 10m)
   hasty.wait(1m)
   hasty.press("", easy_plan, limit: 0s)

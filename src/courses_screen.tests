@@ -1,4 +1,4 @@
-import ./desk { Desk, down, left, right, science_grades, up }
+import ./desk { Desk, down, left, right, science_grades, shift_tab, up }
 import ./interview { Interview, marked }
 import ./university { University }
 
@@ -63,7 +63,7 @@ test "o opens the rest if only some faculties are open, even those that the filt
 }
 
 test "Tab and Shift-Tab go between the screens" {
-  expect Desk.new("\t\x1b[Z").app.screen == :results
+  expect Desk.new("\t{shift_tab}").app.screen == :results
 }
 
 // The list with every faculty open, and only the courses that have one of the `shown` standings.

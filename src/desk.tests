@@ -15,6 +15,12 @@ pub const backspace = "\x7f"
 pub const ctrl_h = "\x08"  // Some terminals send this for Backspace.
 pub const home = "\x1b[H"
 pub const end = "\x1b[F"
+pub const page_up = "\x1b[5~"
+pub const delete = "\x1b[3~"
+pub const shift_tab = "\x1b[Z"
+pub const ctrl_c = "\x03"
+pub const ctrl_u = "\x15"             // This empties a text box.
+pub const wheel_up = "\x1b[<64;5;9M"  // The mouse is over the list.
 
 // Presses and releases the left button. The top left cell is (0, 0).
 pub fn click(column: Int, row: Int) -> Text {
@@ -26,7 +32,7 @@ pub const science_grades = "31467"
 
 // English B3, Mathematics D7, Physics E8, Chemistry C6, Biology D7, Economics C6, Civic Education
 // C4, Agricultural Science C5 and Geography D7.
-pub const usual_grades = "378676\x1b[B\x1b[B45\x1b[B7"
+pub const usual_grades = "378676{down}{down}45{down}7"
 
 // Its rows on Results are English, Mathematics, General Mathematics, Financial Accounting,
 // Principles of Accounts, Accounts and Commerce.

@@ -1,4 +1,4 @@
-import ./desk { Desk, down, escape, left }
+import ./desk { Desk, ctrl_u, down, escape, left }
 
 test "a sitting can be named, and what's typed there isn't taken as grades or commands" {
   var desk = Desk.new("rWAEC 2026 q+\r")
@@ -6,7 +6,7 @@ test "a sitting can be named, and what's typed there isn't taken as grades or co
   expect desk.app.advice.results.is_empty() and desk.app.sitting_names.size == 1
   desk.press("r!{escape}")
   expect desk.app.sitting_name(0) == "WAEC 2026 q+"
-  desk.press("r\x15 \r")
+  desk.press("r{ctrl_u} \r")
   expect desk.app.sitting_name(0) == "Sitting 1"
 }
 

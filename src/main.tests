@@ -2,9 +2,7 @@
 import sockets { FakeSignals }
 import system { FakeDisk, FakeEnv, FakeLog, FakeStdin, FakeStdout }
 import unix { FakeTerminal }
-import ./desk { law, management }
-
-const sample: [u8] = embed "../examples/confluence.txt"
+import ./desk { ctrl_c, down, law, management, sample }
 
 fn disk_with_sample() -> FakeDisk {
   var disk = FakeDisk.new()
@@ -30,21 +28,21 @@ test "q quits, and the terminal is put back" {
 
 test "keys that are typed ahead act on a quick plan, with no notice before it" {
   run_as_written()
-  Stdin.after(1s, "66777\to\x1b[Bp\t\t{each("x", "\t\t\t\tx")}")
+  Stdin.after(1s, "66777\to{down}p\t\t{each("x", "\t\t\t\tx")}")
   Stdin.after(2s, "qy")
   expect main() == 0 and Stdout.out.contains("Ruled") and not Stdout.out.contains("Working")
 }
 
 test "Ctrl-C isn't a success" {
   run_as_written()
-  Stdin.after(1s, "\x03")
+  Stdin.after(1s, ctrl_c)
   expect main() == 130
 }
 
 test "Ctrl-C quits at once while a box is open" {
   run_as_written()
   Stdin.after(1s, "3{each("q", "n", "-", "r")}")
-  Stdin.after(2s, "\x03")
+  Stdin.after(2s, ctrl_c)
   expect main() == 130
 }
 

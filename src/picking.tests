@@ -1,4 +1,4 @@
-import ./desk { Desk, down, escape, science_grades, up }
+import ./desk { Desk, backspace, down, escape, science_grades, up }
 
 fn Desk.picked_names(self) -> List<Text> {
   @app.picked.map(course => @app.advice.university.courses[course].name)
@@ -46,6 +46,6 @@ test "picks survive changes to the results" {
   var desk = Desk.new(science_grades)
   desk.pick("Nursing")
   desk.go_to(:results)
-  desk.press(each("{up}6", "{up}0", "1\x7f", "+11", "-y"))
+  desk.press(each("{up}6", "{up}0", "1{backspace}", "+11", "-y"))
   expect desk.picked_names() == ["Nursing"]
 }

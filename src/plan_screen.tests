@@ -1,5 +1,7 @@
 import random
-import ./desk { Desk, down, end, escape, home, law, left, management, right, up, usual_grades }
+import ./desk {
+  Desk, ctrl_u, down, end, escape, home, law, left, management, right, shift_tab, up, usual_grades,
+}
 import ./fitting { ExamResult }
 import ./interview { Interview, ModelPlan, marked, names_of, typed }
 import ./model
@@ -29,7 +31,7 @@ const nursing_needs: List<Text> = [
 const no_plan = "No one resit of up to nine subjects would open them all."
 
 test "Plan follows Retakes, and with no pick it says how to pick" {
-  var desk = Desk.new(usual_grades + each("\t\t\t", "\x1b[Z"))
+  var desk = Desk.new(usual_grades + each("\t\t\t", shift_tab))
   expect desk.text().contains("Retakes [Plan]")
   expect desk.text().contains("To pick a course, press p on its row or its page.")
   expect not desk.text().contains("No resit")
@@ -223,7 +225,7 @@ test "a page follows the plan when its course is unpicked and picked again" {
 
 // Only the second of these certificates would do for Nursing.
 const two_waecs = "66777rWAEC\r+66667rWAEC\r"
-const rename = "r\x15"
+const rename = "r{ctrl_u}"
 
 test "a name that two sittings share is shown with its sitting's number" {
   var desk = planned(two_waecs, ["Nursing"])
@@ -305,7 +307,7 @@ test "coming back to Plan shows its list and not a page, with the cursor on the 
   desk.pick("Law")
   desk.go_to(:plan)
   expect desk.open("Law").contains("would be eligible")
-  desk.press("\x1b[Z\t")
+  desk.press("{shift_tab}\t")
   expect desk.text().contains("0 other courses would open")
   desk.press("x")
   expect desk.text().contains(no_plan) and desk.text().contains("Ruled out\nEnglish\n")
@@ -322,7 +324,7 @@ const working = "─\nWorking out the plan…\n\n"
 test "until a slow plan is ready, Plan shows no earlier one, and its list takes no keys" {
   var desk = planned(usual_grades, ["Nursing"])
   desk.is_slow = true
-  desk.press(each("x", "\t1\x1b[Z", "{end}p"))
+  desk.press(each("x", "\t1{shift_tab}", "{end}p"))
   expect desk.text().contains(working) and not desk.text().contains("Nursing")
   before = desk.app
   desk.press("x{down}p\r")
@@ -369,7 +371,7 @@ test "however late or out of order answers come, a plan is for what's there now"
   desk.is_slow = true
   for (change, delivered) in steps {
     match change % 4 {
-      0 => desk.press("\t{home}{down}{change / 4 % 2 + 6}\x1b[Z")
+      0 => desk.press("\t{home}{down}{change / 4 % 2 + 6}{shift_tab}")
       1 => desk.app.toggle_pick(change / 4 % 2)
       2 => desk.app.toggle_ruled_out(change / 4 % 2 + 3)
       else => desk.press("\t\t\t\t")

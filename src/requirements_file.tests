@@ -3,7 +3,9 @@ import ./desk { Desk, down, management }
 import ./prospectus { Line, text_of }
 
 const heading = "university: U\nsubjects: English, Physics, History of Art\n"
-const law = "{heading}faculty: Law\ncourse: Law\nsittings: 1\n"
+
+// A file that stops just where its one course's requirements would begin.
+const bare_course = "{heading}faculty: Law\ncourse: Law\nsittings: 1\n"
 
 fn mistake_in(text: Str) -> Text {
   _ = parse(text) catch e { return "{e.line}: {e.message}" }
@@ -63,16 +65,17 @@ test "it reads faculties, courses, groups and counts" {
 }
 
 test "case, spaces, a byte-order mark and Windows line ends make no difference" {
-  plain = parse("{law}C6: English")
-  expect parse("{law}  c6 :\u{a0}ENGLISH \n") == plain
-  expect parse("\u{feff}{law}C6: English\n".replace("\n", "\r\n")) == plain
+  plain = parse("{bare_course}C6: English")
+  expect parse("{bare_course}  c6 :\u{a0}ENGLISH \n") == plain
+  expect parse("\u{feff}{bare_course}C6: English\n".replace("\n", "\r\n")) == plain
 }
 
 test "the `of` in a count can be in any case, and a mistake after it is quoted as it was typed" {
   of = each("OF", "Of", "oF")
-  expect parse("{law}C6: 2 {of} English, History {of} Art")
-    == parse("{law}C6: 2 of English, History of Art")
-  expect mistake_in("{law}C6: 2 {of} English, Fisiks").starts_with("6: `Fisiks` isn't a subject")
+  expect parse("{bare_course}C6: 2 {of} English, History {of} Art")
+    == parse("{bare_course}C6: 2 of English, History of Art")
+  expect mistake_in("{bare_course}C6: 2 {of} English, Fisiks")
+    .starts_with("6: `Fisiks` isn't a subject")
 }
 
 test "a name can't begin with a count, since a requirement would read it as one" {
@@ -83,41 +86,42 @@ test "a name can't begin with a count, since a requirement would read it as one"
 }
 
 test "a mistake in a requirement is reported with its line" {
-  expect mistake_in("{law}C6: Englsh")
+  expect mistake_in("{bare_course}C6: Englsh")
     == "6: `Englsh` isn't a subject or a group that's listed above"
-  expect mistake_in("{law}C6 English") == "6: expected a line like `course: Law`"
-  expect mistake_in("{law}C7: English").starts_with("6: `C7` isn't a grade")
-  expect mistake_in("{law}F9: English") == "6: F9 is a fail, so it can't be required"
-  expect mistake_in("{law}C6:") == "6: there's nothing after `C6:`"
-  expect mistake_in("{law}C6: English,") == "6: a name is missing"
-  expect mistake_in("{law}C6: 0 of English") == "6: can't choose 0 of 1 subject"
-  expect mistake_in("{law}C6: 2 of English, english") == "6: can't choose 2 of 1 subject"
-  expect mistake_in("{law}C6: 9999999999 of any subject")
+  expect mistake_in("{bare_course}C6 English") == "6: expected a line like `course: Law`"
+  expect mistake_in("{bare_course}C7: English").starts_with("6: `C7` isn't a grade")
+  expect mistake_in("{bare_course}F9: English") == "6: F9 is a fail, so it can't be required"
+  expect mistake_in("{bare_course}C6:") == "6: there's nothing after `C6:`"
+  expect mistake_in("{bare_course}C6: English,") == "6: a name is missing"
+  expect mistake_in("{bare_course}C6: 0 of English") == "6: can't choose 0 of 1 subject"
+  expect mistake_in("{bare_course}C6: 2 of English, english") == "6: can't choose 2 of 1 subject"
+  expect mistake_in("{bare_course}C6: 9999999999 of any subject")
     == "6: can't choose 9999999999 of 3 subjects"
-  expect mistake_in("{law}C6: English\nfaculty: Arts\nC6: Physics")
+  expect mistake_in("{bare_course}C6: English\nfaculty: Arts\nC6: Physics")
     == "8: a requirement needs a `course:` line above it"
 }
 
 test "a requirement isn't lost behind a line break that only an editor would show" {
   above = each("# A comment", "course: Art", "faculty: Arts")
   line_break = each("\r", "\u{b}", "\u{c}", "\u{85}", "\u{2028}", "\u{2029}")
-  expect mistake_in("{law}C6: English\n{above}{line_break}C6: Physics")
+  expect mistake_in("{bare_course}C6: English\n{above}{line_break}C6: Physics")
     == "7: there's an unusual line break inside this line"
-  expect parse("{law}{line_break}C6: English{line_break}\n") == parse("{law}C6: English")
-  expect parse("{law}\u{200b}{line_break}C6: English") == parse("{law}C6: English")
+  expect parse("{bare_course}{line_break}C6: English{line_break}\n")
+    == parse("{bare_course}C6: English")
+  expect parse("{bare_course}\u{200b}{line_break}C6: English") == parse("{bare_course}C6: English")
 }
 
 test "a course has to be complete, and possible" {
-  expect mistake_in(law) == "4: `Law` has no requirements"
+  expect mistake_in(bare_course) == "4: `Law` has no requirements"
   expect mistake_in("{heading}faculty: Law\ncourse: Law\nC6: English")
     == "4: `Law` has no `sittings:` line"
-  expect mistake_in("{law}C6: English\nC6: 2 of English, Physics")
+  expect mistake_in("{bare_course}C6: English\nC6: 2 of English, Physics")
     == "4: nobody could qualify for `Law` without using a subject twice"
-  expect mistake_in("{law}C6: English\nsittings: 2")
+  expect mistake_in("{bare_course}C6: English\nsittings: 2")
     == "7: this course already has a `sittings:` line"
-  expect mistake_in(law.replace("sittings: 1", "sittings: 0"))
+  expect mistake_in(bare_course.replace("sittings: 1", "sittings: 0"))
     == "5: a course has to allow at least 1 sitting"
-  expect mistake_in(law.replace("sittings: 1", "sittings: two"))
+  expect mistake_in(bare_course.replace("sittings: 1", "sittings: two"))
     == "5: the sittings have to be a whole number"
   expect mistake_in("sittings: 1") == "1: `sittings:` needs a `course:` line above it"
   expect mistake_in("course: Law") == "1: a course needs a `faculty:` line above it"
@@ -132,10 +136,10 @@ test "a name means one thing" {
   expect mistake_in("{heading}group: English").starts_with("3: expected a line like `group:")
   expect mistake_in("{heading}group: All = any subject") == "3: a group can't hold `any subject`"
   expect mistake_in("{heading}university: V") == "3: the university is already named"
-  expect mistake_in("{law}subjects: Music") == "6: subjects go before the first faculty"
-  expect mistake_in("{law}C6: English\ncourse: LAW")
+  expect mistake_in("{bare_course}subjects: Music") == "6: subjects go before the first faculty"
+  expect mistake_in("{bare_course}C6: English\ncourse: LAW")
     == "7: `LAW` is already a course in this faculty"
-  expect mistake_in("{law}C6: English\nfaculty: law") == "7: `law` is already a faculty"
+  expect mistake_in("{bare_course}C6: English\nfaculty: law") == "7: `law` is already a faculty"
 }
 
 // Each `~` stands for an odd space.
@@ -242,14 +246,15 @@ test "a file has to have a university and courses" {
 
 test "no text makes it panic" (before: Text, after: Text) {
   key = each("subjects", "group", "also", "faculty", "course", "sittings", "C6")
-  _ = mistake_in("{each(heading, law)}{key}:{before}{each("", "=", " of ")}{after}")
+  _ = mistake_in("{each(heading, bare_course)}{key}:{before}{each("", "=", " of ")}{after}")
 }
 
 test "a group holds the subjects of its groups, however deep, and counts each of them once" {
   groups = "group: A = Physics\ngroup: B = A, English\ngroup: C = B, A, Physics\n"
-  expect parse("{law}{groups}C6: C").courses[0].requirements[0].subjects == [1, 0]
-  expect mistake_in("{law}{groups}C6: 3 of C, B") == "9: can't choose 3 of 2 subjects"
-  expect mistake_in("{law}group: A = A, Physics").starts_with("6: `A` isn't a subject or a group")
+  expect parse("{bare_course}{groups}C6: C").courses[0].requirements[0].subjects == [1, 0]
+  expect mistake_in("{bare_course}{groups}C6: 3 of C, B") == "9: can't choose 3 of 2 subjects"
+  expect mistake_in("{bare_course}group: A = A, Physics")
+    .starts_with("6: `A` isn't a subject or a group")
 }
 
 test "a file is read as the university that it was written from" (seed: u64) {
@@ -309,7 +314,7 @@ test "spacing and invisible characters never make one name into two" (seed: u64)
 test "names that differ in anything that shows are different" {
   // The second has a Cyrillic А.
   other = each("FineArt", "Fine \u{410}rt", "Fine-Art", "Fine A\u{300}rt")
-  university = parse("subjects: Fine Art, {other}\n{law}C6: English")
+  university = parse("subjects: Fine Art, {other}\n{bare_course}C6: English")
   expect university.subjects.first_items(2) == ["Fine Art", "{other}"]
 }
 

@@ -1,4 +1,7 @@
-import ./desk { Desk, backspace, click, ctrl_h, down, end, left, management, right, up }
+import ./desk {
+  Desk, backspace, click, ctrl_h, ctrl_u, delete, down, end, home, left, management, page_up, right,
+  up, wheel_up,
+}
 import ./fitting { ExamResult }
 
 test "each digit enters a grade and moves down, and the totals follow" {
@@ -17,7 +20,7 @@ test "a grade can be typed with its letter" {
 }
 
 test "a grade can be cleared" {
-  expect Desk.new("3{up}{each("0", "\x7f", "\x1b[3~")}").app.advice.results.is_empty()
+  expect Desk.new("3{up}{each("0", backspace, delete)}").app.advice.results.is_empty()
 }
 
 test "Backspace takes back a grade that was typed over another, and leaves the next alone" {
@@ -59,7 +62,7 @@ test "Ctrl-H takes back a grade, and clears a cell, as Backspace does" {
 }
 
 test "the wheel, Home and Page Up end a run, as any move does" {
-  var desk = Desk.new("31466{each("\x1b[<64;5;9M", "\x1b[H", "\x1b[5~")}")
+  var desk = Desk.new("31466{each(wheel_up, home, page_up)}")
   row = desk.app.row
   desk.press(backspace)
   expect row < 5 and desk.app.row == row
@@ -239,7 +242,7 @@ fn Pile.change(edit self, step: Step, new_name: Str) -> Text {
     :letter(grade) => grade.label[..1]
     :clear | :delete => {
       @certificates[@column].grades[@row] = none
-      if step is :clear { "0" } else { "\x1b[3~" }
+      if step is :clear { "0" } else { delete }
     }
     :up | :down => {
       @row = (@row + if step is :up { -1 } else { 1 }).clamp(0, 2)
@@ -278,7 +281,7 @@ fn Pile.change(edit self, step: Step, new_name: Str) -> Text {
     :decline => if has_grades { "-1{backspace}{left}{down}{click_grade(0, 0)}+n" } else { "" }
     :rename => {
       @certificates[@column].name = new_name
-      "r\x15{new_name}7{backspace}\r"
+      "r{ctrl_u}{new_name}7{backspace}\r"
     }
     :visit_screens => "\t{backspace}\t{backspace}\t{backspace}\t"
     :new_applicant => {

@@ -2,7 +2,7 @@ import ./desk { Desk, backspace, ctrl_h, down, management, science_grades }
 import ./grade { Grade }
 
 // This picks the first course.
-const to_plan = "\to\x1b[Bp\t\t"
+const to_plan = "\to{down}p\t\t"
 
 test "no keys or clicks cause a panic, or leave a grade without a sitting" (choices: List<u8>) {
   var desk = Desk.new(science_grades + each("", "\to", "\t\t", to_plan))
@@ -42,13 +42,13 @@ test "Ctrl-H does just what Backspace does, after any keys or clicks" (choices: 
 }
 
 test "every screen can be drawn at any size" {
-  keys = each("++", "r", "q", "\to", "\to\x1b[B\r", "\t\t\r", to_plan, "{to_plan}x")
+  keys = each("++", "r", "q", "\to", "\to{down}\r", "\t\t\r", to_plan, "{to_plan}x")
   desk = Desk.new(science_grades + keys, size: (each(0, 1, 7, 40, 250), each(0, 1, 8, 70)))
   expect desk.app.advice.results.size == 5
 }
 
 test "the help fits on one line of an 80-column screen" {
-  var desk = Desk.new(science_grades + each("", "\t", "\to\x1b[B\r", "\t\t", "\to{down}p", to_plan))
+  var desk = Desk.new(science_grades + each("", "\t", "\to{down}\r", "\t\t", "\to{down}p", to_plan))
   lines = desk.text().lines().map(line => "{line}")
   expect lines[22].starts_with("─") and lines[23].ends_with("q quit")
 }

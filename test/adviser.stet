@@ -7,7 +7,8 @@ import extra/tui
 
 pub const up = "\x1b[A"
 pub const down = "\x1b[B"
-pub const back_tab = "\x1b[Z"
+pub const shift_tab = "\x1b[Z"
+pub const ctrl_c = "\x03"
 pub const sample: [u8] = embed "../examples/confluence.txt"
 
 // `screen` is a terminal emulator, which plays the program's output.

@@ -1,18 +1,18 @@
 // While a plan is worked out, the built program has to answer each key within a second.
 import random
-import ./adviser { back_tab, down, up }
+import ./adviser { ctrl_c, down, shift_tab, up }
 import ./odd_courses { easy_plan, waiting_for_nine, with_pick, working }
 
 fn ctrl_c_quits() {
   var adviser = waiting_for_nine()
-  adviser.quit("\x03", 130, limit: 1s)
+  adviser.quit(ctrl_c, 130, limit: 1s)
 }
 
 fn grades_can_be_typed() {
   var adviser = waiting_for_nine()
   adviser.press("\t", "[Results]", limit: 1s)
   adviser.press("3", "English Language B3", limit: 1s)
-  adviser.press(back_tab, working, limit: 1s)
+  adviser.press(shift_tab, working, limit: 1s)
   adviser.quit("qy", 0, limit: 1s)
 }
 
@@ -25,7 +25,7 @@ fn the_plan_appears_by_itself() {
 
 fn a_plan_that_is_left_does_not_hold_up_the_next() {
   var adviser = with_pick("Nine", 2)
-  adviser.press("\t\t{back_tab}{back_tab}p{up}p\t\t", easy_plan, limit: 1s)
+  adviser.press("\t\t{shift_tab}{shift_tab}p{up}p\t\t", easy_plan, limit: 1s)
 }
 
 // The grades make Easy and Wide eligible, so they're listed first.
@@ -45,11 +45,18 @@ fn choosing_among_many_sittings_holds_nothing_up() {
 
 // The keys pass through Plan again and again, with other grades and picks, as fast as a paste.
 fn keys_that_are_typed_ahead_are_answered_in_time() {
-  choices: List<Text> = ["\t\t\t\t", "\t9{back_tab}", "{back_tab}{back_tab}pp\t\t", "\r", "x", down]
+  choices: List<Text> = [
+    "\t\t\t\t",
+    "\t9{shift_tab}",
+    "{shift_tab}{shift_tab}pp\t\t",
+    "\r",
+    "x",
+    down,
+  ]
   var rng = random.new(1), adviser = waiting_for_nine()
   for size in 1..=12 {
     keys = List.filled_by(size, _ => choices[rng.below(choices.size)])
-    adviser.press("\t9{back_tab}{keys.join("")}q", "Quit?", limit: 1s)
+    adviser.press("\t9{shift_tab}{keys.join("")}q", "Quit?", limit: 1s)
     adviser.press("n", "q quit", limit: 1s)
     adviser.press("", working, limit: 0s)
     adviser.wait(Duration.from_ms(rng.below(1500)))
