@@ -4,16 +4,9 @@ import ./interview { Interview, marked, names_of }
 import ./model { World }
 import ./university { Faculty, University }
 
-fn opened(grades: Str, course: Str) -> Desk {
-  var desk = Desk.new("{grades}\to")
-  desk.select(course)
-  desk.press("\r")
-  desk
-}
-
 test "it shows the grade and the sitting that fill each requirement" {
-  var desk = opened("{science_grades}+{down.repeat(4)}2", "Nursing")
-  expect desk.text().contains("""
+  page = Desk.new("{science_grades}+{down.repeat(4)}2\to").open("Nursing")
+  expect page.contains("""
     Nursing (Health Sciences) ✓ eligible
     Sittings: 2 allowed, 2 used
 
@@ -39,34 +32,33 @@ fn nursing_rows(picks: [(Str, Int)]) -> Text {
 
 test "it uses one sitting where one is enough" {
   (grades, pick) = each(("66666+3", ("C6", 1)), ("66666+33333", ("B3", 2)))
-  var desk = opened(grades, "Nursing")
-  expect desk.text().contains("Nursing (Health Sciences) ✓ eligible\nSittings: 2 allowed, 1 used")
-  expect desk.text().contains(nursing_rows([pick; 5]))
+  page = Desk.new("{grades}\to").open("Nursing")
+  expect page.contains("Nursing (Health Sciences) ✓ eligible\nSittings: 2 allowed, 1 used")
+  expect page.contains(nursing_rows([pick; 5]))
 }
 
 test "of two sittings that would each be enough, it takes the one with the better grades" {
-  var desk = opened(each("66666+61111", "16666+11116", "66666+66665"), "Nursing")
-  text = desk.text()
-  expect text.contains("2 allowed, 1 used") and not text.contains("Sitting 1")
+  page = Desk.new(each("66666+61111", "16666+11116", "66666+66665") + "\to").open("Nursing")
+  expect page.contains("2 allowed, 1 used") and not page.contains("Sitting 1")
 }
 
 test "a course that allows one sitting takes the better certificate" {
-  var desk = opened("66666+61111", "Pharmacy")
-  expect desk.text().contains("1 allowed, 1 used")
-  expect desk.text().contains(nursing_rows([("C6", 2), ("A1", 2), ("A1", 2), ("A1", 2), ("A1", 2)]))
+  page = Desk.new("66666+61111\to").open("Pharmacy")
+  expect page.contains("1 allowed, 1 used")
+  expect page.contains(nursing_rows([("C6", 2), ("A1", 2), ("A1", 2), ("A1", 2), ("A1", 2)]))
 }
 
 test "a closed course uses no sitting that wouldn't fill another gap" {
-  var desk = opened("66669+3", "Nursing")
-  expect desk.text().contains("! one subject short\nSittings: 2 allowed, 1 used")
-  expect desk.text().contains(nursing_rows([("C6", 1); 4]) + "✗ C6 Biology nothing")
-  expect desk.text().contains("One retake would open it: C6 in Biology.")
+  page = Desk.new("66669+3\to").open("Nursing")
+  expect page.contains("! one subject short\nSittings: 2 allowed, 1 used")
+  expect page.contains(nursing_rows([("C6", 1); 4]) + "✗ C6 Biology nothing")
+  expect page.contains("One retake would open it: C6 in Biology.")
 }
 
 test "where two sittings are needed, it takes the better grades from each" {
-  var desk = opened("66669+33{down}{down}6", "Nursing")
-  expect desk.text().contains("✓ eligible\nSittings: 2 allowed, 2 used")
-  expect desk.text().contains(nursing_rows([("B3", 2), ("B3", 2), ("C6", 1), ("C6", 1), ("C6", 2)]))
+  page = Desk.new("66669+33{down}{down}6\to").open("Nursing")
+  expect page.contains("✓ eligible\nSittings: 2 allowed, 2 used")
+  expect page.contains(nursing_rows([("B3", 2), ("B3", 2), ("C6", 1), ("C6", 1), ("C6", 2)]))
 }
 
 test "the sitting with the best grades is left out if two others are enough" {
@@ -81,23 +73,24 @@ test "the sitting with the best grades is left out if two others are enough" {
     C6: Physics
     C6: Chemistry
     """
-  var desk = Desk.with_file(geology, "66+{down}{down}66+1{down}1\to{down}\r", (80, 24))
+  var desk = Desk.with_file(geology, "66+{down}{down}66+1{down}1\to{down}\r")
   expect desk.text().contains("✓ eligible\nSittings: 3 allowed, 2 used")
   expect not desk.text().contains("Sitting 3")
 }
 
 test "sittings whose names differ only at the end can be told apart" {
   grades = "rWAEC May/June 2025\r{science_grades}+rWAEC May/June 2026\r{down.repeat(4)}2"
-  var desk = opened(grades, "Nursing")
-  expect desk.text().contains("C6 Chemistry WAEC May/June 2025")
-  expect desk.text().contains("B2 Biology WAEC May/June 2026")
+  var desk = Desk.new("{grades}\to")
+  page = desk.open("Nursing")
+  expect page.contains("C6 Chemistry WAEC May/June 2025")
+  expect page.contains("B2 Biology WAEC May/June 2026")
   desk.go_to(:results)
   expect desk.text().contains("Subject WAEC May/June 2025 WAEC May/June 2026")
 }
 
 test "a sitting's long name wraps in its column" {
   keys = "34rWAEC May/June 2026 (private candidate)\r\to{down}\r"
-  var desk = Desk.with_file(law, keys, (80, 24))
+  var desk = Desk.with_file(law, keys)
   expect desk.text().contains("""
     ✓ C6 English B3 English WAEC May/June 2026
     (private candidate)
@@ -108,7 +101,7 @@ test "a sitting's long name wraps in its column" {
 
 test "a control character is shown as ?, and an other name may have an = in it" {
   file = law.replace("faculty:", "also: Mathematics = Maths = Sums\nfaculty:")
-  page = page_in(file.replace("Law", "La\u{7}w"), "3{down}4", "La?w")
+  page = Desk.with_file(file.replace("Law", "La\u{7}w"), "3{down}4\to").open("La?w")
   expect page.contains("\nLa?w (F) ✓ eligible\n") and page.contains("C4 Maths = Sums")
 }
 
@@ -124,16 +117,17 @@ test "sittings that share a name are numbered on a page, but not on Results" {
 }
 
 test "a gap says which grades are too low, and which are already used" {
-  var desk = opened(science_grades, "Civil Engineering")
-  expect desk.text().contains("D7 in Biology is too low.\nAlready used: Physics, Chemistry.")
-  expect desk.text().contains("One retake would open it: C6 in Biology, or C6 in ")
+  page = Desk.new("{science_grades}\to").open("Civil Engineering")
+  expect page.contains("D7 in Biology is too low.\nAlready used: Physics, Chemistry.")
+  expect page.contains("One retake would open it: C6 in Biology, or C6 in ")
 }
 
 test "a gap says when a grade is in a sitting too many" {
-  var desk = opened("{science_grades}+{down.repeat(4)}2", "Pharmacy")
-  expect desk.text()
-    .contains("✗ C6 Biology nothing\nB2 in Biology is from Sitting 2, which is a sitting too many.")
-  expect desk.text().contains("It's short of Biology. Retaking one subject won't open it")
+  page = Desk.new("{science_grades}+{down.repeat(4)}2\to").open("Pharmacy")
+  expect page.contains(
+    "✗ C6 Biology nothing\nB2 in Biology is from Sitting 2, which is a sitting too many."
+  )
+  expect page.contains("It's short of Biology. Retaking one subject won't open it")
 }
 
 test "a subject that it's short of is named, even if only another's retake would open it" {
@@ -148,78 +142,77 @@ test "a subject that it's short of is named, even if only another's retake would
     B3: Physics, Chemistry
     C6: Physics, Biology
     """
-  var desk = Desk.with_file(geology, "16+{down}3\to{down}\r", (80, 24))
+  var desk = Desk.with_file(geology, "16+{down}3\to{down}\r")
   expect desk.text().contains("One retake would open it: B3 in Chemistry.")
   expect desk.text().contains("It's also short of Biology, but a retake of that would be a sitting")
 }
 
 test "a course that's out of reach shows what's filled so far" {
-  var desk = opened("3", "Nursing")
-  expect desk.text().contains("✓ C6 English Language B3 English Language Sitting 1")
-  expect desk.text().contains("✗ C6 Physics nothing\nThere's no result for it.")
-  expect desk.text().contains("No one subject would be enough.")
+  page = Desk.new("3\to").open("Nursing")
+  expect page.contains("✓ C6 English Language B3 English Language Sitting 1")
+  expect page.contains("✗ C6 Physics nothing\nThere's no result for it.")
+  expect page.contains("No one subject would be enough.")
 }
 
 test "going back returns to the same course in the list" {
-  var desk = opened(science_grades, "Statistics")
+  var desk = Desk.new("{science_grades}\to")
+  _ = desk.open("Statistics")
   desk.press(each(escape, left, "\r"))
   expect desk.selected().starts_with("Statistics")
 }
 
 test "it scrolls on a short screen" {
-  var desk = opened("", "Nursing")
+  var desk = Desk.new("\to")
+  _ = desk.open("Nursing")
   desk.session.resize((80, 12))
   expect not desk.text().contains("would be enough")
   desk.press(end)
   expect desk.text().contains("would be enough")
 }
 
-fn page_in(file: Str, grades: Str, course: Str) -> Text {
-  var desk = Desk.with_file(file, "{grades}\to", (80, 24))
-  desk.select(course)
-  desk.press("\r")
-  desk.text()
-}
-
 test "a grade is shown with the name that it was typed under" {
   grades = "3{down}6{down}4"
-  expect page_in(management, grades, "Accounting").contains("""
+  expect Desk.with_file(management, "{grades}\to").open("Accounting").contains("""
     ✓ C6 English B3 English Sitting 1
     ✓ C6 Mathematics C6 General Mathematics Sitting 1
     ✓ C6 Financial Accounting C4 Principles of Accounts Sitting 1
     """)
-  expect page_in(management, grades, "Marketing")
+  expect Desk.with_file(management, "{grades}\to")
+    .open("Marketing")
     .contains("✓ C4 a business subject C4 Principles of Accounts Sitting 1")
 }
 
 test "a gap gives the name that was typed, and the advice gives the university's" {
-  page = page_in(management, "36{down}{down}7", "Accounting")
+  page = Desk.with_file(management, "36{down}{down}7\to").open("Accounting")
   expect page.contains("\nD7 in Principles of Accounts is too low.\n")
   expect page.contains("\nOne retake would open it: C6 in Financial Accounting.\n")
 }
 
 test "a grade under another name counts toward the limit on sittings" {
   grades = "36+{down.repeat(5)}2"
-  accounting = page_in(management, grades, "Accounting")
+  accounting = Desk.with_file(management, "{grades}\to").open("Accounting")
   expect accounting.contains("✓ eligible\nSittings: 2 allowed, 2 used")
   expect accounting.contains("✓ C6 Financial Accounting B2 Accounts Sitting 2")
-  expect page_in(management, grades, "Marketing").contains("(Management) ! one subject short")
+  expect Desk.with_file(management, "{grades}\to")
+    .open("Marketing")
+    .contains("(Management) ! one subject short")
 
-  marketing = page_in(management, grades.replace("36", "16"), "Marketing")
+  marketing = Desk.with_file(management, grades.replace("36", "16") + "\to").open("Marketing")
   expect marketing.contains("B2 in Accounts is from Sitting 2, which is a sitting too many.")
   expect marketing.contains("It's short of English or Financial Accounting or Commerce.")
 }
 
 test "a subject that's already used is named as the grade that's used, and not as its best" {
   file = "{management}\nC4: a business subject"
-  page = page_in(file, "3{down.repeat(3)}4+{down.repeat(5)}1", "Marketing")
+  page = Desk.with_file(file, "3{down.repeat(3)}4+{down.repeat(5)}1\to").open("Marketing")
   expect page.contains("C4 Principles of Accounts Sitting 1")
   expect page.contains("\nAlready used: Principles of Accounts.\n")
 }
 
 test "of a sitting's grades under two names, it shows the better, or else the higher row" {
   (grades, shown) = each(("43", "B3 Accounts"), ("33", "B3 Principles of Accounts"))
-  expect page_in(management, "3{down.repeat(3)}{grades}", "Marketing")
+  expect Desk.with_file(management, "3{down.repeat(3)}{grades}\to")
+    .open("Marketing")
     .contains("C4 a business subject {shown} Sitting 1")
 }
 
@@ -386,8 +379,7 @@ test "from Plan, a page follows the usual rules, after the resit if that would o
     ranked = model.ranking(visit.university.courses, visit.results).map(retake => retake.subject)
     later = Interview { ..visit, results: visit.results + (plan.grades else []) }
     for at in plan.picked + plan.opened.filter(at => not plan.picked.has(at)) {
-      visit.desk.select(visit.title(at))
-      visit.desk.press("\r")
+      _ = visit.desk.open(visit.title(at))
       var page = visit.body()
       expect page[0].contains(" ★ picked ") == plan.picked.has(at)
       page[0] = page[0].replace(" ★ picked", "")

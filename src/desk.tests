@@ -73,7 +73,7 @@ pub fn Desk.new(keys: Str, size: (Int, Int) = (80, 24)) -> Desk {
   Desk.with_file(sample.utf8_lossy(), keys, size)
 }
 
-pub fn Desk.with_file(requirements: Str, keys: Str, size: (Int, Int)) -> Desk {
+pub fn Desk.with_file(requirements: Str, keys: Str, size: (Int, Int) = (80, 24)) -> Desk {
   university = requirements_file.parse(requirements) catch e { panic("{e.message}") }
   var desk = Desk { app: App.new(Frozen.of(university)), session: ui.Session.new(size) }
   desk.press(keys)
@@ -102,14 +102,23 @@ pub fn Desk.text(edit self) -> Text { squeezed(@render().text()) }
 
 pub fn Desk.selected(edit self) -> Text { squeezed(ui.highlighted_text(@render())) }
 
-// Moves down the list until this text is selected.
-pub fn Desk.select(edit self, text: Str) {
+// Selects the list's first row that begins with these words, whether or not it's marked as picked.
+pub fn Desk.select(edit self, words: Str) {
+  @press(home)
   for _ in 0..100 {
-    if @selected().contains(text) { return }
+    row = @selected().trim_prefix("★ ").replace("\n", " ")
+    if "{row} ".starts_with("{words} ") { return }
     @press(down)
   }
 
-  panic("{text} isn't in the list")
+  panic("{words} isn't in the list")
+}
+
+// Opens the page of a course in the list, and returns what it says.
+pub fn Desk.open(edit self, course: Str) -> Text {
+  @select(course)
+  @press("\r")
+  @text()
 }
 
 pub fn Desk.go_to(edit self, screen: Screen) {
@@ -120,13 +129,8 @@ pub fn Desk.go_to(edit self, screen: Screen) {
 pub fn Desk.pick(edit self, course: Str) {
   @go_to(:courses)
   if @app.open_faculties.is_empty() { @press("o") }
-  @press(home)
-  for _ in 0..100 {
-    if @selected().trim_prefix("★ ").starts_with("{course} ") { return @press("p") }
-    @press(down)
-  }
-
-  panic("{course} isn't in the list")
+  @select(course)
+  @press("p")
 }
 
 fn squeezed(text: Str) -> Text {

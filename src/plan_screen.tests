@@ -143,9 +143,8 @@ test "sittings go by their names, and an empty one isn't taken for the resit" {
 test "a real sitting that's named Resit can be told from the planned one" {
   var desk = planned("rResit\r{usual_grades}", ["Nursing"])
   expect desk.text().contains("presents Resit (Sitting 1) and\nResit\n")
-  desk.select("Nursing")
-  desk.press("\r")
-  expect desk.text().contains("C6 Chemistry Resit (Sitting 1)\n✓ C6 Biology C6 Biology Resit\n")
+  expect desk.open("Nursing")
+    .contains("C6 Chemistry Resit (Sitting 1)\n✓ C6 Biology C6 Biology Resit\n")
 }
 
 test "the cursor follows a course that's picked or unpicked, or else keeps its place" {
@@ -167,13 +166,6 @@ test "a fourth pick is refused here too" {
   var desk = planned(usual_grades, ["Nursing", "Statistics", "Pharmacy"])
   desk.press("{end}p")
   expect desk.text().contains("Only 3 courses can be picked.") and desk.text().count("★") == 3
-}
-
-// Opens the page of a course in the list, and returns what it says.
-fn Desk.open(edit self, course: Str) -> Text {
-  @select(course)
-  @press("\r")
-  @text()
 }
 
 test "a course that the plan would open shows its page as it would be, and only from Plan" {
@@ -250,7 +242,6 @@ test "the number comes and goes as sittings are renamed or removed" {
 }
 
 fn Desk.toggle(edit self, subject: Str) {
-  @press(home)
   @select(subject)
   @press("x")
 }
@@ -284,7 +275,6 @@ test "from Plan, a gap's reason doesn't call a real sitting just Resit" {
   desk.pick("Law")
   desk.go_to(:plan)
   desk.toggle("English")
-  desk.press(home)
   expect desk.open("Law")
     .contains("C4 in Mathematics is from Resit (Sitting 2), which is a sitting too many.")
   desk.go_to(:courses)
@@ -303,7 +293,7 @@ test "a subject stays ruled out, and can be allowed, until there's a new applica
 }
 
 test "coming back to Plan shows its list and not a page, with the cursor on the first row" {
-  var desk = Desk.with_file(law, "", (80, 24))
+  var desk = Desk.with_file(law, "")
   desk.pick("Law")
   desk.go_to(:plan)
   expect desk.open("Law").contains("would be eligible")
@@ -392,7 +382,7 @@ test "however late or out of order answers come, a plan is for what's there now"
 }
 
 test "a plan has the university's names, and counts from the best grade under any name" {
-  var desk = Desk.with_file(management, "36{down}{down}7", (80, 24))
+  var desk = Desk.with_file(management, "36{down}{down}7")
   desk.pick("Marketing")
   expect desk.needs() == ["English now B3 needs C6", "Financial Accounting now D7 needs C4"]
   expect desk.text().contains("1 other course would open\nAccounting (Management)")
@@ -405,7 +395,7 @@ test "a plan has the university's names, and counts from the best grade under an
 test "the steps to climb count from a grade under another name" {
   // Commerce is a D7. Accounts is a step nearer to C4 or a step further.
   (grade, need) = each((6, "Financial Accounting now C6 needs C4"), (8, "Commerce now D7 needs C4"))
-  var desk = Desk.with_file(management, "36{down}9{down}{grade}7", (80, 24))
+  var desk = Desk.with_file(management, "36{down}9{down}{grade}7")
   desk.pick("Marketing")
   expect desk.needs() == ["English now B3 needs C6", need]
 }

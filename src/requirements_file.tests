@@ -164,7 +164,7 @@ test "a subject that's listed again with other spacing is a mistake" {
 test "a requirement finds its subjects, however it's spaced" {
   counted = statistics.replace("English\nC6: Further~Mathematics", "2~of any~subject")
   file = each(statistics, counted).replace("~", each(odd_spaces))
-  var desk = Desk.with_file(file, "31\to{down}\r", (80, 24))
+  var desk = Desk.with_file(file, "31\to{down}\r")
   expect desk.text().contains("Statistics (F) ✓ eligible")
   expect desk.text().contains("A1 Further Mathematics")
 }

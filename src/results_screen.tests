@@ -107,7 +107,7 @@ test "a click, or two, chooses the sitting that's drawn there when the columns h
 
 test "each other name has a row, just below its subject" {
   separator = each(", ", "\nalso: Financial Accounting = ")
-  var desk = Desk.with_file(management.replace(", Accounts", "{separator}Accounts"), "", (80, 24))
+  var desk = Desk.with_file(management.replace(", Accounts", "{separator}Accounts"), "")
   expect desk.text().contains("""
     Subject Sitting 1
     English [··]
@@ -123,7 +123,7 @@ test "each other name has a row, just below its subject" {
 }
 
 test "a grade under another name opens courses, and can be taken back" {
-  var desk = Desk.with_file(management, "3{down}6{down}4", (80, 24))
+  var desk = Desk.with_file(management, "3{down}6{down}4")
   expect desk.text().contains("✓ 2 eligible")
   expect desk.text().contains("Financial Accounting ··\nPrinciples of Accounts C4\nAccounts [··]")
   desk.press(backspace)
@@ -132,7 +132,7 @@ test "a grade under another name opens courses, and can be taken back" {
 }
 
 test "one sitting keeps a grade under each of a subject's names, and clears them one at a time" {
-  var desk = Desk.with_file(management, "36{down}728", (80, 24))
+  var desk = Desk.with_file(management, "36{down}728")
   expect desk.text().contains("Financial Accounting D7\nPrinciples of Accounts B2\nAccounts E8")
   expect desk.text().contains("✓ 2 eligible") and desk.text().contains("5 subjects, 3 credits")
   desk.press("{up}{up}0")
@@ -142,14 +142,14 @@ test "one sitting keeps a grade under each of a subject's names, and clears them
 
 test "a subject that's held under two names still fills only one requirement" {
   file = management.replace("C4: a business subject", "C4: 2 of a business subject")
-  var desk = Desk.with_file(file, "1{down}{down}111", (80, 24))
+  var desk = Desk.with_file(file, "1{down}{down}111")
   expect desk.text().contains("✓ 0 eligible ! 2 one subject short")
   desk.press("1")
   expect desk.text().contains("✓ 1 eligible") and desk.selected() == "Commerce [A1]"
 }
 
 test "a grade stays under its name when an earlier sitting is removed" {
-  var desk = Desk.with_file(management, "36+{down.repeat(5)}2{left}-y", (80, 24))
+  var desk = Desk.with_file(management, "36+{down.repeat(5)}2{left}-y")
   expect desk.text().contains("Financial Accounting ··\nPrinciples of Accounts ··\nAccounts B2")
   desk.press("\to")
   expect desk.text().contains("Marketing ! one subject short\nAccounting ✗ out of reach")
@@ -199,7 +199,7 @@ const three_subjects = """
 
 test "a click chooses the sitting on any line of a subject whose name wraps" {
   name = "Electrical Installation and Maintenance Work for Homes and Small Workshops"
-  var desk = Desk.with_file(three_subjects.replace("Music", name), "++", (80, 24))
+  var desk = Desk.with_file(three_subjects.replace("Music", name), "++")
   expect desk.text().contains("\nSmall Workshops\nFrench")
   column = each(0..3)
   desk.press(click(34 + 14 * column + each(-2, 0, 10), each(6, 7, 8)) + "1")

@@ -63,7 +63,7 @@ test "two faculties' courses that have one name can be told apart" {
     sittings: 2
     C6: 2 of any subject
     """
-  var desk = Desk.with_file(file, "39\t\t\r{down}", (80, 24))
+  var desk = Desk.with_file(file, "39\t\t\r{down}")
   expect desk.selected() == "Economics (Education) needs E8"
   desk.press(down)
   expect desk.selected() == "Economics (Social Sciences) needs C6"
@@ -83,7 +83,7 @@ test "it says how many courses have no room for a retake" {
 }
 
 test "a retake opens a one-sitting course if it's all that the course needs" {
-  var desk = Desk.with_file(law.replace("\nC6: Mathematics", ""), "7\t\t", (80, 24))
+  var desk = Desk.with_file(law.replace("\nC6: Mathematics", ""), "7\t\t")
   expect desk.text().contains("English now D7 opens 1 with C6")
 }
 
@@ -98,7 +98,7 @@ test "the subject can still be read on a narrow screen" {
 }
 
 test "a retake has the university's name, and the best grade under any name" {
-  var desk = Desk.with_file(management, "36{down}{each("{down}7", "978")}\t\t", (80, 24))
+  var desk = Desk.with_file(management, "36{down}{each("{down}7", "978")}\t\t")
   expect desk.selected() == "▸ Financial Accounting now D7 opens 1 with C6"
   expect desk.text().count("▸") == 1
   expect desk.text().contains("✓ 0 eligible ! 2 one subject short")

@@ -1,5 +1,5 @@
 // Gives three sittings every mix of awkward names, and reads what Plan and the pages call them.
-import ./desk { Desk, down, home }
+import ./desk { Desk, down, left }
 
 // Each sitting has one subject, and the resit has the fourth. Open needs all of them. Closed can
 // use only the first, so its gaps name the other two.
@@ -55,25 +55,18 @@ fn expected(chosen: [Name], is_from_plan: Bool) -> List<Text> {
   })
 }
 
-// The page as one line, since a long name wraps in its column.
-fn Desk.page(edit self, course: Str) -> Text {
-  @press(home)
-  @select(course)
-  @press("\r")
-  text = @text().replace("\n", " ")
-  @press("\r")
-  text
-}
-
+// Both of these read the page as one line, since a long name wraps in its column.
 fn check_column(edit desk: Desk, called: [Text]) {
-  page = desk.page("Open")
+  page = desk.open("Open").replace("\n", " ")
+  desk.press(left)
   for at, grade in ["A1 Art", "B2 Music", "B3 French"] {
     expect page.contains("{grade} {called[at]} ✓") or page.contains("{grade} {called[at]} ✗")
   }
 }
 
 fn check_reasons(edit desk: Desk, called: [Text]) {
-  page = desk.page("Closed")
+  page = desk.open("Closed").replace("\n", " ")
+  desk.press(left)
   expect page.contains("Music is from {called[1]}, which")
   expect page.contains("French is from {called[2]}, which")
 }

@@ -17,7 +17,7 @@ test "no keys or clicks cause a panic, or leave a grade without a sitting" (choi
 
 test "no keys or clicks cause a panic where subjects have other names" (choices: List<u8>) {
   keys = each("", "\to{down}\r", "\t\t", to_plan)
-  var desk = Desk.with_file(management, "3{down}6{down}78{keys}", (80, 24))
+  var desk = Desk.with_file(management, "3{down}6{down}78{keys}")
   for choice in choices.first_items(60) {
     events = desk.session.active_events()
     desk.session.send_event(events[choice % events.size])
