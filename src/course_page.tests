@@ -386,7 +386,7 @@ test "from Plan, a page follows the usual rules, after the resit if that would o
       if plan.opened.has(at) {
         expect page[0].ends_with(" would be eligible")
         page[0] = page[0].replace("would be", "✓")
-        resit = "Sitting {model.sitting_count + 1}"
+        resit = "Sitting {model.resit_sitting + 1}"
         expect not page.any(line => line.contains(resit))
         check_page(later, at, [], page.map(line => line.replace("Resit", resit)))
         after_resit += 1

@@ -11,6 +11,14 @@ pub const english: Subject = 0
 pub const physics: Subject = 1
 pub const chemistry: Subject = 2
 pub const biology: Subject = 3
+pub const music: Subject = 4
+pub const all_subjects: List<Subject> = [english, physics, chemistry, biology, music]
+
+// An invented applicant has at most this many sittings, which are numbered from 0.
+pub const sitting_count = 5
+
+// A retake or a planned resit is the sitting after all of those.
+pub const resit_sitting = sitting_count
 
 pub fn credit(subjects: [Subject]) -> Requirement { Requirement { subjects, minimum: :c6 } }
 
@@ -55,7 +63,7 @@ fn can_fill(
 pub fn fewest_sittings(wanted: Course, results: [ExamResult]) -> Int {
   gaps = fewest_gaps(wanted, results)
   var fewest = sitting_count
-  has_resit = results.any(held => held.sitting == sitting_count)
+  has_resit = results.any(held => held.sitting == resit_sitting)
   for bits in 0..1 << (sitting_count + Int(has_resit)) {
     presented = results.filter(held => ((bits >> held.sitting) & 1) == 1)
     size = Set.of(presented.map(held => held.sitting)).size
@@ -111,7 +119,7 @@ pub fn short_of(wanted: Course, results: [ExamResult]) -> List<Subject> {
 pub fn lowest_retake(wanted: Course, results: [ExamResult], subject: Subject) -> Grade? {
   if fewest_gaps(wanted, results) == 0 { return none }
   Grade.all.last_where(
-    grade => fewest_gaps(wanted, results + [got(sitting_count, subject, grade)]) == 0
+    grade => fewest_gaps(wanted, results + [got(resit_sitting, subject, grade)]) == 0
   )
 }
 
@@ -141,7 +149,7 @@ fn worth(retake: Retake, results: [ExamResult]) -> (Int, Bool, Int) {
 }
 
 // Every resit that has just what one assignment for each course needs from it. Any other that opens
-// them all has a subject or a grade to spare. This takes the first in the ticket's order.
+// them all has a subject or a grade to spare. This takes the first in NOTES.md's order.
 pub fn best_plan(
   courses: [Course],
   results: [ExamResult],
@@ -164,8 +172,8 @@ fn resit_needs(
   used: [ExamResult],
 ) -> List<List<ExamResult>> {
   requirement = wanted.requirements.get(used.size)
-    else return [merged(used.filter(held => held.sitting == sitting_count))]
-  (results + allowed.map(subject => got(sitting_count, subject, requirement.minimum)))
+    else return [merged(used.filter(held => held.sitting == resit_sitting))]
+  (results + allowed.map(subject => got(resit_sitting, subject, requirement.minimum)))
     .filter(held => can_fill(wanted, requirement, held, used))
     .flat_map(held => resit_needs(wanted, results, allowed, used + [held]))
 }
@@ -191,9 +199,6 @@ fn plan_order(
 
   (plan.size, never_sat, steps, plan.map(line => line.subject), plan.map(line => -Int(line.grade)))
 }
-
-pub const sitting_count = 5
-pub const all_subjects: List<Subject> = [english, physics, chemistry, biology, 4]
 
 pub data World { course: Course, results: List<ExamResult> }
 

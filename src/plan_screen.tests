@@ -405,7 +405,7 @@ fn sittings_on_page(edit visit: Interview) -> Text {
   visit.desk.press("\r")
   page = visit.body()
   visit.desk.press(escape)
-  names = (List.filled_by(model.sitting_count + 1, at => "Sitting {at + 1}") + ["Resit"]).filter(
+  names = (List.filled_by(model.resit_sitting + 1, at => "Sitting {at + 1}") + ["Resit"]).filter(
     name => page.any(line => line.ends_with(name))
   )
   if names.size == 1 { return names[0] }

@@ -2,7 +2,7 @@ import random
 import ./model { all_subjects, biology, chemistry, course, credit, english, got, physics }
 import ./university { SittingLimit }
 
-const resit = model.sitting_count
+const resit = model.resit_sitting
 
 fn planned(courses: [Course], results: [ExamResult]) -> List<ExamResult>? {
   best_resit(courses, results, resit, all_subjects)

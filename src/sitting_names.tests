@@ -37,7 +37,7 @@ fn with_open_picked(typed: [Text]) -> Desk {
   desk
 }
 
-// What the ticket says that each sitting is called.
+// What NOTES.md says that each sitting is called.
 fn expected(chosen: [Name], is_from_plan: Bool) -> List<Text> {
   looks = List.filled_by(3, at => {
     if chosen[at].look.is_empty() { "sitting {at + 1}" } else { chosen[at].look }
