@@ -1,5 +1,10 @@
 #!/usr/bin/env python3
-"""Types six sittings into the built program, $PROGRAM, for a university of 2,000 courses."""
+"""Takes the built program, $PROGRAM, through every screen for a university of 2,000 courses.
+
+It types six sittings, takes a run of grades back, and then checks the total of eligible courses, a
+course's page, Retakes and Plan. It prints how long a grade and the plan take. For another size,
+pass the number of courses, the number of sittings, and the most sittings that a course allows.
+"""
 import fcntl
 import itertools
 import os
@@ -14,10 +19,15 @@ import termios
 import time
 
 COURSES, SITTINGS, LIMIT = map(int, sys.argv[1:]) if sys.argv[1:] else (2000, 6, 2)
+FACULTY_SIZE = 50
 SUBJECTS = range(60)
 # The rows of Results. Every tenth subject has two other names.
 ROWS = [(subject, name) for subject in SUBJECTS for name in range(1 if subject % 10 else 3)]
 DOWN = "\x1b[B"
+END = "\x1b[F"
+SHIFT_TAB = "\x1b[Z"
+BACKSPACE = "\x7f"
+REDRAW = "\x0c"  # Ctrl-L draws the whole screen again, and not just what has changed.
 rng = random.Random(1)
 
 
@@ -25,6 +35,11 @@ def any_course():
     """Returns a limit on sittings, and five requirements that a credit in some subject fills."""
     choices = [rng.sample(SUBJECTS[2:], size) for size in (2, 4, 12)]
     return rng.randint(1, LIMIT), [[0], [1]] + choices
+
+
+def any_sitting():
+    """Returns the number of the grade in each of nine subjects."""
+    return {subject: rng.randint(1, 9) for subject in [0, 1] + rng.sample(SUBJECTS[2:], 7)}
 
 
 def is_eligible(limit, requirements, sittings):
@@ -44,78 +59,118 @@ def names(subjects):
     return ", ".join(f"Subject {subject}" for subject in subjects)
 
 
-def wait_for(text):
-    """Reads until the program has drawn this text, whatever spaces and escapes it's sent with."""
-    drawn = b""
-    while text.replace(" ", "").encode() not in re.sub(rb"\x1b\[[0-9;?]*[a-zA-Z]| ", b"", drawn):
-        assert select.select([keyboard], [], [], 120)[0], f"it didn't show {text}"
-        drawn += os.read(keyboard, 1 << 16)
+def write_requirements(path, courses):
+    with open(path, "w") as file:
+        print(f"university: Large\nsubjects: {names(SUBJECTS)}", file=file)
+        for subject, name in ROWS:
+            if name:
+                print(f"also: Subject {subject} = Name {name} of {subject}", file=file)
+        for number, (limit, requirements) in enumerate(courses):
+            if number % FACULTY_SIZE == 0:
+                print(f"faculty: Faculty {number}", file=file)
+            print(f"course: Course {number}\nsittings: {limit}", file=file)
+            for subjects in requirements:
+                print(f"C6: {names(subjects)}", file=file)
 
 
-courses = [any_course() for _ in range(COURSES)]
-sittings = [
-    {subject: rng.randint(1, 9) for subject in [0, 1] + rng.sample(SUBJECTS[2:], 7)}
-    for _ in range(SITTINGS)
-]
-with open("courses.txt", "w") as file:
-    print(f"university: Large\nsubjects: {names(SUBJECTS)}", file=file)
-    for subject, name in ROWS:
-        if name:
-            print(f"also: Subject {subject} = Name {name} of {subject}", file=file)
-    for number, (limit, requirements) in enumerate(courses):
-        if number % 50 == 0:
-            print(f"faculty: Faculty {number}", file=file)
-        print(f"course: Course {number}\nsittings: {limit}", file=file)
-        for subjects in requirements:
-            print(f"C6: {names(subjects)}", file=file)
+class Adviser:
+    """Runs the program on a terminal of its own."""
 
-keyboard, terminal = pty.openpty()
-fcntl.ioctl(terminal, termios.TIOCSWINSZ, struct.pack("4H", 24, 80, 0, 0))
-program = subprocess.Popen([os.environ["PROGRAM"], "courses.txt"], stdin=terminal, stdout=terminal)
-os.close(terminal)
-try:
-    wait_for("0 subjects")
+    def __init__(self, path):
+        self.keyboard, terminal = pty.openpty()
+        fcntl.ioctl(terminal, termios.TIOCSWINSZ, struct.pack("4H", 24, 80, 0, 0))
+        command = [os.environ["PROGRAM"], path]
+        self.program = subprocess.Popen(command, stdin=terminal, stdout=terminal)
+        os.close(terminal)
+
+    def press(self, keys):
+        os.write(self.keyboard, keys.encode())
+
+    def wait_for(self, text):
+        """Reads until this text is drawn, whatever spaces and escapes it's sent with."""
+        wanted, drawn = text.replace(" ", "").encode(), b""
+        while wanted not in re.sub(rb"\x1b\[[0-9;?]*[a-zA-Z]| ", b"", drawn):
+            assert select.select([self.keyboard], [], [], 120)[0], f"it didn't show {text}"
+            drawn += os.read(self.keyboard, 1 << 16)
+
+    def quit(self):
+        self.press("qy")
+        try:
+            while os.read(self.keyboard, 1 << 16):
+                pass
+        except OSError:
+            pass  # On Linux, this is how a read says that the program has closed the terminal.
+        assert self.program.wait() == 0
+
+
+def type_sittings(adviser, sittings):
+    """Leaves the cursor in an empty sitting after the last."""
+    adviser.wait_for("0 subjects")
     for number, grades in enumerate(sittings):
         started = time.monotonic()
         typed = [(subject, 0 if subject % 10 else number % 3) for subject in grades]
         keys = "".join(str(grades[row[0]]) if row in typed else DOWN for row in ROWS)
-        os.write(keyboard, (keys + "+r").encode())
-        wait_for(f"Name sitting {number + 2}")
-        os.write(keyboard, b"\r")
+        adviser.press(keys + "+r")
+        adviser.wait_for(f"Name sitting {number + 2}")
+        adviser.press("\r")
         print(f"sitting {number + 1}: {(time.monotonic() - started) / len(grades):.3f} s a grade")
 
-    # These would open every course, but they're all taken back.
-    os.write(keyboard, b"1" * len(ROWS) + b"\x7f" * len(ROWS))
 
+def type_and_take_back(adviser):
+    """These grades would open every course, so the total shows if any is left."""
+    adviser.press("1" * len(ROWS) + BACKSPACE * len(ROWS))
+
+
+def check_total(adviser, courses, sittings):
+    """Goes to Courses, and opens every faculty."""
     eligible = sum(is_eligible(*course, sittings) for course in courses)
     assert 0 < eligible < COURSES
-    os.write(keyboard, b"\to\x0c")  # Ctrl-L draws the whole screen again.
-    wait_for(f"✓ {eligible} eligible")
+    adviser.press(f"\to{REDRAW}")
+    adviser.wait_for(f"✓ {eligible} eligible")
 
+
+def check_page(adviser, courses, sittings):
     # The first course under the first faculty is its first eligible one, if it has any.
-    first = next((course for course in courses[:50] if is_eligible(*course, sittings)), None)
+    faculty = courses[:FACULTY_SIZE]
+    first = next((course for course in faculty if is_eligible(*course, sittings)), None)
     assert first, "the first faculty has no eligible course to open"
-    os.write(keyboard, f"{DOWN}\r\x0c".encode())
-    wait_for(f"{first[0]} allowed, {fewest_sittings(*first, sittings)} used")
-    os.write(keyboard, b"\t\r")
-    wait_for("needs C6")
+    adviser.press(f"{DOWN}\r{REDRAW}")
+    adviser.wait_for(f"{first[0]} allowed, {fewest_sittings(*first, sittings)} used")
 
-    # The faculty's last courses are its furthest from open.
-    os.write(keyboard, f"\x1b[Z{DOWN * 47}p{DOWN}p{DOWN}p\t\x0c".encode())
-    wait_for("[Retakes]")
+
+def check_retakes(adviser):
+    adviser.press("\t\r")
+    adviser.wait_for("needs C6")
+
+
+def check_plan(adviser):
+    # This picks the first faculty's last three courses, which are its furthest from open.
+    adviser.press(f"{SHIFT_TAB}{DOWN * (FACULTY_SIZE - 3)}p{DOWN}p{DOWN}p\t{REDRAW}")
+    adviser.wait_for("[Retakes]")
     started = time.monotonic()
-    os.write(keyboard, b"\t")
-    wait_for("would open")
+    adviser.press("\t")
+    adviser.wait_for("would open")
     print(f"plan: {time.monotonic() - started:.3f} s")
-    os.write(keyboard, b"\x1b[F\r\x0c")
-    wait_for("would be eligible")
+    adviser.press(f"{END}\r{REDRAW}")
+    adviser.wait_for("would be eligible")
 
-    os.write(keyboard, b"qy")
+
+def main():
+    courses = [any_course() for _ in range(COURSES)]
+    sittings = [any_sitting() for _ in range(SITTINGS)]
+    write_requirements("courses.txt", courses)
+    adviser = Adviser("courses.txt")
     try:
-        while os.read(keyboard, 1 << 16):
-            pass
-    except OSError:
-        pass  # On Linux, this is how a read says that the program has closed the terminal.
-    assert program.wait() == 0
-finally:
-    program.kill()
+        # Each step starts on the screen where the last one ended.
+        type_sittings(adviser, sittings)
+        type_and_take_back(adviser)
+        check_total(adviser, courses, sittings)
+        check_page(adviser, courses, sittings)
+        check_retakes(adviser)
+        check_plan(adviser)
+        adviser.quit()
+    finally:
+        adviser.program.kill()
+
+
+main()
