@@ -86,7 +86,7 @@ Changing the results:
 - Removing a sitting removes just its grades. The other sittings stay apart, with their names and grades unchanged, and no course opens because of it.
 - Typing any grades and then taking as many back leaves the results and the cursor exactly as they were (src/proofs/app.stet). Which keys end a run of grades is only tested.
 
-The lists (src/app.stet):
+The lists (src/course_list.stet and src/retake_list.stet):
 - Courses lists every faculty with a course that passes the filter, and those courses under each faculty that's been opened. It lists nothing else.
 - Retakes lists every subject that's worth retaking, and the courses under each subject that's been opened. It lists nothing else.
 

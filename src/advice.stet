@@ -163,6 +163,8 @@ pub fn Advice.best_result(self, subject: Subject) -> ExamResult? {
   @results.filter(held => held.subject == subject).min_by(held => held.grade.number)
 }
 
+pub fn Advice.standing(self, course: Size) -> Standing { @assessments[course].standing }
+
 pub fn Advice.count(self, standing: Standing) -> Size {
   @assessments.count(assessment => assessment.standing == standing)
 }

@@ -3,13 +3,13 @@ part proofs/app
 
 import unicode
 import ./advice { Advice }
+import ./course_list { CourseList }
 import ./fitting { ExamResult }
 import ./grade { Grade }
 import ./plan { Answer, Plan, Request, is_made_for }
-import ./retakes { Opening }
+import ./retake_list { RetakeList }
 import ./sitting_names
 import ./spelling
-import ./standing { Standing }
 import ./university { Subject, University }
 
 pub const max_picks = 3
@@ -20,12 +20,6 @@ pub table Screen | title: Str {
   retakes        | "Retakes"
   plan           | "Plan"
 }
-
-// A row of the list of courses. Both numbers are positions in the university's lists.
-pub type CourseRow = faculty(Size) | course(faculty: Size, course: Size)
-
-// A row of the list of retakes, which is a subject or one of the courses that it would open.
-pub data RetakeRow { rank: Size, opening: Opening? = none }
 
 // A row of the plan's list. A course is a position in the university's list.
 pub type PlanRow = heading(Text) | planned(Subject, Grade) | course(Size) | ruled_out(Subject)
@@ -49,12 +43,8 @@ pub data App {
   // The sitting in that table's first column, if they don't all fit.
   first_shown: Size = 0,
   screen: Screen = :results,
-  open_faculties: Set<Size> = Set(),
-  // Courses whose standing is worse than this are hidden.
-  worst_shown: Standing = :out_of_reach,
-  course_row: Size = 0,
-  open_retakes: Set<Subject> = Set(),
-  retake_row: Size = 0,
+  course_list: CourseList = CourseList.new(),
+  retake_list: RetakeList = RetakeList.new(),
   // The courses that the applicant wants, in the university's order.
   picked: List<Size> = [],
   is_pick_refused: Bool = false,
@@ -91,7 +81,7 @@ pub fn App.presented_name(self, sitting: Size) -> Text {
 
 fn App.set_advice(edit self, take changed: Advice) {
   @advice = Frozen.of(changed)
-  @retake_row = 0  // The ranking is new.
+  @retake_list.cursor = 0  // The ranking is new.
 }
 
 fn App.set_grade(edit self, grade: Grade?) {
@@ -237,127 +227,6 @@ pub fn App.toggle_ruled_out(edit self, subject: Subject) {
     @ruled_out.push(subject)
     @ruled_out.sort()
   }
-}
-
-pub fn App.standing(self, course: Size) -> Standing { @advice.assessments[course].standing }
-
-// The course is in this faculty, and its standing is good enough for the filter.
-spec fn is_listed(app: App, faculty: Size, course: Size) -> Bool {
-  faculty < app.advice.university.faculties.size
-    and app.advice.university.faculties[faculty].courses.has(course)
-    and course < app.advice.assessments.size
-    and Int(app.advice.assessments[course].standing) <= Int(app.worst_shown)
-}
-
-// A faculty has a row if any of its courses is listed, and they have rows if it's open.
-spec fn belongs(app: App, row: CourseRow) -> Bool {
-  match row {
-    :faculty(faculty) => any course: Size { is_listed(app, faculty, course) }
-    :course(faculty, course) => is_listed(app, faculty, course) and app.open_faculties.has(faculty)
-  }
-}
-
-spec fn faculty_of(row: CourseRow) -> Size {
-  match row {
-    :faculty(faculty) | :course(faculty, _) => faculty
-  }
-}
-
-// Each faculty, and below an open one its courses, with the best standing first.
-pub fn App.course_rows(self) -> List<CourseRow> {
-  claim every row: CourseRow { result.has(row) == belongs(self, row) }
-
-  var rows = List<CourseRow>()
-  for faculty in 0..@advice.university.faculties.size {
-    invariant every row: CourseRow {
-      rows.has(row) == (faculty_of(row) < faculty and belongs(self, row))
-    }
-
-    rows.append(@faculty_rows(faculty))
-  }
-
-  rows
-}
-
-fn App.faculty_rows(self, faculty: Size) -> List<CourseRow> {
-  claim every row: CourseRow {
-    result.has(row) == (faculty_of(row) == faculty and belongs(self, row))
-  }
-
-  courses = @listed_courses(faculty)
-  if courses.is_empty() { return [] }
-
-  var rows: List<CourseRow> = [:faculty(faculty)]
-  if @open_faculties.has(faculty) {
-    rows.append(courses.map(course => CourseRow.course(faculty, course)))
-  }
-
-  rows
-}
-
-fn App.listed_courses(self, faculty: Size) -> List<Size> {
-  claim every course: Size { result.has(course) == is_listed(self, faculty, course) }
-
-  @advice.university.faculties[faculty].courses
-    .filter(course => Int(@standing(course)) <= Int(@worst_shown))
-    .sorted_by(course => Int(@standing(course)))
-}
-
-// Opens or closes a faculty, and leaves the cursor on it.
-pub fn App.set_faculty_open(edit self, faculty: Size, is_open: Bool) {
-  if is_open { _ = @open_faculties.add(faculty) } else { _ = @open_faculties.swap_remove(faculty) }
-  @course_row = @course_rows().find(:faculty(faculty)) else panic("it was on the screen")
-}
-
-// Opens every faculty that's shown, or closes them if they're all open.
-pub fn App.toggle_all_faculties(edit self) {
-  has_closed = @course_rows().any(row => row is :faculty(at) and not @open_faculties.has(at))
-  count = if has_closed { @advice.university.faculties.size } else { 0 }
-  @open_faculties = Set.of(List.filled_by(count, at => Size(at)))
-  @course_row = 0
-}
-
-// Hides the courses that are out of reach, then those that are one short, and then none again.
-pub fn App.narrow(edit self) {
-  @worst_shown = match @worst_shown {
-    :out_of_reach => :one_short
-    :one_short => :eligible
-    :eligible => :out_of_reach
-  }
-
-  @course_row = 0
-}
-
-pub fn App.is_retake_open(self, rank: Size) -> Bool {
-  @open_retakes.has(@advice.retakes[rank].subject)
-}
-
-pub fn App.retake_rows(self) -> List<RetakeRow> {
-  claim every row: RetakeRow {
-    result.has(row)
-      == (row.rank < @advice.retakes.size
-        and if row.opening is some(opening) {
-          @is_retake_open(row.rank) and @advice.retakes[row.rank].openings.has(opening)
-        } else {
-          true
-        })
-  }
-
-  var rows = List<RetakeRow>()
-  for rank, retake in @advice.retakes {
-    rows.push(RetakeRow { rank })
-    if not @is_retake_open(rank) { continue }
-    for opening in retake.openings { rows.push(RetakeRow { rank, opening }) }
-  }
-
-  rows
-}
-
-// Opens or closes a subject's list of courses, and leaves the cursor on the subject.
-pub fn App.set_retake_open(edit self, rank: Size, is_open: Bool) {
-  subject = @advice.retakes[rank].subject
-  if is_open { _ = @open_retakes.add(subject) } else { _ = @open_retakes.swap_remove(subject) }
-  @retake_row = @retake_rows().find(RetakeRow { rank }) else panic("every retake has a row")
 }
 
 // The plan's subjects, the picks, the other courses that it would open, and what's ruled out.

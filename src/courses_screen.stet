@@ -1,7 +1,8 @@
 // The faculties, which open into their courses.
 import extra/term_ui as ui
 import extra/tui { Run }
-import ./app { App, CourseRow }
+import ./app { App }
+import ./course_list { CourseRow }
 import ./outline
 import ./picking
 import ./standing { Standing }
@@ -16,40 +17,40 @@ table showing(worst_shown: Standing) -> Str {
 }
 
 pub fn show(edit app: App) {
-  ui.label(showing(app.worst_shown), style: styles.muted)
-  rows = app.course_rows()
+  ui.label(showing(app.course_list.worst_shown), style: styles.muted)
+  rows = app.course_list.rows(app.advice)
   if rows.is_empty() {
     ui.label("There are none.")
     ui.spacer()
   } else {
-    app.course_row = ui.list("courses", rows.size, app.course_row, at => {
+    app.course_list.cursor = ui.list("courses", rows.size, app.course_list.cursor, at => {
       match rows[at] {
         :faculty(faculty) => faculty_row(app, faculty)
         :course(_, course) => course_row(app, course)
       }
     })
 
-    handle_keys(edit app, rows[app.course_row])
+    handle_keys(edit app, rows[app.course_list.cursor])
   }
 
-  if ui.is_pressed(:char('o'), help: "open all") { app.toggle_all_faculties() }
-  if ui.is_pressed(:char('f'), help: "filter") { app.narrow() }
+  if ui.is_pressed(:char('o'), help: "open all") { app.course_list.toggle_all(app.advice) }
+  if ui.is_pressed(:char('f'), help: "filter") { app.course_list.narrow() }
 }
 
 fn handle_keys(edit app: App, row: CourseRow) {
   match row {
     :faculty(faculty) => {
-      is_open = app.open_faculties.has(faculty)
+      is_open = app.course_list.open_faculties.has(faculty)
       if ui.is_pressed(:enter, help: if is_open { "close" } else { "open" }) {
-        app.set_faculty_open(faculty, not is_open)
+        app.course_list.set_open(app.advice, faculty, not is_open)
       }
 
-      if ui.is_pressed(:right) { app.set_faculty_open(faculty, true) }
-      if ui.is_pressed(:left) { app.set_faculty_open(faculty, false) }
+      if ui.is_pressed(:right) { app.course_list.set_open(app.advice, faculty, true) }
+      if ui.is_pressed(:left) { app.course_list.set_open(app.advice, faculty, false) }
     }
     :course(faculty, course) => {
       if ui.is_pressed(:enter, help: "open") or ui.is_pressed(:right) { app.opened_course = course }
-      if ui.is_pressed(:left) { app.set_faculty_open(faculty, false) }
+      if ui.is_pressed(:left) { app.course_list.set_open(app.advice, faculty, false) }
       picking.handle_key(edit app, course)
     }
   }
@@ -58,19 +59,19 @@ fn handle_keys(edit app: App, row: CourseRow) {
 fn faculty_row(app: App, at: Size) {
   faculty = app.advice.university.faculties[at]
   counts = Standing.all.map(standing => {
-    count = faculty.courses.count(course => app.standing(course) == standing)
+    count = faculty.courses.count(course => app.advice.standing(course) == standing)
     run = styles.marked(standing, "{count}".pad_end(4))
     if count == 0 { Run { ..run, style: styles.muted } } else { run }
   })
 
   ui.row(gap: 1, () => {
-    outline.heading(faculty.name, app.open_faculties.has(at))
+    outline.heading(faculty.name, app.course_list.open_faculties.has(at))
     ui.styled_text(counts, wraps: false, width: :fixed(summary_width))
   })
 }
 
 fn course_row(app: App, course: Size) {
-  standing = app.standing(course)
+  standing = app.advice.standing(course)
   ui.row(gap: 1, () => {
     outline.course(app.advice.university.courses[course].name, app.picked.has(course))
     ui.styled_text(

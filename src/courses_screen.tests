@@ -22,9 +22,9 @@ test "a faculty opens into its courses, best first, and closes again" {
 
 test "o opens every faculty, and then closes them" {
   var desk = Desk.new("\to")
-  expect desk.app.course_rows().size == 10 + 30
+  expect desk.app.course_list.rows(desk.app.advice).size == 10 + 30
   desk.press("o")
-  expect desk.app.course_rows().size == 10
+  expect desk.app.course_list.rows(desk.app.advice).size == 10
 }
 
 test "f narrows the list in steps" {

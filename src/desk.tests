@@ -128,7 +128,7 @@ pub fn Desk.go_to(edit self, screen: Screen) {
 // Presses `p` on this course's row of the Courses screen.
 pub fn Desk.pick(edit self, course: Str) {
   @go_to(:courses)
-  if @app.open_faculties.is_empty() { @press("o") }
+  if @app.course_list.open_faculties.is_empty() { @press("o") }
   @select(course)
   @press("p")
 }

@@ -84,7 +84,7 @@ fn prospect(app: App, plan: Plan, course: Size) {
     return ui.text("presents {sittings(app, course)}", style: styles.planned, width: detail_width)
   }
 
-  standing = app.standing(course)
+  standing = app.advice.standing(course)
   with_sittings = if standing is :eligible { " with {sittings(app, course)}" } else { "" }
   ui.styled_text([styles.marked(standing, "{standing.label}{with_sittings}")], width: detail_width)
 }

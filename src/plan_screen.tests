@@ -494,7 +494,7 @@ test "a plan changes nothing that counts today, and getting its grades or better
     })
 
     visit.desk.press(typed(visit.university, got))
-    for at in plan.opened { expect visit.desk.app.standing(at) is :eligible }
+    for at in plan.opened { expect visit.desk.app.advice.standing(at) is :eligible }
     opened += plan.opened.size
   }
 

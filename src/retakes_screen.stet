@@ -1,8 +1,9 @@
 // The subjects worth retaking, which open into the courses that each would open.
 import extra/term_ui as ui
-import ./app { App, RetakeRow }
+import ./app { App }
 import ./outline
 import ./picking
+import ./retake_list { RetakeRow }
 import ./retakes { Opening, Retake }
 import ./styles
 
@@ -10,12 +11,12 @@ const opens_width: ui.Length = :percent(45)
 
 pub fn show(edit app: App) {
   ui.label("A retake counts as another sitting.", style: styles.muted)
-  rows = app.retake_rows()
+  rows = app.retake_list.rows(app.advice)
   if rows.is_empty() {
     ui.label("No single retake would open a course.")
     ui.spacer()
   } else {
-    app.retake_row = ui.list("retakes", rows.size, app.retake_row, at => {
+    app.retake_list.cursor = ui.list("retakes", rows.size, app.retake_list.cursor, at => {
       row = rows[at]
       retake = app.advice.retakes[row.rank]
       if row.opening is some(opening) {
@@ -25,7 +26,7 @@ pub fn show(edit app: App) {
       }
     })
 
-    handle_keys(edit app, rows[app.retake_row])
+    handle_keys(edit app, rows[app.retake_list.cursor])
   }
 
   blocked = app.advice.blocked_count()
@@ -37,7 +38,7 @@ pub fn show(edit app: App) {
 }
 
 fn handle_keys(edit app: App, row: RetakeRow) {
-  if ui.is_pressed(:left) { app.set_retake_open(row.rank, false) }
+  if ui.is_pressed(:left) { app.retake_list.set_open(app.advice, row.rank, false) }
   if row.opening is some(opening) {
     if ui.is_pressed(:enter, help: "open") or ui.is_pressed(:right) {
       app.opened_course = opening.course
@@ -47,18 +48,18 @@ fn handle_keys(edit app: App, row: RetakeRow) {
     return
   }
 
-  is_open = app.is_retake_open(row.rank)
+  is_open = app.retake_list.is_open(app.advice, row.rank)
   if ui.is_pressed(:enter, help: if is_open { "close" } else { "open" }) {
-    app.set_retake_open(row.rank, not is_open)
+    app.retake_list.set_open(app.advice, row.rank, not is_open)
   }
 
-  if ui.is_pressed(:right) { app.set_retake_open(row.rank, true) }
+  if ui.is_pressed(:right) { app.retake_list.set_open(app.advice, row.rank, true) }
 }
 
 fn subject_row(app: App, rank: Size, retake: Retake) {
   name = app.advice.university.subjects[retake.subject]
   ui.row(gap: 1, () => {
-    outline.heading(name, app.is_retake_open(rank))
+    outline.heading(name, app.retake_list.is_open(app.advice, rank))
     outline.best_grade(app.advice.best_result(retake.subject)?.grade)
     ui.text(ladder(retake), width: opens_width)
   })
