@@ -2,8 +2,8 @@
 import ./advice { Advice }
 import ./standing { Standing }
 
-// Both numbers are positions in the university's lists.
-pub type CourseRow = faculty(Size) | course(faculty: Size, course: Size)
+// A faculty, or one of its courses. Both numbers are positions in the university's lists.
+pub data CourseRow { faculty: Size, course: Size? = none }
 
 // All of this outlasts a change of grades or of screen.
 pub type CourseList {
@@ -25,17 +25,10 @@ spec fn is_listed(list: CourseList, advice: Advice, faculty: Size, course: Size)
 
 // A faculty has a row if any of its courses is listed, and they have rows if it's open.
 spec fn belongs(list: CourseList, advice: Advice, row: CourseRow) -> Bool {
-  match row {
-    :faculty(faculty) => any course: Size { is_listed(list, advice, faculty, course) }
-    :course(faculty, course) => {
-      is_listed(list, advice, faculty, course) and list.open_faculties.has(faculty)
-    }
-  }
-}
-
-spec fn faculty_of(row: CourseRow) -> Size {
-  match row {
-    :faculty(faculty) | :course(faculty, _) => faculty
+  if row.course is some(course) {
+    is_listed(list, advice, row.faculty, course) and list.open_faculties.has(row.faculty)
+  } else {
+    any course: Size { is_listed(list, advice, row.faculty, course) }
   }
 }
 
@@ -46,7 +39,7 @@ pub fn CourseList.rows(self, advice: Advice) -> List<CourseRow> {
   var rows = List<CourseRow>()
   for faculty in 0..advice.university.faculties.size {
     invariant every row: CourseRow {
-      rows.has(row) == (faculty_of(row) < faculty and belongs(self, advice, row))
+      rows.has(row) == (row.faculty < faculty and belongs(self, advice, row))
     }
 
     rows.append(@faculty_rows(advice, faculty))
@@ -57,15 +50,15 @@ pub fn CourseList.rows(self, advice: Advice) -> List<CourseRow> {
 
 fn CourseList.faculty_rows(self, advice: Advice, faculty: Size) -> List<CourseRow> {
   claim every row: CourseRow {
-    result.has(row) == (faculty_of(row) == faculty and belongs(self, advice, row))
+    result.has(row) == (row.faculty == faculty and belongs(self, advice, row))
   }
 
   courses = @listed_courses(advice, faculty)
   if courses.is_empty() { return [] }
 
-  var rows: List<CourseRow> = [:faculty(faculty)]
+  var rows: List<CourseRow> = [CourseRow { faculty }]
   if @open_faculties.has(faculty) {
-    rows.append(courses.map(course => CourseRow.course(faculty, course)))
+    rows.append(courses.map(course => CourseRow { faculty, course }))
   }
 
   rows
@@ -84,12 +77,12 @@ fn CourseList.listed_courses(self, advice: Advice, faculty: Size) -> List<Size> 
 // Opens or closes a faculty, and leaves the cursor on it.
 pub fn CourseList.set_open(edit self, advice: Advice, faculty: Size, is_open: Bool) {
   if is_open { _ = @open_faculties.add(faculty) } else { _ = @open_faculties.swap_remove(faculty) }
-  @cursor = @rows(advice).find(:faculty(faculty)) else panic("it was on the screen")
+  @cursor = @rows(advice).find(CourseRow { faculty }) else panic("it was on the screen")
 }
 
 // Opens every faculty, even a hidden one, or closes them all if those that are shown are open.
 pub fn CourseList.toggle_all(edit self, advice: Advice) {
-  has_closed = @rows(advice).any(row => row is :faculty(at) and not @open_faculties.has(at))
+  has_closed = @rows(advice).any(row => not @open_faculties.has(row.faculty))
   count = if has_closed { advice.university.faculties.size } else { 0 }
   @open_faculties = Set.of(List.filled_by(count, at => Size(at)))
   @cursor = 0

@@ -3,8 +3,8 @@ import extra/term_ui as ui
 import extra/tui { Run }
 import ./app { App }
 import ./course_list { CourseRow }
+import ./list_keys
 import ./outline
-import ./picking
 import ./standing { Standing }
 import ./styles
 
@@ -24,9 +24,11 @@ pub fn show(edit app: App) {
     ui.spacer()
   } else {
     app.course_list.cursor = ui.list("courses", rows.size, app.course_list.cursor, at => {
-      match rows[at] {
-        :faculty(faculty) => faculty_row(app, faculty)
-        :course(_, course) => course_row(app, course)
+      row = rows[at]
+      if row.course is some(course) {
+        course_row(app, course)
+      } else {
+        faculty_row(app, row.faculty)
       }
     })
 
@@ -38,21 +40,9 @@ pub fn show(edit app: App) {
 }
 
 fn handle_keys(edit app: App, row: CourseRow) {
-  match row {
-    :faculty(faculty) => {
-      is_open = app.course_list.open_faculties.has(faculty)
-      if ui.is_pressed(:enter, help: if is_open { "close" } else { "open" }) {
-        app.course_list.set_open(app.advice, faculty, not is_open)
-      }
-
-      if ui.is_pressed(:right) { app.course_list.set_open(app.advice, faculty, true) }
-      if ui.is_pressed(:left) { app.course_list.set_open(app.advice, faculty, false) }
-    }
-    :course(faculty, course) => {
-      if ui.is_pressed(:enter, help: "open") or ui.is_pressed(:right) { app.opened_course = course }
-      if ui.is_pressed(:left) { app.course_list.set_open(app.advice, faculty, false) }
-      picking.handle_key(edit app, course)
-    }
+  is_open = app.course_list.open_faculties.has(row.faculty)
+  if list_keys.in_outline(edit app, row.course, is_open) is some(should_open) {
+    app.course_list.set_open(app.advice, row.faculty, should_open)
   }
 }
 

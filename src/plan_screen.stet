@@ -2,8 +2,8 @@
 import extra/term_ui as ui
 import ./app { App, PlanRow, max_picks }
 import ./grade { Grade }
+import ./list_keys
 import ./outline
-import ./picking
 import ./plan { Plan }
 import ./styles
 import ./university { Subject }
@@ -55,10 +55,7 @@ fn handle_keys(edit app: App, row: PlanRow) {
       help = if row is :ruled_out(_) { "allow" } else { "rule out" }
       if ui.is_pressed(:char('x'), help: help) { app.toggle_ruled_out(subject) }
     }
-    :course(course) => {
-      if ui.is_pressed(:enter, help: "open") or ui.is_pressed(:right) { app.opened_course = course }
-      picking.handle_key(edit app, course)
-    }
+    :course(course) => list_keys.on_course(edit app, course)
   }
 }
 

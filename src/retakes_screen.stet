@@ -1,8 +1,8 @@
 // The subjects worth retaking, which open into the courses that each would open.
 import extra/term_ui as ui
 import ./app { App }
+import ./list_keys
 import ./outline
-import ./picking
 import ./retake_list { RetakeRow }
 import ./retakes { Opening, Retake }
 import ./styles
@@ -38,22 +38,10 @@ pub fn show(edit app: App) {
 }
 
 fn handle_keys(edit app: App, row: RetakeRow) {
-  if ui.is_pressed(:left) { app.retake_list.set_open(app.advice, row.rank, false) }
-  if row.opening is some(opening) {
-    if ui.is_pressed(:enter, help: "open") or ui.is_pressed(:right) {
-      app.opened_course = opening.course
-    }
-
-    picking.handle_key(edit app, opening.course)
-    return
-  }
-
   is_open = app.retake_list.is_open(app.advice, row.rank)
-  if ui.is_pressed(:enter, help: if is_open { "close" } else { "open" }) {
-    app.retake_list.set_open(app.advice, row.rank, not is_open)
+  if list_keys.in_outline(edit app, row.opening?.course, is_open) is some(should_open) {
+    app.retake_list.set_open(app.advice, row.rank, should_open)
   }
-
-  if ui.is_pressed(:right) { app.retake_list.set_open(app.advice, row.rank, true) }
 }
 
 fn subject_row(app: App, rank: Size, retake: Retake) {
