@@ -1,15 +1,13 @@
 // The state of the interface, and what the adviser can do to it.
 part proofs/app
 
-import unicode
 import ./advice { Advice }
 import ./course_list { CourseList }
 import ./fitting { ExamResult }
 import ./grade { Grade }
 import ./plan { Answer, Plan, Request, is_made_for }
 import ./retake_list { RetakeList }
-import ./sitting_names
-import ./spelling
+import ./sittings { Sittings }
 import ./university { Subject, University }
 
 pub const max_picks = 3
@@ -24,7 +22,8 @@ pub table Screen | title: Str {
 // A row of the plan's list. A course is a position in the university's list.
 pub type PlanRow = heading(Text) | planned(Subject, Grade) | course(Size) | ruled_out(Subject)
 
-pub type Dialog = name_sitting | remove_sitting | new_applicant | quit
+// The box that names a sitting holds what has been typed into it so far.
+pub type Dialog = name_sitting(Text) | remove_sitting | new_applicant | quit
 
 // The results and the cursor's row, as they were before a grade was typed.
 pub data Checkpoint { results: Frozen<List<ExamResult>>, row: Size }
@@ -32,8 +31,7 @@ pub data Checkpoint { results: Frozen<List<ExamResult>>, row: Size }
 pub data App {
   // The state is copied at every key, and this part can be large.
   advice: Frozen<Advice>,
-  // There's always at least one sitting.
-  sitting_names: List<Text> = [""],
+  sittings: Sittings = Sittings.new(),
   // The cursor on the table of results, which has a row for each of the university's `names`.
   sitting: Size = 0,
   row: Size = 0,
@@ -58,25 +56,10 @@ pub data App {
   // This covers the screen that it was opened from.
   opened_course: Size? = none,
   dialog: Dialog? = none,
-  typed_name: Text = "",
 }
 
 pub fn App.new(university: Frozen<University>) -> App {
   App { advice: Frozen.of(Advice.new(university, [])) }
-}
-
-pub fn App.sitting_name(self, sitting: Size) -> Text {
-  sitting_names.heading(@sitting_names, sitting)
-}
-
-// The names of the applicant's own sittings, on a page or in the plan.
-pub fn App.presented_names(self) -> List<Text> {
-  sitting_names.distinct(@sitting_names, is_beside_resit: @screen is :plan)
-}
-
-// One of those, or the plan's own, which may have the number of an empty sitting on Results.
-pub fn App.presented_name(self, sitting: Size) -> Text {
-  if @plan()?.sitting == sitting { sitting_names.resit } else { @presented_names()[sitting] }
 }
 
 fn App.set_advice(edit self, take changed: Advice) {
@@ -115,38 +98,26 @@ pub fn App.move_to(edit self, sitting: Size, row: Size) {
 }
 
 pub fn App.move_to_sitting(edit self, sitting: Int) {
-  if 0 <= sitting < @sitting_names.size { @move_to(sitting, @row) }
+  if 0 <= sitting < @sittings.count() { @move_to(sitting, @row) }
 }
 
 pub fn App.add_sitting(edit self) {
-  @move_to(@sitting_names.size, 0)
-  @sitting_names.push("")
+  @move_to(@sittings.count(), 0)
+  @sittings.add()
 }
 
 // Removes the sitting that has the cursor. If it's the only one, an empty one takes its place.
 pub fn App.remove_sitting(edit self) {
   // The same sitting goes from the grades and from the names, so the rest stay in line.
   claim @advice.results == (old self).advice.without_sitting(old @sitting).results
-  claim if (old @sitting_names).size > 1 {
-    @sitting_names == (old @sitting_names).without(old @sitting)
+  claim if (old @sittings).count() > 1 {
+    @sittings.typed_names == (old @sittings).typed_names.without(old @sitting)
   }
 
   @run.clear()
   @set_advice(@advice.without_sitting(@sitting))
-  _ = @sitting_names.remove(@sitting)
-  if @sitting_names.is_empty() { @sitting_names.push("") }
-  if @sitting == @sitting_names.size { @sitting -= 1 }
-}
-
-pub fn App.start_naming(edit self) {
-  @typed_name = @sitting_names[@sitting]
-  @dialog = :name_sitting
-}
-
-pub fn App.finish_naming(edit self) {
-  is_blank = spelling.tidy(@typed_name).is_empty()
-  @sitting_names[@sitting] = if is_blank { "" } else { unicode.trim(@typed_name) }
-  @dialog = none
+  @sittings.remove(@sitting)
+  if @sitting == @sittings.count() { @sitting -= 1 }
 }
 
 pub fn App.start_again(edit self) { self = App.new(@advice.university) }

@@ -5,7 +5,7 @@ import ./app { App }
 import ./fitting { ExamResult, Fit }
 import ./picking
 import ./plan_screen
-import ./sitting_names
+import ./sittings { Captions }
 import ./standing { Assessment }
 import ./styles
 import ./university { Course, Requirement, Subject }
@@ -51,7 +51,7 @@ fn show_fit(app: App, at: Size) {
 
   ui.scroll("course {at}", () => ui.column(gap: 1, () => {
     ui.text(sittings_used(course, fit), style: styles.muted)
-    requirement_table(app, course, fit)
+    requirement_table(app, course, fit, app.sittings.captions(resit: app.plan()?.sitting))
     if assessment.standing is not :eligible and not is_after_resit {
       ui.text(way_forward(app, at, assessment))
     }
@@ -62,9 +62,8 @@ fn sittings_used(course: Course, fit: Fit) -> Text {
   "Sittings: {course.max_sittings} allowed, {fit.sittings.size} used"
 }
 
-fn requirement_table(app: App, course: Course, fit: Fit) {
-  sitting_width: ui.Length =
-    :fixed(sitting_names.width(app.presented_names()).clamp(min_sitting_width, max_sitting_width))
+fn requirement_table(app: App, course: Course, fit: Fit, captions: Captions) {
+  sitting_width: ui.Length = :fixed(captions.width().clamp(min_sitting_width, max_sitting_width))
   ui.column(() => {
     ui.row(gap: 2, style: styles.bold, () => {
       ui.label("Requirement", width: :fill)
@@ -77,12 +76,12 @@ fn requirement_table(app: App, course: Course, fit: Fit) {
       ui.row(gap: 2, () => {
         requirement_cell(requirement, pick is not none)
         if pick is some(held) { filled_cell(app, held) } else { gap_cell() }
-        ui.text(pick.map(held => app.presented_name(held.sitting)) else "", width: sitting_width)
+        ui.text(pick.map(held => captions.of(held.sitting)) else "", width: sitting_width)
       })
 
       if pick is none {
         ui.column(padding: (5, 0), style: styles.muted, () => {
-          for reason in gap_reasons(app, requirement, fit) { ui.text(reason) }
+          for reason in gap_reasons(app, requirement, fit, captions) { ui.text(reason) }
         })
       }
     }
@@ -112,7 +111,7 @@ fn gap_cell() {
 }
 
 // Says why none of the applicant's subjects fills this requirement.
-fn gap_reasons(app: App, requirement: Requirement, fit: Fit) -> List<Text> {
+fn gap_reasons(app: App, requirement: Requirement, fit: Fit, captions: Captions) -> List<Text> {
   used = fit.picks.filter_map(pick => pick)
   var reasons = List<Text>(), in_use = List<Text>()
   for subject in requirement.subjects {
@@ -125,7 +124,7 @@ fn gap_reasons(app: App, requirement: Requirement, fit: Fit) -> List<Text> {
       in_use.push(typed_name(app, held))
     } else {
       // The fit has as few gaps as it can, so only the limit can have kept this result out.
-      sitting = app.presented_name(best.sitting)
+      sitting = captions.of(best.sitting)
       reasons.push("{named} is from {sitting}, which is a sitting too many.")
     }
   }

@@ -2,6 +2,7 @@ import ./advice { Advice }
 import ./desk { Desk, down, end, escape, law, left, management, science_grades }
 import ./interview { Interview, marked, names_of }
 import ./model { World }
+import ./sittings { Sittings }
 import ./university { Faculty, University }
 
 test "it shows the grade and the sitting that fill each requirement" {
@@ -413,9 +414,10 @@ fn closing_words(world: World) -> Text {
   }
 
   advice = Advice.new(Frozen.of(university), world.results)
-  sitting_names = List.filled(model.sitting_count, Text())
+  var sittings = Sittings.new()
+  while sittings.count() < model.sitting_count { sittings.add() }
   var desk = Desk {
-    app: App { advice: Frozen.of(advice), sitting_names, opened_course: 0 },
+    app: App { advice: Frozen.of(advice), sittings, opened_course: 0 },
     session: ui.Session.new((80, 40)),
   }
 

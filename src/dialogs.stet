@@ -4,9 +4,9 @@ import ./app { App, Dialog }
 
 pub fn show(edit app: App, dialog: Dialog) {
   match dialog {
-    :name_sitting => name_sitting(edit app)
+    :name_sitting(so_far) => name_sitting(edit app, so_far)
     :remove_sitting => {
-      question = "Remove {app.sitting_name(app.sitting)} and its grades?"
+      question = "Remove {app.sittings.heading(app.sitting)} and its grades?"
       if confirm(edit app, question) { app.remove_sitting() }
     }
     :new_applicant => {
@@ -16,10 +16,14 @@ pub fn show(edit app: App, dialog: Dialog) {
   }
 }
 
-fn name_sitting(edit app: App) {
+fn name_sitting(edit app: App, so_far: Str) {
   ui.dialog("name", "Name sitting {app.sitting + 1}", gap: 1, () => {
-    if ui.text_input("name", edit app.typed_name, placeholder: "such as WAEC 2026") {
-      app.finish_naming()
+    var typed: Text = so_far
+    if ui.text_input("name", edit typed, placeholder: "such as WAEC 2026") {
+      app.sittings.rename(app.sitting, typed)
+      app.dialog = none
+    } else {
+      app.dialog = :name_sitting(typed)
     }
 
     if ui.is_pressed(:escape, help: "cancel") { app.dialog = none }

@@ -3,25 +3,25 @@ import ./desk { Desk, ctrl_u, down, escape, left }
 test "a sitting can be named, and what's typed there isn't taken as grades or commands" {
   var desk = Desk.new("rWAEC 2026 q+\r")
   expect desk.text().contains("Subject WAEC 2026 q+")
-  expect desk.app.advice.results.is_empty() and desk.app.sitting_names.size == 1
+  expect desk.app.advice.results.is_empty() and desk.app.sittings.count() == 1
   desk.press("r!{escape}")
-  expect desk.app.sitting_name(0) == "WAEC 2026 q+"
+  expect desk.app.sittings.heading(0) == "WAEC 2026 q+"
   desk.press("r{ctrl_u} \r")
-  expect desk.app.sitting_name(0) == "Sitting 1"
+  expect desk.app.sittings.heading(0) == "Sitting 1"
 }
 
 test "a sitting that has grades is removed only after y, and the others keep their names" {
   var desk = Desk.new("1+2+rNECO\r3{left}-{each("n", escape)}")
   expect desk.app.advice.results.size == 3
   desk.press("-y")
-  expect desk.app.sitting_names == ["", "NECO"]
+  expect desk.app.sittings.typed_names == ["", "NECO"]
   expect desk.app.advice.results.map(held => (held.sitting, held.grade)) == [(0, :a1), (1, :b3)]
 }
 
 test "an empty sitting is removed at once, and one always remains" {
-  expect Desk.new("1+-").app.sitting_names.size == 1
+  expect Desk.new("1+-").app.sittings.count() == 1
   desk = Desk.new("1-y--")
-  expect desk.app.sitting_names.size == 1 and desk.app.advice.results.is_empty()
+  expect desk.app.sittings.count() == 1 and desk.app.advice.results.is_empty()
 }
 
 test "nothing of one applicant is left for the next" {

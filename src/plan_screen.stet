@@ -89,7 +89,8 @@ fn prospect(app: App, plan: Plan, course: Size) {
 // As in "Sitting 1, Sitting 3 and Resit".
 fn sittings(app: App, course: Size) -> Text {
   answer = app.answer() else panic("the plan came from it")
-  var names = answer.sittings[course].map(sitting => app.presented_name(sitting))
-  last = names.pop() else panic("every course has a requirement")
-  if names.is_empty() { last } else { "{names.join(", ")} and {last}" }
+  captions = app.sittings.captions(resit: answer.plan?.sitting)
+  var listed = answer.sittings[course].map(sitting => captions.of(sitting))
+  last = listed.pop() else panic("every course has a requirement")
+  if listed.is_empty() { last } else { "{listed.join(", ")} and {last}" }
 }

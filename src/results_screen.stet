@@ -2,10 +2,10 @@
 import extra/term_ui as ui
 import ./app { App }
 import ./grade { Grade }
-import ./sitting_names
+import ./sittings
 import ./styles
 
-const subject_width = 30
+const max_subject_width = 30
 const min_sitting_width = 13
 
 pub fn show(edit app: App) {
@@ -29,27 +29,30 @@ pub fn show(edit app: App) {
     if has_grades { app.dialog = :remove_sitting } else { app.remove_sitting() }
   }
 
-  if ui.is_pressed(:char('r'), help: "rename") { app.start_naming() }
+  if ui.is_pressed(:char('r'), help: "rename") {
+    app.dialog = :name_sitting(app.sittings.typed_names[app.sitting])
+  }
+
   if ui.is_pressed(:char('n'), help: "new applicant") { app.dialog = :new_applicant }
 }
 
 // Shows as many sittings as fit, always including the one with the cursor.
 fn grade_table(edit app: App, width: Size) {
-  name_width = min(subject_width, width / 2)
-  room = width - name_width - 2
-  headings = List.filled_by(app.sitting_names.size, at => app.sitting_name(at))
-  sitting_width = max(min(sitting_names.width(headings), room - 2), min_sitting_width)
-  shown = min(max(room / (sitting_width + 2), 1), app.sitting_names.size)
+  subject_width = min(max_subject_width, width / 2)
+  room = width - subject_width - 2
+  headings = List.filled_by(app.sittings.count(), at => app.sittings.heading(at))
+  sitting_width = max(min(sittings.widest(headings), room - 2), min_sitting_width)
+  shown = min(max(room / (sitting_width + 2), 1), app.sittings.count())
 
   // The columns move only when they have to, so a sitting that's clicked stays under the mouse.
   first = app.first_shown.clamp(
     max(app.sitting + 1 - shown, 0),
-    min(app.sitting, app.sitting_names.size - shown),
+    min(app.sitting, app.sittings.count() - shown),
   )
   app.first_shown = first
 
   var columns: List<ui.TableColumn> = [
-    ui.TableColumn { title: "Subject", width: :fixed(name_width) },
+    ui.TableColumn { title: "Subject", width: :fixed(subject_width) },
   ]
   for title in headings[first..first + shown] {
     columns.push(ui.TableColumn { title, width: :fixed(sitting_width) })
@@ -91,5 +94,5 @@ fn tally(app: App) -> Text {
   results = app.advice.results.filter(held => held.sitting == app.sitting)
   subjects = results.size.with_noun("subject", "subjects")
   credits = results.count(held => held.grade.meets(:c6)).with_noun("credit", "credits")
-  "Sitting {app.sitting + 1} of {app.sitting_names.size}: {subjects}, {credits}"
+  "Sitting {app.sitting + 1} of {app.sittings.count()}: {subjects}, {credits}"
 }

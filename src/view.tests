@@ -10,8 +10,8 @@ test "no keys or clicks cause a panic, or leave a grade without a sitting" (choi
     events = desk.session.active_events()
     desk.session.send_event(events[choice % events.size])
     _ = desk.render()
-    expect desk.app.sitting < desk.app.sitting_names.size
-    expect desk.app.advice.results.all(held => held.sitting < desk.app.sitting_names.size)
+    expect desk.app.sitting < desk.app.sittings.count()
+    expect desk.app.advice.results.all(held => held.sitting < desk.app.sittings.count())
   }
 }
 
