@@ -84,7 +84,7 @@ Plans:
 Changing the results:
 - A grade that's changed or cleared no longer counts, and the others are left alone, including those under its subject's other names. Which subject and name a row of Results stands for is only tested.
 - Removing a sitting removes just its grades. The other sittings stay apart, with their names and grades unchanged, and no course opens because of it.
-- Typing any grades and then taking as many back leaves the results and the cursor exactly as they were (src/proofs/app.stet). Which keys end a run of grades is only tested.
+- Typing any grades and then taking as many back leaves the results and the cursor exactly as they were (src/proofs/editing.stet). Which keys end a run of grades is only tested.
 
 The lists (src/course_list.stet and src/retake_list.stet):
 - Courses lists every faculty with a course that passes the filter, and those courses under each faculty that's been opened. It lists nothing else.

@@ -1,11 +1,9 @@
 // The state of the interface, and what the adviser can do to it.
-part proofs/app
-
 import ./advice { Advice }
 import ./course_list { CourseList }
-import ./fitting { ExamResult }
 import ./grade { Grade }
 import ./plan { Answer, Plan, Request, is_made_for }
+import ./results_table { ResultsTable }
 import ./retake_list { RetakeList }
 import ./sittings { Sittings }
 import ./university { Subject, University }
@@ -25,22 +23,12 @@ pub type PlanRow = heading(Text) | planned(Subject, Grade) | course(Size) | rule
 // The box that names a sitting holds what has been typed into it so far.
 pub type Dialog = name_sitting(Text) | remove_sitting | new_applicant | quit
 
-// The results and the cursor's row, as they were before a grade was typed.
-pub data Checkpoint { results: Frozen<List<ExamResult>>, row: Size }
-
 pub data App {
   // The state is copied at every key, and this part can be large.
   advice: Frozen<Advice>,
   sittings: Sittings = Sittings.new(),
-  // The cursor on the table of results, which has a row for each of the university's `names`.
-  sitting: Size = 0,
-  row: Size = 0,
-  // The run of grades that Backspace can take back, with the latest last. Any other change to the
-  // results, the cursor or the screen has to end it.
-  run: List<Checkpoint> = [],
-  // The sitting in that table's first column, if they don't all fit.
-  first_shown: Size = 0,
   screen: Screen = :results,
+  results_table: ResultsTable = ResultsTable.new(),
   course_list: CourseList = CourseList.new(),
   retake_list: RetakeList = RetakeList.new(),
   // The courses that the applicant wants, in the university's order.
@@ -62,62 +50,9 @@ pub fn App.new(university: Frozen<University>) -> App {
   App { advice: Frozen.of(Advice.new(university, [])) }
 }
 
-fn App.set_advice(edit self, take changed: Advice) {
+pub fn App.set_advice(edit self, take changed: Advice) {
   @advice = Frozen.of(changed)
   @retake_list.cursor = 0  // The ranking is new.
-}
-
-fn App.set_grade(edit self, grade: Grade?) {
-  (subject, name) = @advice.university.names()[@row]
-  @set_advice(@advice.with_grade(@sitting, subject, grade, name))
-}
-
-// Moves on to the next row, so that a certificate can be typed straight down.
-pub fn App.enter_grade(edit self, grade: Grade) {
-  @run.push(Checkpoint { results: Frozen.of(@advice.results), row: @row })
-  @set_grade(grade)
-  if @row + 1 < @advice.university.names().size { @row += 1 }
-}
-
-// Takes back the run's latest grade. If there's none, it clears the cell with the cursor.
-pub fn App.take_back_grade(edit self) {
-  before = @run.pop() else return @clear_grade()
-  @set_advice(Advice.new(@advice.university, before.results))
-  @row = before.row
-}
-
-pub fn App.clear_grade(edit self) {
-  @run.clear()
-  @set_grade(none)
-}
-
-// The table calls this each time that it's drawn, so staying in place mustn't end the run.
-pub fn App.move_to(edit self, sitting: Size, row: Size) {
-  if (sitting, row) != (@sitting, @row) { @run.clear() }
-  (@sitting, @row) = (sitting, row)
-}
-
-pub fn App.move_to_sitting(edit self, sitting: Int) {
-  if 0 <= sitting < @sittings.count() { @move_to(sitting, @row) }
-}
-
-pub fn App.add_sitting(edit self) {
-  @move_to(@sittings.count(), 0)
-  @sittings.add()
-}
-
-// Removes the sitting that has the cursor. If it's the only one, an empty one takes its place.
-pub fn App.remove_sitting(edit self) {
-  // The same sitting goes from the grades and from the names, so the rest stay in line.
-  claim @advice.results == (old self).advice.without_sitting(old @sitting).results
-  claim if (old @sittings).count() > 1 {
-    @sittings.typed_names == (old @sittings).typed_names.without(old @sitting)
-  }
-
-  @run.clear()
-  @set_advice(@advice.without_sitting(@sitting))
-  @sittings.remove(@sitting)
-  if @sitting == @sittings.count() { @sitting -= 1 }
 }
 
 pub fn App.start_again(edit self) { self = App.new(@advice.university) }
@@ -125,7 +60,7 @@ pub fn App.start_again(edit self) { self = App.new(@advice.university) }
 pub fn App.switch_screen(edit self, step: Int) {
   claim identical(@advice, old @advice)
 
-  @run.clear()
+  @results_table.end_run()
   @opened_course = none
   @screen = Screen.all[(Int(@screen) + step).floor_mod(Screen.all.size)]
   @plan_row = 0

@@ -1,13 +1,14 @@
 // The boxes that name a sitting, and that ask before grades are thrown away.
 import extra/term_ui as ui
 import ./app { App, Dialog }
+import ./editing
 
 pub fn show(edit app: App, dialog: Dialog) {
   match dialog {
     :name_sitting(so_far) => name_sitting(edit app, so_far)
     :remove_sitting => {
-      question = "Remove {app.sittings.heading(app.sitting)} and its grades?"
-      if confirm(edit app, question) { app.remove_sitting() }
+      question = "Remove {app.sittings.heading(app.results_table.sitting)} and its grades?"
+      if confirm(edit app, question) { editing.remove_sitting(edit app) }
     }
     :new_applicant => {
       if confirm(edit app, "Clear these results for a new applicant?") { app.start_again() }
@@ -17,10 +18,11 @@ pub fn show(edit app: App, dialog: Dialog) {
 }
 
 fn name_sitting(edit app: App, so_far: Str) {
-  ui.dialog("name", "Name sitting {app.sitting + 1}", gap: 1, () => {
+  sitting = app.results_table.sitting
+  ui.dialog("name", "Name sitting {sitting + 1}", gap: 1, () => {
     var typed: Text = so_far
     if ui.text_input("name", edit typed, placeholder: "such as WAEC 2026") {
-      app.sittings.rename(app.sitting, typed)
+      app.sittings.rename(sitting, typed)
       app.dialog = none
     } else {
       app.dialog = :name_sitting(typed)

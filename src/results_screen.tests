@@ -63,9 +63,9 @@ test "Ctrl-H takes back a grade, and clears a cell, as Backspace does" {
 
 test "the wheel, Home and Page Up end a run, as any move does" {
   var desk = Desk.new("31466{each(wheel_up, home, page_up)}")
-  row = desk.app.row
+  row = desk.app.results_table.row
   desk.press(backspace)
-  expect row < 5 and desk.app.row == row
+  expect row < 5 and desk.app.results_table.row == row
   expect desk.app.advice.results.size == 4 and desk.app.advice.grade(0, row) is none
 }
 

@@ -10,7 +10,7 @@ test "no keys or clicks cause a panic, or leave a grade without a sitting" (choi
     events = desk.session.active_events()
     desk.session.send_event(events[choice % events.size])
     _ = desk.render()
-    expect desk.app.sitting < desk.app.sittings.count()
+    expect desk.app.results_table.sitting < desk.app.sittings.count()
     expect desk.app.advice.results.all(held => held.sitting < desk.app.sittings.count())
   }
 }
@@ -22,7 +22,7 @@ test "no keys or clicks cause a panic where subjects have other names" (choices:
     events = desk.session.active_events()
     desk.session.send_event(events[choice % events.size])
     _ = desk.render()
-    expect desk.app.row < 7
+    expect desk.app.results_table.row < 7
   }
 }
 

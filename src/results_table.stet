@@ -1,0 +1,40 @@
+// What the Results screen remembers. src/editing.stet has the changes to the results themselves.
+import ./fitting { ExamResult }
+
+// The results and the cursor's row, as they were before a grade was typed.
+pub data Checkpoint { results: Frozen<List<ExamResult>>, row: Size }
+
+pub type ResultsTable {
+  // The cursor's column and row.
+  pub readonly sitting: Size = 0,
+  pub readonly row: Size = 0,
+  // The run of grades that Backspace can take back, with the latest last. Moving the cursor ends
+  // it, and any other change to the results or the screen has to call `end_run`.
+  pub readonly run: List<Checkpoint> = [],
+  // The sitting in the first column, if they don't all fit.
+  pub first_shown: Size = 0,
+}
+
+pub fn ResultsTable.new() -> ResultsTable { ResultsTable {} }
+
+// The screen calls this each time that it's drawn, so staying in place mustn't end the run.
+pub fn ResultsTable.move_to(edit self, sitting: Size, row: Size) {
+  if (sitting, row) != (@sitting, @row) { @end_run() }
+  (@sitting, @row) = (sitting, row)
+}
+
+// Notes the results as they were before a grade, and moves on to the next row, so that a
+// certificate can be typed straight down.
+pub fn ResultsTable.extend_run(edit self, before: List<ExamResult>, row_count: Size) {
+  @run.push(Checkpoint { results: Frozen.of(before), row: @row })
+  if @row + 1 < row_count { @row += 1 }
+}
+
+// Goes back to the row of the run's latest grade, and returns the results as they were before it.
+pub fn ResultsTable.shorten_run(edit self) -> Frozen<List<ExamResult>>? {
+  before = try @run.pop()
+  @row = before.row
+  before.results
+}
+
+pub fn ResultsTable.end_run(edit self) { @run.clear() }
