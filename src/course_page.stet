@@ -30,7 +30,7 @@ pub fn show(edit app: App, at: Size) {
 
 fn title(app: App, at: Size) {
   ui.text(app.advice.university.course_title(at), style: styles.bold, width: :fill)
-  if app.picked.has(at) { ui.label("{styles.picked_mark} picked") }
+  if app.choices.picked.has(at) { ui.label("{styles.picked_mark} picked") }
 }
 
 fn show_fit(app: App, at: Size) {

@@ -63,7 +63,7 @@ fn faculty_row(app: App, at: Size) {
 fn course_row(app: App, course: Size) {
   standing = app.advice.standing(course)
   ui.row(gap: 1, () => {
-    outline.course(app.advice.university.courses[course].name, app.picked.has(course))
+    outline.course(app.advice.university.courses[course].name, app.choices.picked.has(course))
     ui.styled_text(
       [styles.marked(standing, standing.label)],
       wraps: false,

@@ -1,10 +1,11 @@
 // The key that picks a course, on its page or on its row in any list.
 import extra/term_ui as ui
-import ./app { App, max_picks }
+import ./app { App }
+import ./choices { max_picks }
 import ./styles
 
 pub fn handle_key(edit app: App, course: Size) {
-  help = if app.picked.has(course) { "unpick" } else { "pick" }
+  help = if app.choices.picked.has(course) { "unpick" } else { "pick" }
   if ui.is_pressed(:char('p'), help: help) { app.toggle_pick(course) }
 }
 

@@ -1,7 +1,7 @@
 import ./desk { Desk, backspace, down, escape, science_grades, up }
 
 fn Desk.picked_names(self) -> List<Text> {
-  @app.picked.map(course => @app.advice.university.courses[course].name)
+  @app.choices.picked.map(course => @app.advice.university.courses[course].name)
 }
 
 test "p picks and unpicks a course on its row, in Courses and in Retakes" {
@@ -12,7 +12,7 @@ test "p picks and unpicks a course on its row, in Courses and in Retakes" {
   expect desk.selected() == "★ {plain}" and desk.text().contains("p unpick")
   expect desk.text().count("★") == 1
   desk.press("p")
-  expect desk.selected() == plain and desk.app.picked.is_empty()
+  expect desk.selected() == plain and desk.app.choices.picked.is_empty()
 }
 
 test "p picks and unpicks a course on its page" {
@@ -21,7 +21,7 @@ test "p picks and unpicks a course on its page" {
   desk.press(escape)
   expect desk.selected().starts_with("★ Agricultural Economics")
   desk.press("\rp")
-  expect not desk.text().contains("★") and desk.app.picked.is_empty()
+  expect not desk.text().contains("★") and desk.app.choices.picked.is_empty()
 }
 
 test "p does nothing where there's no course" {

@@ -1,6 +1,7 @@
 // One resit for the picked courses, and what would follow from it. The planned grades are kept
 // here, apart from the applicant's results, so that they never count as ones that were got.
 import ./advice { Advice }
+import ./choices { Choices }
 import ./fitting {
   ExamResult, Fit, best_fit, fit_to_show, has_fewest_gaps, has_fewest_sittings, has_no_gap,
   qualifies,
@@ -110,7 +111,7 @@ spec fn is_for_page(course: Course, results: [ExamResult], fit: Fit) -> Bool {
 }
 
 // All that a plan depends on.
-pub data Request { advice: Frozen<Advice>, picked: List<Size>, ruled_out: List<Subject> }
+pub data Request { advice: Frozen<Advice>, choices: Choices }
 
 // A plan can take minutes, so it stays with its request, which may be out of date by then.
 pub type Answer {
@@ -120,16 +121,16 @@ pub type Answer {
   pub readonly sittings: Map<Size, List<Size>> = Map(),
 }
   claim if @plan is some(plan) {
-    plan.advice == @request.advice and is_made_for(plan, @request.picked, @request.ruled_out)
+    plan.advice == @request.advice and is_made_for(plan, @request.choices)
   }
 
-pub spec fn is_made_for(plan: Plan, picked: [Size], ruled_out: [Subject]) -> Bool {
-  if Plan.new(plan.advice, picked, ruled_out) returns made { plan == made }
+pub spec fn is_made_for(plan: Plan, choices: Choices) -> Bool {
+  if Plan.new(plan.advice, choices.picked, choices.ruled_out) returns made { plan == made }
 }
 
 pub fn Answer.new(request: Request) -> Answer {
-  plan = Plan.new(request.advice, request.picked, request.ruled_out)
-  open = request.picked.filter(at => {
+  plan = Plan.new(request.advice, request.choices.picked, request.choices.ruled_out)
+  open = request.choices.picked.filter(at => {
     plan.opened.has(at) or request.advice.assessments[at].standing is :eligible
   })
 

@@ -1,10 +1,12 @@
 // The one resit that would open every picked course.
 import extra/term_ui as ui
-import ./app { App, PlanRow, max_picks }
+import ./app { App }
+import ./choices { max_picks }
 import ./grade { Grade }
 import ./list_keys
 import ./outline
 import ./plan { Plan }
+import ./plan_list { PlanRow }
 import ./styles
 import ./university { Subject }
 
@@ -13,10 +15,10 @@ const detail_width: ui.Length = :percent(45)
 pub fn show(edit app: App) {
   plan = app.plan() else return show_notice(app)
   ui.text(summary(app, plan))
-  rows = app.plan_rows()
+  rows = plan_list.rows(plan, app.choices)
   if rows.is_empty() { return ui.spacer() }
 
-  app.plan_row = ui.list("plan", rows.size, app.plan_row, at => {
+  app.plan_list.cursor = ui.list("plan", rows.size, app.plan_list.cursor, at => {
     match rows[at] {
       :heading(title) => ui.text(title, style: styles.bold)
       :planned(subject, grade) => planned_row(app, subject, grade)
@@ -25,7 +27,7 @@ pub fn show(edit app: App) {
     }
   })
 
-  handle_keys(edit app, rows[app.plan_row])
+  handle_keys(edit app, rows[app.plan_list.cursor])
 }
 
 // This stands in for the plan, and for a page that depends on it.
@@ -36,7 +38,7 @@ pub fn show_notice(app: App) {
 }
 
 fn summary(app: App, plan: Plan) -> Text {
-  if app.picked.is_empty() {
+  if app.choices.picked.is_empty() {
     return "To pick a course, press p on its row or its page. You can pick up to {max_picks}."
   }
 
@@ -44,7 +46,12 @@ fn summary(app: App, plan: Plan) -> Text {
   if grades.is_empty() { return "No resit is needed." }
 
   // The subjects that are ruled out are listed last, which is often out of sight.
-  without = if app.ruled_out.is_empty() { "" } else { ", with {app.ruled_out.size} ruled out" }
+  without = if app.choices.ruled_out.is_empty() {
+    ""
+  } else {
+    ", with {app.choices.ruled_out.size} ruled out"
+  }
+
   "Resit {grades.size.with_noun("subject", "subjects")} at one new sitting{without}."
 }
 
@@ -68,7 +75,7 @@ fn planned_row(app: App, subject: Subject, needed: Grade) {
 }
 
 fn course_row(app: App, plan: Plan, course: Size) {
-  is_picked = app.picked.has(course)
+  is_picked = app.choices.picked.has(course)
   ui.row(gap: 1, () => {
     outline.course(app.advice.university.course_title(course), is_picked)
     if is_picked { prospect(app, plan, course) }

@@ -6,6 +6,7 @@ import ./fitting { ExamResult }
 import ./interview { Interview, ModelPlan, marked, names_of, typed }
 import ./model
 import ./plan { Answer, Request }
+import ./plan_list { PlanList }
 
 // This is tall enough for the whole plan.
 fn planned(grades: Str, courses: [Str]) -> Desk {
@@ -79,7 +80,7 @@ test "the fewest subjects come first, then those that were sat, and then the few
   desk.pick("Architecture")
   expect desk.needs() == ["Geography new needs C6"]
   desk.press("\tny")
-  expect desk.app.picked.is_empty()
+  expect desk.app.choices.picked.is_empty()
   desk.press("666697")
   desk.pick("Mathematics Education")
   expect desk.needs() == ["Economics now D7 needs C6"]
@@ -157,9 +158,9 @@ test "the cursor follows a course that's picked or unpicked, or else keeps its p
   desk.pick("Law")
   desk.go_to(:plan)
   desk.select("Law")
-  row = desk.app.plan_row
+  row = desk.app.plan_list.cursor
   desk.press("p")
-  expect desk.app.plan_row == row and desk.needs() == nursing_needs
+  expect desk.app.plan_list.cursor == row and desk.needs() == nursing_needs
 }
 
 test "a fourth pick is refused here too" {
@@ -289,7 +290,7 @@ test "a subject stays ruled out, and can be allowed, until there's a new applica
   desk.go_to(:plan)
   expect desk.text().contains("You can pick up to 3.\nRuled out\nPhysics\n")
   desk.press(each("{end}x", "\tny"))
-  expect desk.app.ruled_out.is_empty()
+  expect desk.app.choices.ruled_out.is_empty()
 }
 
 test "coming back to Plan shows its list and not a page, with the cursor on the first row" {
@@ -306,7 +307,7 @@ test "coming back to Plan shows its list and not a page, with the cursor on the 
 test "x does nothing on a course or a heading" {
   var desk = planned(usual_grades, ["Nursing"])
   desk.toggle(each("Picked courses", "Nursing", "Civil"))
-  expect desk.needs() == nursing_needs and desk.app.ruled_out.is_empty()
+  expect desk.needs() == nursing_needs and desk.app.choices.ruled_out.is_empty()
 }
 
 const working = "─\nWorking out the plan…\n\n"
@@ -373,7 +374,11 @@ test "however late or out of order answers come, a plan is for what's there now"
     }
 
     var fresh = Desk {
-      app: App { ..desk.app, latest_answer: none, followed: none },
+      app: App {
+        ..desk.app,
+        latest_answer: none,
+        plan_list: PlanList { cursor: desk.app.plan_list.cursor },
+      },
       session: desk.session,
     }
 

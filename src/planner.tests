@@ -8,7 +8,10 @@ with Tray = Job.new()
 
 // A search takes a minute if the first course is picked, and otherwise 100 ms.
 fn search(request: Request) -> Frozen<Answer>? {
-  if tasks.sleep(if request.picked.has(0) { 1m } else { 100ms }) is not :woke { return none }
+  if tasks.sleep(if request.choices.picked.has(0) { 1m } else { 100ms }) is not :woke {
+    return none
+  }
+
   Frozen.of(Answer.new(request))
 }
 
@@ -115,6 +118,8 @@ test "whenever the adviser acts, the plan that's wanted in the end arrives" (pau
 
 test "a panic in the search is an answer, and doesn't end the program" {
   sim.allow_panics(1)
-  request = Request { advice: new_app().advice, picked: [999], ruled_out: [] }
+  var app = new_app()
+  app.toggle_pick(999)  // There's no such course.
+  request = Request { advice: app.advice, choices: app.choices }
   expect work_on_another_core(request) is some(answer) and answer.plan is none
 }

@@ -68,7 +68,7 @@ fn course_row(app: App, opening: Opening) {
   ui.row(gap: 1, () => {
     outline.course(
       app.advice.university.course_title(opening.course),
-      app.picked.has(opening.course),
+      app.choices.picked.has(opening.course),
     )
     ui.label("needs {opening.needed.label}", width: opens_width)
   })
