@@ -1,9 +1,11 @@
-// The state of the interface, and what the adviser can do to it.
+// The state of the interface, and the changes that reach across its parts. Those include every
+// reset of what a screen remembers.
 import ./advice { Advice }
 import ./choices { Choices }
 import ./course_list { CourseList }
-import ./plan { Answer, Plan, Request, is_made_for }
+import ./plan { Answer, Request, is_made_for }
 import ./plan_list { PlanList }
+import ./plan_state { PlanState }
 import ./results_table { ResultsTable }
 import ./retake_list { RetakeList }
 import ./sittings { Sittings }
@@ -24,7 +26,7 @@ pub data App {
   advice: Frozen<Advice>,
   sittings: Sittings = Sittings.new(),
   choices: Choices = Choices.new(),
-  // This may be out of date, so read it by `answer` or `plan`.
+  // This may be out of date, so read it by `plan_state`.
   latest_answer: Frozen<Answer>? = none,
 
   // What's showing. A course's page covers the screen that it was opened from.
@@ -60,37 +62,25 @@ pub fn App.switch_screen(edit self, step: Int) {
   @plan_list = PlanList {}
 }
 
-// There's one only on Plan and its pages, once it has been worked out.
-pub fn App.answer(self) -> Frozen<Answer>? {
-  answer = try @latest_answer
-  asked = answer.request
-
-  // The rest of the advice follows from the results, and is too large to compare at every frame.
-  is_current = asked.advice.results == @advice.results and asked.choices == @choices
-  if @screen is :plan and is_current { answer } else { none }
-}
-
-pub fn App.plan(self) -> Frozen<Plan>? {
+pub fn App.plan_state(self) -> PlanState {
   // Whenever a plan arrives, it's shown only for the present results, picks and ruled-out subjects.
-  claim if result is some(plan) {
-    @screen is :plan and plan.advice.results == @advice.results and is_made_for(plan, @choices)
+  claim if result is :ready(ready) {
+    @screen is :plan
+      and ready.plan.advice.results == @advice.results
+      and is_made_for(ready.plan, @choices)
   }
 
-  (try @answer()).plan
+  if @screen is not :plan { return :unwanted }
+  plan_state.of(Request { advice: @advice, choices: @choices }, @latest_answer)
 }
 
-// What the planner has to work out, if anything.
-pub fn App.awaited(self) -> Request? {
-  if @screen is not :plan or @answer() is not none { return none }
-  Request { advice: @advice, choices: @choices }
-}
-
-pub fn App.receive(edit self, answer: Frozen<Answer>) {
+// Takes the planner's answer, unless it's no longer the one that's awaited.
+pub fn App.receive_answer(edit self, answer: Frozen<Answer>) {
   claim identical(@advice, old @advice)
 
-  if @awaited() != answer.request { return }
+  if @plan_state() != :awaited(answer.request) { return }
   @latest_answer = answer
-  if answer.plan is some(plan) { @plan_list.follow_into(plan, @choices) }
+  if answer.ready is some(ready) { @plan_list.follow_into(ready.plan, @choices) }
   @plan_list.followed = none
 }
 
@@ -99,7 +89,7 @@ pub fn App.toggle_pick(edit self, course: Size) {
   claim identical(@advice, old @advice)
 
   if @choices.toggle_pick(course) {
-    @plan_list.followed = if @awaited() is none { none } else { course }
+    @plan_list.followed = if @plan_state() is :awaited(_) { course } else { none }
   } else {
     @is_pick_refused = true
   }

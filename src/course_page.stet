@@ -4,7 +4,8 @@ import extra/tui { Run }
 import ./app { App }
 import ./fitting { ExamResult, Fit }
 import ./picking
-import ./plan_screen
+import ./plan { Plan }
+import ./plan_notice
 import ./sittings { Captions }
 import ./standing { Assessment }
 import ./styles
@@ -13,12 +14,15 @@ import ./university { Course, Requirement, Subject }
 const min_sitting_width = 12
 const max_sitting_width = 20  // A longer name wraps, to leave room for the other columns.
 
+// `at` is the course's position in the university's list.
+type Page { at: Size, fit: Fit, captions: Captions, is_after_resit: Bool = false }
+
 pub fn show(edit app: App, at: Size) {
-  if app.screen is :plan and app.plan() is none {
-    ui.row(gap: 2, () => title(app, at))
-    plan_screen.show_notice(app)
-  } else {
-    show_fit(app, at)
+  match app.plan_state() {
+    :unwanted => show_page(app, page_for_today(app, at))
+    :ready(ready) => show_page(app, page_from_plan(app, ready.plan, at))
+    :awaited(_) => show_notice(app, at, plan_notice.awaited)
+    :stopped => show_notice(app, at, plan_notice.stopped)
   }
 
   if ui.is_pressed(:escape, help: "back") or ui.is_pressed(:left) or ui.is_pressed(:enter) {
@@ -28,18 +32,33 @@ pub fn show(edit app: App, at: Size) {
   picking.handle_key(edit app, at)
 }
 
+fn page_for_today(app: App, at: Size) -> Page {
+  Page { at, fit: app.advice.shown_fit(at), captions: app.sittings.captions(resit: none) }
+}
+
+fn page_from_plan(app: App, plan: Plan, at: Size) -> Page {
+  Page {
+    at,
+    fit: plan.shown_fit(at),
+    captions: app.sittings.captions(resit: plan.sitting),
+    is_after_resit: plan.opened.has(at),
+  }
+}
+
+fn show_notice(app: App, at: Size, notice: Str) {
+  ui.row(gap: 2, () => title(app, at))
+  plan_notice.show(notice)
+}
+
 fn title(app: App, at: Size) {
   ui.text(app.advice.university.course_title(at), style: styles.bold, width: :fill)
   if app.choices.picked.has(at) { ui.label("{styles.picked_mark} picked") }
 }
 
-fn show_fit(app: App, at: Size) {
+fn show_page(app: App, page: Page) {
+  Page { at, fit, captions, is_after_resit } = page
   course = app.advice.university.courses[at]
   assessment = app.advice.assessments[at]
-
-  // There's no plan under a page that was opened from another screen.
-  is_after_resit = app.plan() is some(plan) and plan.opened.has(at)
-  fit = if app.plan() is some(plan) { plan.shown_fit(at) } else { app.advice.shown_fit(at) }
   ui.row(gap: 2, () => {
     title(app, at)
     if is_after_resit {
@@ -51,7 +70,7 @@ fn show_fit(app: App, at: Size) {
 
   ui.scroll("course {at}", () => ui.column(gap: 1, () => {
     ui.text(sittings_used(course, fit), style: styles.muted)
-    requirement_table(app, course, fit, app.sittings.captions(resit: app.plan()?.sitting))
+    requirement_table(app, course, fit, captions)
     if assessment.standing is not :eligible and not is_after_resit {
       ui.text(way_forward(app, at, assessment))
     }

@@ -84,8 +84,8 @@ pub fn Desk.render(edit self) -> Frame {
   edit state = @app
   is_slow = @is_slow
   @session.render((edit provider) => with ui.View = edit provider {
-    if not is_slow and state.awaited() is some(request) {
-      state.receive(Frozen.of(Answer.new(request)))
+    if not is_slow and state.plan_state() is :awaited(request) {
+      state.receive_answer(Frozen.of(Answer.new(request)))
     }
 
     view.show(edit state)

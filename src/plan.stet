@@ -113,15 +113,17 @@ spec fn is_for_page(course: Course, results: [ExamResult], fit: Fit) -> Bool {
 // All that a plan depends on.
 pub data Request { advice: Frozen<Advice>, choices: Choices }
 
+// A plan, with the sittings to present for each pick that's open, or would be. Choosing those can
+// take seconds too, so it isn't left to the screen.
+pub data ReadyPlan { plan: Plan, sittings_to_present: Map<Size, List<Size>> }
+
 // A plan can take minutes, so it stays with its request, which may be out of date by then.
 pub type Answer {
   pub readonly request: Request,
-  pub readonly plan: Frozen<Plan>?,  // none if the search was stopped, as by a panic
-  // The sittings to present for each pick that's open, or would be. These can take seconds too.
-  pub readonly sittings: Map<Size, List<Size>> = Map(),
+  pub readonly ready: Frozen<ReadyPlan>?,  // none if the search was stopped, as by a panic
 }
-  claim if @plan is some(plan) {
-    plan.advice == @request.advice and is_made_for(plan, @request.choices)
+  claim if @ready is some(ready) {
+    ready.plan.advice == @request.advice and is_made_for(ready.plan, @request.choices)
   }
 
 pub spec fn is_made_for(plan: Plan, choices: Choices) -> Bool {
@@ -134,11 +136,11 @@ pub fn Answer.new(request: Request) -> Answer {
     plan.opened.has(at) or request.advice.assessments[at].standing is :eligible
   })
 
-  sittings = Map.of(open, at => (at, plan.shown_fit(at).sittings.sorted()))
-  Answer { request, plan: Frozen.of(plan), sittings }
+  sittings_to_present = Map.of(open, at => (at, plan.shown_fit(at).sittings.sorted()))
+  Answer { request, ready: Frozen.of(ReadyPlan { plan, sittings_to_present }) }
 }
 
-pub fn Answer.stopped(request: Request) -> Answer { Answer { request, plan: none } }
+pub fn Answer.stopped(request: Request) -> Answer { Answer { request, ready: none } }
 
 // Getting the planned grades or better, at any one sitting, opens each course that's promised.
 pub proof fn a_plan_keeps_its_promise(plan: Plan, at: Size, later: [ExamResult], sitting: Size) {

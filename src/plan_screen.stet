@@ -5,36 +5,38 @@ import ./choices { max_picks }
 import ./grade { Grade }
 import ./list_keys
 import ./outline
-import ./plan { Plan }
+import ./plan { Plan, ReadyPlan }
 import ./plan_list { PlanRow }
+import ./plan_notice
 import ./styles
 import ./university { Subject }
 
 const detail_width: ui.Length = :percent(45)
 
 pub fn show(edit app: App) {
-  plan = app.plan() else return show_notice(app)
-  ui.text(summary(app, plan))
-  rows = plan_list.rows(plan, app.choices)
+  match app.plan_state() {
+    :ready(ready) => show_plan(edit app, ready)
+    :awaited(_) => plan_notice.show(plan_notice.awaited)
+    :stopped => plan_notice.show(plan_notice.stopped)
+    :unwanted => panic("this screen always wants a plan")
+  }
+}
+
+fn show_plan(edit app: App, ready: ReadyPlan) {
+  ui.text(summary(app, ready.plan))
+  rows = plan_list.rows(ready.plan, app.choices)
   if rows.is_empty() { return ui.spacer() }
 
   app.plan_list.cursor = ui.list("plan", rows.size, app.plan_list.cursor, at => {
     match rows[at] {
       :heading(title) => ui.text(title, style: styles.bold)
       :planned(subject, grade) => planned_row(app, subject, grade)
-      :course(course) => course_row(app, plan, course)
+      :course(course) => course_row(app, ready, course)
       :ruled_out(subject) => outline.subject(app.advice.university.subjects[subject])
     }
   })
 
   handle_keys(edit app, rows[app.plan_list.cursor])
-}
-
-// This stands in for the plan, and for a page that depends on it.
-pub fn show_notice(app: App) {
-  is_awaited = app.answer() is none
-  ui.text(if is_awaited { "Working out the plan…" } else { "The plan couldn't be worked out." })
-  ui.spacer()
 }
 
 fn summary(app: App, plan: Plan) -> Text {
@@ -74,30 +76,30 @@ fn planned_row(app: App, subject: Subject, needed: Grade) {
   })
 }
 
-fn course_row(app: App, plan: Plan, course: Size) {
+fn course_row(app: App, ready: ReadyPlan, course: Size) {
   is_picked = app.choices.picked.has(course)
   ui.row(gap: 1, () => {
     outline.course(app.advice.university.course_title(course), is_picked)
-    if is_picked { prospect(app, plan, course) }
+    if is_picked { prospect(app, ready, course) }
   })
 }
 
 // The sittings to present for a picked course, or its standing if it stays closed.
-fn prospect(app: App, plan: Plan, course: Size) {
-  if plan.opened.has(course) {
-    return ui.text("presents {sittings(app, course)}", style: styles.planned, width: detail_width)
+fn prospect(app: App, ready: ReadyPlan, course: Size) {
+  if ready.plan.opened.has(course) {
+    presents = "presents {sittings(app, ready, course)}"
+    return ui.text(presents, style: styles.planned, width: detail_width)
   }
 
   standing = app.advice.standing(course)
-  with_sittings = if standing is :eligible { " with {sittings(app, course)}" } else { "" }
+  with_sittings = if standing is :eligible { " with {sittings(app, ready, course)}" } else { "" }
   ui.styled_text([styles.marked(standing, "{standing.label}{with_sittings}")], width: detail_width)
 }
 
 // As in "Sitting 1, Sitting 3 and Resit".
-fn sittings(app: App, course: Size) -> Text {
-  answer = app.answer() else panic("the plan came from it")
-  captions = app.sittings.captions(resit: answer.plan?.sitting)
-  var listed = answer.sittings[course].map(sitting => captions.of(sitting))
+fn sittings(app: App, ready: ReadyPlan, course: Size) -> Text {
+  captions = app.sittings.captions(resit: ready.plan.sitting)
+  var listed = ready.sittings_to_present[course].map(sitting => captions.of(sitting))
   last = listed.pop() else panic("every course has a requirement")
   if listed.is_empty() { last } else { "{listed.join(", ")} and {last}" }
 }

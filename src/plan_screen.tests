@@ -348,10 +348,21 @@ test "if the search is stopped, Plan says so, and the grades are kept" {
   desk.pick("Nursing")
   desk.is_slow = true
   desk.go_to(:plan)
-  desk.app.receive(Frozen.of(Answer.stopped(desk.app.awaited() else panic("it's on Plan"))))
+  :awaited(request) = desk.app.plan_state() else panic("it's on Plan")
+  desk.app.receive_answer(Frozen.of(Answer.stopped(request)))
   expect desk.text().contains("The plan couldn't be worked out.")
   desk.press("\t")
   expect desk.text().contains("9 subjects")
+}
+
+test "a page from Plan says so too if the search is stopped" {
+  var desk = planned(usual_grades, ["Nursing"])
+  _ = desk.open("Biochemistry")
+  desk.is_slow = true
+  desk.press("p")
+  :awaited(request) = desk.app.plan_state() else panic("the picks have changed")
+  desk.app.receive_answer(Frozen.of(Answer.stopped(request)))
+  expect desk.text().contains("Biochemistry (Science) ★ picked\nThe plan couldn't be worked out.\n")
 }
 
 type Changes = List<(u8, u8?)> where it.size <= 12
@@ -368,9 +379,9 @@ test "however late or out of order answers come, a plan is for what's there now"
       else => desk.press("\t\t\t\t")
     }
 
-    if desk.app.awaited() is some(request) { requests.push(request) }
+    if desk.app.plan_state() is :awaited(request) { requests.push(request) }
     if delivered is some(choice) and not requests.is_empty() {
-      desk.app.receive(Frozen.of(Answer.new(requests[choice % requests.size])))
+      desk.app.receive_answer(Frozen.of(Answer.new(requests[choice % requests.size])))
     }
 
     var fresh = Desk {

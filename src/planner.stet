@@ -53,13 +53,13 @@ fn Job.give_up(edit self, miss: Miss) { @last_miss = miss }
 // Asks for the plan that the app awaits, and hands it over once it's done. Call this before each
 // pass of the view.
 pub fn keep_up(edit app: App) {
-  awaited = app.awaited()
+  awaited: Request? = if app.plan_state() is :awaited(request) { request } else { none }
   if Tray.request() != awaited {
     Tray.ask(awaited)
     if awaited is some(request) { wait_briefly(request) }
   }
 
-  if Tray.answer() is some(answer) { app.receive(answer) }
+  if Tray.answer() is some(answer) { app.receive_answer(answer) }
 }
 
 fn wait_briefly(request: Request) {

@@ -41,12 +41,12 @@ fn go_to_plan(edit app: App, course: Size) -> Duration {
 test "a quick plan is there before the next key" {
   sim.set_max_delay(0ms)
   beside_planner((edit app) => {
-    expect go_to_plan(edit app, 1) == 100ms and app.plan() is not none
+    expect go_to_plan(edit app, 1) == 100ms and app.plan_state() is :ready(_)
 
     // However many there are in a row, each is waited for.
     for subject in 0..20 {
       app.toggle_ruled_out(subject)
-      expect pass(edit app) == 100ms and app.plan() is not none
+      expect pass(edit app) == 100ms and app.plan_state() is :ready(_)
     }
   })
 }
@@ -54,10 +54,10 @@ test "a quick plan is there before the next key" {
 test "a slow plan lets the screen go on, and wakes it when it's done" {
   sim.set_max_delay(0ms)
   beside_planner((edit app) => {
-    expect go_to_plan(edit app, 0) == 400ms and app.plan() is none
+    expect go_to_plan(edit app, 0) == 400ms and app.plan_state() is :awaited(_)
     expect pass(edit app) == 0s
     expect answered.wait(1m) is :woke
-    expect pass(edit app) == 0s and app.plan() is not none
+    expect pass(edit app) == 0s and app.plan_state() is :ready(_)
   })
 }
 
@@ -71,10 +71,10 @@ test "a plan that's left behind holds up nothing, however often it was passed" {
     }
 
     app.toggle_pick(0)
-    expect go_to_plan(edit app, 1) == 100ms and app.plan() is not none
-    before = app.plan()
+    expect go_to_plan(edit app, 1) == 100ms and app.plan_state() is :ready(_)
+    before = app.plan_state()
     _ = tasks.sleep(2m)
-    expect pass(edit app) == 0s and app.plan() == before
+    expect pass(edit app) == 0s and app.plan_state() == before
   })
 }
 
@@ -90,7 +90,7 @@ test "slow plans in a row share one second, and patience comes back after a paus
     expect held_up < 1s
     _ = tasks.sleep(2s)
     app.toggle_pick(0)
-    expect pass(edit app) == 100ms and app.plan() is not none
+    expect pass(edit app) == 100ms and app.plan_state() is :ready(_)
   })
 }
 
@@ -112,7 +112,7 @@ test "whenever the adviser acts, the plan that's wanted in the end arrives" (pau
 
     _ = tasks.sleep(10m)
     _ = pass(edit app)
-    expect app.awaited() is none
+    expect app.plan_state() is not :awaited(_)
   }))
 }
 
@@ -121,5 +121,5 @@ test "a panic in the search is an answer, and doesn't end the program" {
   var app = new_app()
   app.toggle_pick(999)  // There's no such course.
   request = Request { advice: app.advice, choices: app.choices }
-  expect work_on_another_core(request) is some(answer) and answer.plan is none
+  expect work_on_another_core(request) is some(answer) and answer.ready is none
 }
