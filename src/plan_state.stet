@@ -17,3 +17,8 @@ pub fn of(request: Request, latest: Frozen<Answer>?) -> PlanState {
   if not is_current { return :awaited(request) }
   if answer.ready is some(ready) { :ready(ready) } else { :stopped }
 }
+
+// What the planner has to work out, if anything.
+pub fn PlanState.request(self) -> Request? {
+  if self is :awaited(request) { request } else { none }
+}
