@@ -86,23 +86,25 @@ pub fn Advice.with_grade(
   sitting: Size,
   subject: Subject,
   grade: Grade?,
-  name: NameNumber = own_name,
+  name_number: NameNumber = own_name,
 ) -> Advice {
   claim result.university == @university
 
   // The grade that it replaces no longer counts, and no other changes.
   claim every held: ExamResult {
     result.results.has(held)
-      == if held.sitting == sitting and held.subject == subject and held.name == name {
-        grade == held.grade
-      } else {
-        @results.has(held)
-      }
+      == if held.sitting == sitting
+          and held.subject == subject
+          and held.name_number == name_number {
+            grade == held.grade
+          } else {
+            @results.has(held)
+          }
   }
 
-  var results = @results.filter(held => cell_of(held) != (sitting, subject, name))
+  var results = @results.filter(held => cell_of(held) != (sitting, subject, name_number))
   if grade is some(given) {
-    results.push(ExamResult { sitting, subject, grade: given, name })
+    results.push(ExamResult { sitting, subject, grade: given, name_number })
   }
 
   // Ties between equal grades go by this order, and shouldn't depend on which was typed first.
@@ -111,7 +113,7 @@ pub fn Advice.with_grade(
 }
 
 fn cell_of(held: ExamResult) -> (Size, Subject, NameNumber) {
-  (held.sitting, held.subject, held.name)
+  (held.sitting, held.subject, held.name_number)
 }
 
 // The later sittings move down to take its place.
@@ -149,13 +151,18 @@ pub fn Advice.without_sitting(self, removed: Size) -> Advice {
 
 spec fn is_renumbered(was: ExamResult, removed: Size, now: ExamResult) -> Bool {
   now.subject == was.subject
-    and now.name == was.name
+    and now.name_number == was.name_number
     and now.grade == was.grade
     and was.sitting == if now.sitting < removed { now.sitting } else { now.sitting + 1 }
 }
 
-pub fn Advice.grade(self, sitting: Size, subject: Subject, name: NameNumber = own_name) -> Grade? {
-  @results.first_where(held => cell_of(held) == (sitting, subject, name))?.grade
+pub fn Advice.grade(
+  self,
+  sitting: Size,
+  subject: Subject,
+  name_number: NameNumber = own_name,
+) -> Grade? {
+  @results.first_where(held => cell_of(held) == (sitting, subject, name_number))?.grade
 }
 
 // The best in any sitting, under any of the subject's names.

@@ -117,12 +117,12 @@ fn requirement_cell(requirement: Requirement, is_filled: Bool) {
 
 fn filled_cell(app: App, held: ExamResult) {
   grade = Run { text: "{held.grade.label} ", style: styles.grade_style(held.grade) }
-  ui.styled_text([grade, Run { text: typed_name(app, held) }], width: :fill)
+  ui.styled_text([grade, Run { text: subject_as_typed(app, held) }], width: :fill)
 }
 
 // The subject as this grade's certificate gives it.
-fn typed_name(app: App, held: ExamResult) -> Text {
-  app.advice.university.subject_name(held.subject, held.name)
+fn subject_as_typed(app: App, held: ExamResult) -> Text {
+  app.advice.university.subject_name(held.subject, held.name_number)
 }
 
 fn gap_cell() {
@@ -135,12 +135,12 @@ fn gap_reasons(app: App, requirement: Requirement, fit: Fit, captions: Captions)
   var reasons = List<Text>(), in_use = List<Text>()
   for subject in requirement.subjects {
     best = app.advice.best_result(subject) else continue
-    named = "{best.grade.label} in {typed_name(app, best)}"
+    named = "{best.grade.label} in {subject_as_typed(app, best)}"
     if not best.grade.meets(requirement.minimum) {
       reasons.push("{named} is too low.")
     } else if used.first_where(held => held.subject == subject) is some(held) {
       // This may not be the best grade, and so may have another name.
-      in_use.push(typed_name(app, held))
+      in_use.push(subject_as_typed(app, held))
     } else {
       // The fit has as few gaps as it can, so only the limit can have kept this result out.
       sitting = captions.of(best.sitting)

@@ -221,7 +221,7 @@ test "of a sitting's grades under two names, it shows the better, or else the hi
 data PageRow { requirement: Requirement, pick: ExamResult?, reasons: List<Text> = [] }
 
 fn named(visit: Interview, held: ExamResult, separator: Str) -> Text {
-  "{held.grade.label}{separator}{names_of(visit.university, held.subject)[held.name]}"
+  "{held.grade.label}{separator}{names_of(visit.university, held.subject)[held.name_number]}"
 }
 
 // Expects a row for each requirement, in order, that shows a gap or one of the applicant's results.
@@ -260,10 +260,10 @@ fn true_reasons(
     tries = visit.results.filter(held => held.subject == subject)
     good = tries.filter(held => Int(held.grade) <= Int(gap.minimum))
     if good.is_empty() {
-      best = tries.min_by(held => (Int(held.grade), held.sitting, held.name)) else continue
+      best = tries.min_by(held => (Int(held.grade), held.sitting, held.name_number)) else continue
       reasons.push("{named(visit, best, " in ")} is too low.")
     } else if used.first_where(held => held.subject == subject) is some(held) {
-      in_use.push(names_of(visit.university, subject)[held.name])
+      in_use.push(names_of(visit.university, subject)[held.name_number])
     } else if sittings.size == course.max_sittings
         and good.all(held => not sittings.has(held.sitting)) {
       for held in good {

@@ -5,10 +5,12 @@ part proofs/editing
 import ./advice { Advice }
 import ./app { App }
 import ./grade { Grade }
+import ./results_table
 
 pub fn enter_grade(edit app: App, grade: Grade) {
   changed = with_grade_at_cursor(app, grade)
-  app.results_table.extend_run(app.advice.results, app.advice.university.names().size)
+  row_count = results_table.rows(app.advice.university).size
+  app.results_table.extend_run(app.advice.results, row_count)
   app.set_advice(changed)
 }
 
@@ -24,8 +26,8 @@ pub fn clear_grade(edit app: App) {
 }
 
 fn with_grade_at_cursor(app: App, grade: Grade?) -> Advice {
-  (subject, name) = app.advice.university.names()[app.results_table.row]
-  app.advice.with_grade(app.results_table.sitting, subject, grade, name)
+  row = results_table.rows(app.advice.university)[app.results_table.row]
+  app.advice.with_grade(app.results_table.sitting, row.subject, grade, row.name_number)
 }
 
 pub fn add_sitting(edit app: App) {

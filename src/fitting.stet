@@ -3,9 +3,14 @@ import ./grade { Grade }
 import ./matching
 import ./university { Course, NameNumber, Requirement, Subject, own_name }
 
-// One line of a certificate. `sitting` tells the certificates apart. `name` is what this one calls
-// the subject, which makes no difference to what the grade can fill.
-pub data ExamResult { sitting: Size, subject: Subject, grade: Grade, name: NameNumber = own_name }
+// One line of a certificate. `sitting` tells the certificates apart. `name_number` says which of
+// its names this one gives the subject, which makes no difference to what the grade can fill.
+pub data ExamResult {
+  sitting: Size,
+  subject: Subject,
+  grade: Grade,
+  name_number: NameNumber = own_name,
+}
 
 // `picks` has the result that fills each of a course's requirements, or none where there's a gap.
 // `sittings` has the sittings that they come from.

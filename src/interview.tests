@@ -44,10 +44,10 @@ fn under_any_names(
   var named = List<ExamResult>()
   for held in results {
     count = names_of(university, held.subject).size
-    (name, second) = (u32(rng.below(count)), u32(rng.below(count)))
-    named.push(ExamResult { ..held, name })
-    if second != name and rng.below(2) == 0 {
-      named.push(ExamResult { ..held, name: second, grade: Grade.all[rng.below(9)] })
+    (first, second) = (u32(rng.below(count)), u32(rng.below(count)))
+    named.push(ExamResult { ..held, name_number: first })
+    if second != first and rng.below(2) == 0 {
+      named.push(ExamResult { ..held, name_number: second, grade: Grade.all[rng.below(9)] })
     }
   }
 
@@ -58,8 +58,8 @@ fn under_any_names(
 pub fn typed(university: University, certificate: [ExamResult]) -> Text {
   var keys = ""
   for subject in model.all_subjects {
-    for name in 0..names_of(university, subject).size {
-      held = certificate.first_where(held => held.subject == subject and held.name == name)
+    for number in 0..names_of(university, subject).size {
+      held = certificate.first_where(held => held.subject == subject and held.name_number == number)
       keys += if held is some(line) { "{line.grade.number}" } else { down }
     }
   }

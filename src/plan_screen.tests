@@ -506,7 +506,7 @@ test "a plan changes nothing that counts today, and getting its grades or better
     got = (plan.grades else []).map(line => ExamResult {
       ..line,
       grade: Grade.all[rng.below(line.grade.number)],
-      name: u32(rng.below(names_of(visit.university, line.subject).size)),
+      name_number: u32(rng.below(names_of(visit.university, line.subject).size)),
     })
 
     visit.desk.press(typed(visit.university, got))

@@ -1,6 +1,7 @@
 import random
 import ./desk { Desk, down, management }
 import ./prospectus { Line, text_of }
+import ./results_table
 
 const heading = "university: U\nsubjects: English, Physics, History of Art\n"
 
@@ -184,10 +185,9 @@ test "a subject's other names are kept in order, from one line or several" {
 }
 
 test "more subjects may follow an `also:` line" {
-  expect parse(management.replace("faculty:", "subjects: Music\nalso: Music = Song\nfaculty:"))
-      .names()
-      .last_items(3)
-    == [(3, 0), (4, 0), (4, 1)]
+  file = management.replace("faculty:", "subjects: Music\nalso: Music = Song\nfaculty:")
+  rows = results_table.rows(parse(file)).map(row => (row.subject, row.name_number))
+  expect rows.last_items(3) == [(3, 0), (4, 0), (4, 1)]
 }
 
 const line_5 = "also: Mathematics = General Mathematics"

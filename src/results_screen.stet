@@ -3,7 +3,7 @@ import extra/term_ui as ui
 import ./app { App }
 import ./editing
 import ./grade { Grade }
-import ./results_table { ResultsTable }
+import ./results_table { ResultsTable, SubjectRow }
 import ./sittings
 import ./styles
 
@@ -80,16 +80,16 @@ fn grade_table(edit app: App, width: Size) {
     columns.push(ui.TableColumn { title, width: :fixed(sitting_width) })
   }
 
-  names = app.advice.university.names()
+  rows = results_table.rows(app.advice.university)
   var clicked: (Size, Size)? = none
-  selected = ui.table_list("grades", columns, names.size, app.results_table.row, (row, column) => {
-    (subject, name) = names[row]
+  selected = ui.table_list("grades", columns, rows.size, app.results_table.row, (row, column) => {
+    SubjectRow { subject, name_number } = rows[row]
     if column == 0 {
-      ui.text(app.advice.university.subject_name(subject, name))
+      ui.text(app.advice.university.subject_name(subject, name_number))
     } else {
       sitting = first + column - 1
       ui.row(height: :fill, () => {
-        grade_cell(app.results_table, sitting, row, app.advice.grade(sitting, subject, name))
+        grade_cell(app.results_table, sitting, row, app.advice.grade(sitting, subject, name_number))
         if ui.is_clicked() { clicked = (sitting, row) }
       })
     }

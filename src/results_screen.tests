@@ -295,9 +295,9 @@ fn Pile.results(self) -> List<ExamResult> {
   var results = List<ExamResult>()
   for sitting, certificate in @certificates {
     for row, grade in certificate.grades {
-      (subject, name) = if @has_other_name { [(0, 0), (0, 1), (1, 0)][row] } else { (row, 0) }
+      (subject, number) = if @has_other_name { [(0, 0), (0, 1), (1, 0)][row] } else { (row, 0) }
       if grade is some(given) {
-        results.push(ExamResult { sitting, subject, grade: given, name: u32(name) })
+        results.push(ExamResult { sitting, subject, grade: given, name_number: u32(number) })
       }
     }
   }

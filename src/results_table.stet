@@ -1,5 +1,9 @@
-// What the Results screen remembers. src/editing.stet has the changes to the results themselves.
+// What the Results screen remembers, and its rows. src/editing.stet has the changes to the results.
 import ./fitting { ExamResult }
+import ./university { NameNumber, Subject, University }
+
+// A subject, under one of the names that a grade can be typed under.
+pub data SubjectRow { subject: Subject, name_number: NameNumber }
 
 // The results and the cursor's row, as they were before a grade was typed.
 pub data Checkpoint { results: Frozen<List<ExamResult>>, row: Size }
@@ -16,6 +20,18 @@ pub type ResultsTable {
 }
 
 pub fn ResultsTable.new() -> ResultsTable { ResultsTable {} }
+
+// The subjects in the university's order, with each one's other names just after its own.
+pub fn rows(university: University) -> List<SubjectRow> {
+  var listed = List<SubjectRow>()
+  for subject in 0..university.subjects.size {
+    for number in 0..=(university.other_names.get(subject)?.size else 0) {
+      listed.push(SubjectRow { subject, name_number: NameNumber(number) })
+    }
+  }
+
+  listed
+}
 
 // The screen calls this each time that it's drawn, so staying in place mustn't end the run.
 pub fn ResultsTable.move_to(edit self, sitting: Size, row: Size) {

@@ -38,20 +38,8 @@ pub data University {
   courses: List<Course> = [],
 }
 
-pub fn University.subject_name(self, subject: Subject, name: NameNumber) -> Text {
-  if name == own_name { @subjects[subject] } else { @other_names[subject][name - 1] }
-}
-
-// Every name that a grade can be typed under, with each subject's other names just after its own.
-pub fn University.names(self) -> List<(Subject, NameNumber)> {
-  var names = List<(Subject, NameNumber)>()
-  for subject in 0..@subjects.size {
-    for name in 0..=(@other_names.get(subject)?.size else 0) {
-      names.push((subject, NameNumber(name)))
-    }
-  }
-
-  names
+pub fn University.subject_name(self, subject: Subject, name_number: NameNumber) -> Text {
+  if name_number == own_name { @subjects[subject] } else { @other_names[subject][name_number - 1] }
 }
 
 // A course's name with its faculty's, since two faculties may each have a course of that name.
