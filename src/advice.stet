@@ -165,11 +165,6 @@ pub fn Advice.grade(
   @results.first_where(held => cell_of(held) == (sitting, subject, name_number))?.grade
 }
 
-// The best in any sitting, under any of the subject's names.
-pub fn Advice.best_result(self, subject: Subject) -> ExamResult? {
-  @results.filter(held => held.subject == subject).min_by(held => held.grade.number)
-}
-
 pub fn Advice.standing(self, course: Size) -> Standing { @assessments[course].standing }
 
 pub fn Advice.count(self, standing: Standing) -> Size {

@@ -2,7 +2,7 @@
 import extra/term_ui as ui
 import extra/tui { Run }
 import ./app { App }
-import ./fitting { ExamResult, Fit }
+import ./fitting { ExamResult, Fit, best_result }
 import ./picking
 import ./plan { Plan }
 import ./plan_notice
@@ -134,7 +134,7 @@ fn gap_reasons(app: App, requirement: Requirement, fit: Fit, captions: Captions)
   used = fit.picks.filter_map(pick => pick)
   var reasons = List<Text>(), in_use = List<Text>()
   for subject in requirement.subjects {
-    best = app.advice.best_result(subject) else continue
+    best = best_result(app.advice.results, subject) else continue
     named = "{best.grade.label} in {subject_as_typed(app, best)}"
     if not best.grade.meets(requirement.minimum) {
       reasons.push("{named} is too low.")

@@ -12,6 +12,11 @@ pub data ExamResult {
   name_number: NameNumber = own_name,
 }
 
+// The best in any sitting, under any of the subject's names. Of equal ones, it's the first.
+pub fn best_result(results: [ExamResult], subject: Subject) -> ExamResult? {
+  results.filter(held => held.subject == subject).min_by(held => held.grade.number)
+}
+
 // `picks` has the result that fills each of a course's requirements, or none where there's a gap.
 // `sittings` has the sittings that they come from.
 pub data Fit { picks: List<ExamResult?>, sittings: List<Size> }

@@ -2,6 +2,7 @@
 import extra/term_ui as ui
 import ./app { App }
 import ./choices { max_picks }
+import ./fitting { best_result }
 import ./grade { Grade }
 import ./list_keys
 import ./outline
@@ -71,7 +72,7 @@ fn handle_keys(edit app: App, row: PlanRow) {
 fn planned_row(app: App, subject: Subject, needed: Grade) {
   ui.row(gap: 1, () => {
     outline.subject(app.advice.university.subjects[subject])
-    outline.best_grade(app.advice.best_result(subject)?.grade)
+    outline.best_grade(best_result(app.advice.results, subject)?.grade)
     ui.label("needs {needed.label}", width: detail_width)
   })
 }

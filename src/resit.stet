@@ -5,7 +5,9 @@
 // looks for the smallest sets of subjects that would do with A1s, and then lowers their grades.
 part proofs/resit
 
-import ./fitting { ExamResult, Fit, best_fit_with, fills, gaps, has_no_gap, is_valid, qualifies }
+import ./fitting {
+  ExamResult, Fit, best_fit_with, best_result, fills, gaps, has_no_gap, is_valid, qualifies,
+}
 import ./grade { Grade }
 import ./standing { is_eligible }
 import ./university { Course, Requirement, Subject, accepts }
@@ -31,6 +33,23 @@ type Search {
 }
   claim every course in @courses { not qualifies(course, @results) }
   claim every held in @results { held.sitting != @sitting }
+
+// Of two resits of one size, the one with the lower cost is better. The fields are compared from
+// the top, which is the order that NOTES.md gives.
+type Cost {
+  never_sat: Int,  // how many of its subjects
+  steps: Int,      // to climb, in all
+  subjects: List<Subject>,
+  grade_heights: List<Int>,  // higher for a better grade, unlike a grade's number
+}
+
+Cost is Ordered
+
+// One subject's part of the cost, at some grade. Putting a subject and grade with less effort in
+// another's place always lowers a resit's cost.
+type Effort { is_never_sat: Bool, steps: Int, subject: Subject }
+
+Effort is Ordered
 
 // Returns the best resit, in the allowed subjects, that would open all of the courses. Its subjects
 // are in the university's order. It's empty if they're all open now.
@@ -204,8 +223,8 @@ fn Search.lower_grades(self, resit: [ExamResult], at: Size, edit best: List<Exam
   claim if are_all_open(@courses, @results + resit) { best is not none }
 
   // No grade can go lower than it could if the others stayed as they are.
-  lowest = List.filled_by(resit.size, line => {
-    if line < at { resit[line] } else { @lowered(resit, line) }
+  lowest = List.filled_by(resit.size, position => {
+    if position < at { resit[position] } else { @lowered(resit, position) }
   })
 
   if best is some(found) and @cost(lowest) >= @cost(found) { return }
@@ -226,49 +245,44 @@ fn Search.lower_grades(self, resit: [ExamResult], at: Size, edit best: List<Exam
   }
 }
 
-// This line of the resit, at the lowest grade with which it would still open every course.
-fn Search.lowered(self, resit: [ExamResult], line: Size) -> ExamResult {
+// The resit's line at this position, with the lowest grade that would still open every course.
+fn Search.lowered(self, resit: [ExamResult], position: Size) -> ExamResult {
   proved require is_at(resit, @sitting)
-  claim line < resit.size and result == ExamResult { ..resit[line], grade: result.grade }
+  claim position < resit.size and result == ExamResult { ..resit[position], grade: result.grade }
   claim @grades_asked(result.subject).has(result.grade)
-  claim are_all_open(@courses, @results + resit.with_item_at(line, result))
+  claim are_all_open(@courses, @results + resit.with_item_at(position, result))
 
-  grade = @grades_asked(resit[line].subject)
-      .first_where(grade => @opens_all(regraded(resit, line, grade)))
+  grade = @grades_asked(resit[position].subject)
+      .first_where(grade => @opens_all(regraded(resit, position, grade)))
     else panic("no subject needs more than the best grade that's asked of it")
-  ExamResult { ..resit[line], grade }
+  ExamResult { ..resit[position], grade }
 }
 
-fn regraded(resit: [ExamResult], line: Size, grade: Grade) -> List<ExamResult> {
-  claim line < resit.size
-    and result == resit.with_item_at(line, ExamResult { ..resit[line], grade })
+fn regraded(resit: [ExamResult], position: Size, grade: Grade) -> List<ExamResult> {
+  claim position < resit.size
+    and result == resit.with_item_at(position, ExamResult { ..resit[position], grade })
 
   var changed = copy resit
-  changed[line].grade = grade
+  changed[position].grade = grade
   changed
 }
 
-// Of two resits of one size, the one with the lower cost is better. NOTES.md gives the order.
-fn Search.cost(self, resit: [ExamResult]) -> (Int, Int, List<Subject>, List<Int>) {
-  (
-    resit.count(line => @best_grade(line.subject) is none),
-    resit.sum(line => @steps_to(line.subject, line.grade)),
-    resit.map(line => line.subject),
-    resit.map(line => -line.grade.number),
-  )
+fn Search.cost(self, resit: [ExamResult]) -> Cost {
+  Cost {
+    never_sat: resit.count(line => best_result(@results, line.subject) is none),
+    steps: resit.sum(line => @steps_to(line.subject, line.grade)),
+    subjects: resit.map(line => line.subject),
+    grade_heights: resit.map(line => -line.grade.number),
+  }
 }
 
-// Putting a subject and grade with less effort in another's place always lowers a resit's cost.
-fn Search.effort(self, subject: Subject, grade: Grade) -> (Bool, Int, Subject) {
-  (@best_grade(subject) is none, @steps_to(subject, grade), subject)
-}
-
-fn Search.best_grade(self, subject: Subject) -> Grade? {
-  @results.filter(held => held.subject == subject).min_by(held => held.grade.number)?.grade
+fn Search.effort(self, subject: Subject, grade: Grade) -> Effort {
+  is_never_sat = best_result(@results, subject) is none
+  Effort { is_never_sat, steps: @steps_to(subject, grade), subject }
 }
 
 fn Search.steps_to(self, subject: Subject, grade: Grade) -> Int {
-  max((@best_grade(subject) else :f9).number - grade.number, 0)
+  max((best_result(@results, subject)?.grade else :f9).number - grade.number, 0)
 }
 
 fn Search.accepting(self, subject: Subject) -> List<Requirement> {

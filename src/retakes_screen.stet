@@ -1,6 +1,7 @@
 // The subjects worth retaking, which open into the courses that each would open.
 import extra/term_ui as ui
 import ./app { App }
+import ./fitting { best_result }
 import ./list_keys
 import ./outline
 import ./retake_list { RetakeRow }
@@ -48,7 +49,7 @@ fn subject_row(app: App, rank: Size, retake: Retake) {
   name = app.advice.university.subjects[retake.subject]
   ui.row(gap: 1, () => {
     outline.heading(name, app.retake_list.is_open(app.advice, rank))
-    outline.best_grade(app.advice.best_result(retake.subject)?.grade)
+    outline.best_grade(best_result(app.advice.results, retake.subject)?.grade)
     ui.text(ladder(retake), width: opens_width)
   })
 }
