@@ -90,11 +90,8 @@ fn Fit.grade_numbers(self) -> List<Int> { @picks.filter_map(pick => pick?.grade.
 
 // Returns a fit with as few gaps as there can be. Where there's a choice, it prefers better grades.
 pub fn best_fit(course: Course, results: [ExamResult]) -> Fit {
-  claim is_valid(course, results, result), has_no_spare_sitting(result)
+  claim has_fewest_gaps(course, results, result)
   claim has_no_gap(result) == qualifies(course, results)
-  claim every other: Fit {
-    if is_valid(course, results, other) { gaps(result) <= gaps(other) }
-  }
 
   choose_sittings(course, best_first(results), [])
 }
@@ -266,14 +263,14 @@ fn assign(requirements: [Requirement], results: [ExamResult]) -> Fit {
     prove matching.is_matching(options, theirs)
 
     // Their subjects leave just the gaps that their picks do.
-    same_gaps(theirs, other.picks)
+    unfilled_count_is_gap_count(theirs, other.picks)
   }
 
   picks = List.filled_by(requirements.size, r => {
     results.first_where(held => subjects[r] == held.subject and fills(held, requirements[r]))
   })
 
-  proof same_gaps(subjects, picks)
+  proof unfilled_count_is_gap_count(subjects, picks)
   Fit { picks, sittings: sittings_of(picks) }
 }
 
@@ -315,7 +312,7 @@ spec fn counts_all(fit: Fit, sittings: [Size]) -> Bool {
   every sitting in sittings { fit.sittings.has(sitting) }
 }
 
-proof fn same_gaps(subjects: [Size?], picks: [ExamResult?]) {
+proof fn unfilled_count_is_gap_count(subjects: [Size?], picks: [ExamResult?]) {
   require subjects.size == picks.size
   require every r in 0..picks.size { (subjects[r] is none) == (picks[r] is none) }
   claim matching.unfilled_count(subjects) == picks.count(pick => pick is none)

@@ -18,10 +18,6 @@ pub spec fn is_matching(options: [List<Size>], picks: [Size?]) -> Bool {
     }
 }
 
-pub spec fn is_full(picks: [Size?]) -> Bool {
-  every pick in picks { pick is not none }
-}
-
 pub spec fn unfilled_count(picks: [Size?]) -> Int { picks.count(pick => pick is none) }
 
 // Fills as many requirements as can be filled at once. If some must go without, the earlier ones
@@ -29,12 +25,7 @@ pub spec fn unfilled_count(picks: [Size?]) -> Int { picks.count(pick => pick is 
 pub fn largest_matching(options: [List<Size>]) -> List<Size?> {
   claim is_matching(options, result)
 
-  // If there's any way to fill them all, they're all filled.
-  claim every other: List<Size?> {
-    if is_matching(options, other) and is_full(other) { is_full(result) }
-  }
-
-  // And if there isn't, no other matching leaves fewer unfilled.
+  // No other matching leaves fewer unfilled. So if they can all be filled, they are.
   claim every other: List<Size?> {
     if is_matching(options, other) { unfilled_count(result) <= unfilled_count(other) }
   }

@@ -33,7 +33,7 @@ proof fn one_more_is_largest(options: [List<Size>], before: [Size?], after: [Siz
 
   claim is_largest_before(options, after, next + 1)
 
-  same_gaps(before.with_item_at(next, after[next]), after)
+  same_unfilled_count(before.with_item_at(next, after[next]), after)
   prove every other: List<Size?> {
     if is_matching(options, other) and is_unfilled_from(other, next + 1) {
       unfilled_count(after) <= unfilled_count(other)
@@ -44,7 +44,7 @@ proof fn one_more_is_largest(options: [List<Size>], before: [Size?], after: [Siz
   }
 }
 
-proof fn same_gaps(a: [Size?], b: [Size?]) {
+proof fn same_unfilled_count(a: [Size?], b: [Size?]) {
   require a.size == b.size, every r in 0..a.size { (a[r] is none) == (b[r] is none) }
   claim unfilled_count(a) == unfilled_count(b)
 }

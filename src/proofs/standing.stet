@@ -56,15 +56,15 @@ proof fn top_grade_stands_for_any(
   } by {
     if results.any(held => held.sitting == added.sitting) {
       spec top = ExamResult { sitting: added.sitting, subject, grade: :a1 }
-      can_replace(course, results, added, full, top, improved)
+      top_grade_completes_the_fit(course, results, added, full, top, improved)
     } else if improved.first_where(held => held.subject == subject and held.grade is :a1)
         is some(top) {
-      can_replace(course, results, added, full, top, improved)
+      top_grade_completes_the_fit(course, results, added, full, top, improved)
     }
   }
 }
 
-proof fn can_replace(
+proof fn top_grade_completes_the_fit(
   course: Course,
   results: [ExamResult],
   added: ExamResult,
