@@ -35,7 +35,6 @@ There are none.
 - Starting a new applicant asks first. So do `q` and removing a sitting, if grades would be lost. Ctrl-C quits at once, with exit code 130.
 
 ### Courses and their pages
-- UTME scores, cut-off marks and quotas don't count.
 - A course has one list of requirements. One that's listed twice, under two names, counts as two, in the totals and for a retake.
 - Within a faculty, courses are listed by standing, and then in the file's order.
 - A gap's reasons give one grade for a subject, which is its best. Of equal ones, that's the one in the earliest sitting, and then in the highest row. "Already used" gives the name of the grade that the page does use.
@@ -50,9 +49,9 @@ There are none.
 - Plans are chosen by the fewest subjects, then the fewest that were never sat, then the fewest steps to climb in all, then the earliest subjects in the university's order, and then the lower grade in the first subject where they differ. So no planned grade is better than it must be, and the order of picking makes no difference. Steps count from the best grade held, or from F9 in a subject that was never sat. A subject with only an F9 has been sat.
 - Plan lists courses in the file's order. When `p` or `x` changes the plan, the cursor follows its course if that's still listed, and otherwise keeps its place in the list.
 - Only a page that's opened from Plan can show a course as it would be after the resit. It follows the plan, so unpicking the course there can turn it back into today's. A pick that's eligible now keeps today's sittings and today's page, even if the resit would let it use fewer sittings.
-- Waiting for a plan never holds up a key for more than a second:
+- Within a second, Plan shows the plan or says that it's working, and while it says that, each key is answered within a second.
   - The screen first waits up to 0.4 s, so keys that are typed ahead act on a quick plan. It waits less just after a slow plan, and not at all for that same one again.
-  - Plan then says that it's working. It has no list, so the list's keys do nothing. A page from Plan says the same under its title, and can still be left, picked or unpicked.
+  - While it's working, Plan has no list, so the list's keys do nothing. A page from Plan says the same under its title, and can still be left, picked or unpicked.
   - Leaving Plan drops a plan that isn't done. The last one that was done is shown again at once, if nothing that it depends on has changed.
 - If the search for a plan panics, Plan says "The plan couldn't be worked out.", and the grades are kept.
 

@@ -97,3 +97,25 @@ test "a long other name isn't cut off on Results or on a page" {
   var desk = Desk.with_file(file, keys, (each(80, 160), 40))
   expect desk.text().contains("Ledgers") and not desk.text().contains("…")
 }
+
+test "README.md's example runs as shown" {
+  var desk = Desk.new("31467\t\t", size: (80, 40))  // This needs no scroll bar.
+  expect desk.text().contains("✓ 0 eligible ! 17 one subject short ✗ 13 out of reach")
+  expect desk.text().contains("""
+    A retake counts as another sitting.
+    ▸ Biology now D7 opens 10 with C6
+    ▸ Agricultural Science new opens 6 with C6
+    """)
+  desk.press("\r{down}\r")
+  expect desk.text().contains("D7 in Biology is too low.")
+  desk.press("p\t")
+  expect desk.text().contains("""
+    Resit 1 subject at one new sitting.
+    Biology now D7 needs C6
+    Picked courses
+    ★ Agricultural Economics (Agriculture) presents Sitting 1 and Resit
+    9 other courses would open
+    """)
+  desk.press("qy")
+  expect desk.session.has_quit()
+}
